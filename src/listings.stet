@@ -1,0 +1,26 @@
+// The routes for listings.
+import error
+import json { Json }
+import server/http { Created, Reply, Request, Response, Staff }
+import server/verbs { Verbs }
+import ./money { Price }
+import ./state { Address, Home, Parcel, database }
+
+pub fn add_routes(edit router: http.Router<Text>) { router.write("POST /listings", create) }
+
+type OwnerIds = List<Text>
+  where 1 <= it.size <= 20 and Set.of(it).size == it.size, "must be 1 to 20 different members' ids"
+
+data NewListing is Json { parcel: Parcel, address: Address, asking_cents: Price, owners: OwnerIds }
+data Listed is Json { id: Text }
+
+fn create(caller: Staff<Text>, request: Request, new: NewListing) -> Response {
+  database.write(request, caller, (state, tx) => {
+    if new.owners.any(owner => tx.members.get(owner) is none) {
+      fail error.bad_request("Each owner has to be a member's id.", code: "unknown_owner")
+    }
+
+    home = Home { parcel: new.parcel, address: new.address, asking_cents: new.asking_cents }
+    Created(Listed { id: state.list_home(edit tx, home, new.owners) }).respond()
+  })
+}
