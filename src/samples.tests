@@ -1,10 +1,32 @@
 // Values that the tests of a sale's rules share.
 import ./money { Price }
-import ./terms { Terms }
+import ./sale { Sale, Standing }
+import ./terms { SellerCosts, Terms }
 
 pub fn day(number: Int) -> Moment { Moment.epoch() + 24h * number }
 
 // An offer with no conditions, which has to be signed by day 10.
 pub fn cash(price_cents: Price) -> Terms {
   Terms { price_cents, closing_days: 60, sign_by: day(10) }
+}
+
+pub fn backup(price_cents: Price, until: Moment = day(100)) -> Terms {
+  Terms { ..cash(price_cents), backup_until: until }
+}
+
+// Ann and Bo own the home.
+pub fn new_sale() -> Sale { Sale(["ann", "bo"], SellerCosts {}) }
+
+// In these tests, an offer's id is also its agent's.
+pub fn submit(edit sale: Sale, agent: Str, terms: Terms, now: Moment = day(0)) {
+  sale.submit(now, agent, agent, "a buyer", terms)
+}
+
+pub fn accept(edit sale: Sale, agent: Str, terms: Terms, now: Moment = day(0)) {
+  submit(edit sale, agent, terms, now)
+  for owner in ["ann", "bo"] { sale.act(now, owner, agent, :sign(1)) }
+}
+
+pub fn standing(sale: Sale, id: Str) -> Standing {
+  sale.find(id)?.standing else panic("no such offer")
 }

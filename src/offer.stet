@@ -1,0 +1,47 @@
+// One buyer's offer: its latest terms, and who has signed them.
+import server/store
+import ./refusal { Refusal }
+import ./terms { Terms }
+
+// `agent` and `signers` are members' ids. `revision` counts the terms that have been proposed.
+pub type Offer {
+  pub readonly id: Text,
+  pub readonly agent: Text,
+  pub readonly buyer: Text,
+  pub readonly terms: Terms,
+  pub readonly revision: Int,
+  pub readonly signers: List<Text>,
+}
+
+pub Offer is store.Row
+
+// Whoever proposes terms signs them by doing so.
+pub fn Offer.new(id: Str, agent: Str, buyer: Str, take terms: Terms) -> Offer {
+  Offer { id, agent, buyer, terms, revision: 1, signers: [agent] }
+}
+
+// A party names the revision that they read, so that they never act on terms that they haven't
+// seen.
+pub fn Offer.check_revision(self, revision: Int) {
+  if revision != @revision { fail Refusal.stale_revision }
+}
+
+pub fn Offer.sign(edit self, signer: Str, revision: Int) {
+  @check_revision(revision)
+  @signers.push_unique(signer)
+}
+
+pub fn Offer.counter(edit self, proposer: Str, revision: Int, take terms: Terms) {
+  @check_revision(revision)
+  @terms = terms
+  @revision += 1
+  @signers = [proposer]
+}
+
+pub fn Offer.is_fully_signed(self, owners: [Text]) -> Bool {
+  @signers.has(@agent) and owners.all(owner => @signers.has(owner))
+}
+
+pub fn Offer.can_be_backup(self, now: Moment) -> Bool {
+  @terms.backup_until is some(until) and now < until
+}

@@ -1,0 +1,13 @@
+// Why an action on an offer is refused. A case's name is the error code that the client gets.
+
+pub table Refusal  | status: u16 | message: Literal {
+  no_such_offer    | 404         | "There's no such offer."
+  owners_only      | 403         | "Only an owner can do that."
+  agent_only       | 403         | "Only the buyer's agent can do that."
+  own_home         | 403         | "An owner can't make an offer on their own home."
+  stale_revision   | 409         | "The terms have changed. Read the offer again."
+  not_open         | 409         | "The offer is no longer being negotiated."
+  ended            | 409         | "The offer has ended."
+  no_backup_clause | 409         | "The home has a primary offer, and these terms don't allow a backup now."
+  too_many_offers  | 409         | "The home has too many offers."
+}

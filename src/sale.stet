@@ -1,0 +1,141 @@
+// The sale of one home: the offers being negotiated, the primary offer, and its backups.
+//
+// Nothing here reads a clock or the store. Callers say who is acting, and when.
+import server/store
+import ./offer { Offer }
+import ./refusal { Refusal }
+import ./terms { SellerCosts, Terms }
+
+pub const max_live_offers = 500
+
+pub type Ending = rejected | withdrawn
+pub data PastOffer { offer: Offer, ending: Ending, at: Moment }
+
+pub type Sale {
+  pub readonly owners: List<Text>,
+  pub readonly costs: SellerCosts,
+  pub readonly open: List<Offer> = [],
+  pub readonly primary: Offer? = none,
+  pub readonly backups: List<Offer> = [],   // in rank order, which is the order of acceptance
+  pub readonly past: List<PastOffer> = [],  // only those that `take_past` hasn't taken yet
+}
+
+pub Sale is store.Row
+
+pub fn Sale.new(take owners: List<Text>, costs: SellerCosts) -> Sale { Sale { owners, costs } }
+
+pub type Standing = open | primary | backup(rank: Int) | past(Ending, Moment)
+pub data Placed { offer: Offer, standing: Standing }
+
+pub fn Sale.find(self, id: Str) -> Placed? {
+  if @primary is some(offer) and offer.id == id { return Placed { offer, standing: :primary } }
+
+  if @backups.find_where(offer => offer.id == id) is some(at) {
+    return Placed { offer: @backups[at], standing: :backup(at + 1) }
+  }
+
+  if @open.first_where(offer => offer.id == id) is some(offer) {
+    return Placed { offer, standing: :open }
+  }
+
+  @past.first_where(past => past.offer.id == id).map(past => past.placed())
+}
+
+pub fn PastOffer.placed(self) -> Placed { Placed { offer: @offer, standing: :past(@ending, @at) } }
+
+// Hands over the offers that have ended, so that the sale doesn't grow for ever.
+pub fn Sale.take_past(edit self) -> List<PastOffer> { replace(edit @past, []) }
+
+// `id` has to be new.
+pub fn Sale.submit(edit self, now: Moment, id: Str, agent: Str, buyer: Str, take terms: Terms) {
+  if @owners.has(agent) { fail Refusal.own_home }
+  if @open.size + @backups.size >= max_live_offers { fail Refusal.too_many_offers }
+  if terms.flaw(now) is some(flaw) { fail flaw }
+  @open.push(Offer(id, agent, buyer, terms))
+}
+
+pub type Action =
+  | sign(revision: Int)
+  | counter(revision: Int, terms: Terms)
+  | reject(revision: Int)
+  | withdraw
+
+// Everything that a member does to an existing offer comes through here.
+pub fn Sale.act(edit self, now: Moment, member: Str, id: Str, action: Action) {
+  Placed { offer, standing } = @find(id) else fail Refusal.no_such_offer
+  (is_agent, is_owner) = (member == offer.agent, @owners.has(member))
+  if not is_agent and not is_owner { fail Refusal.no_such_offer }
+  if standing is :past(_, _) { fail Refusal.ended }
+
+  match action {
+    :sign(revision) => @sign(now, member, id, revision)
+    :counter(revision, terms) => @counter(now, member, id, revision, terms)
+    :reject(revision) => {
+      // Every owner has to sign, so one owner's refusal settles it.
+      if not is_owner { fail Refusal.owners_only }
+      @reject(now, id, revision)
+    }
+    :withdraw => {
+      if not is_agent { fail Refusal.agent_only }
+      @withdraw(now, id)
+    }
+  }
+}
+
+// ## Negotiating
+
+fn Sale.open_position(self, id: Str) -> Size {
+  @open.find_where(offer => offer.id == id) else fail Refusal.not_open
+}
+
+// The last signature accepts the offer.
+fn Sale.sign(edit self, now: Moment, signer: Str, id: Str, revision: Int) {
+  at = @open_position(id)
+  var offer = copy @open[at]
+  offer.sign(signer, revision)
+  if not offer.is_fully_signed(@owners) {
+    @open[at] = offer
+    return
+  }
+
+  if @primary is none {
+    @primary = offer
+  } else {
+    if not offer.can_be_backup(now) { fail Refusal.no_backup_clause }
+    @backups.push(offer)
+  }
+
+  _ = @open.remove(at)
+}
+
+fn Sale.counter(edit self, now: Moment, proposer: Str, id: Str, revision: Int, take terms: Terms) {
+  at = @open_position(id)
+  if terms.flaw(now) is some(flaw) { fail flaw }
+  @open[at].counter(proposer, revision, terms)
+}
+
+fn Sale.reject(edit self, now: Moment, id: Str, revision: Int) {
+  at = @open_position(id)
+  @open[at].check_revision(revision)
+  @past.push(PastOffer { offer: @open.remove(at), ending: :rejected, at: now })
+}
+
+// ## When a deal fails
+
+fn Sale.withdraw(edit self, now: Moment, id: Str) {
+  if @primary?.id == id { return @end_primary(:withdrawn, now) }
+
+  offer = if @backups.find_where(backup => backup.id == id) is some(at) {
+    @backups.remove(at)
+  } else {
+    @open.remove(@open_position(id))
+  }
+
+  @past.push(PastOffer { offer, ending: :withdrawn, at: now })
+}
+
+fn Sale.end_primary(edit self, ending: Ending, now: Moment) {
+  offer = @primary.take() else panic("there's a primary offer to end")
+  @past.push(PastOffer { offer, ending, at: now })
+  if not @backups.is_empty() { @primary = @backups.remove(0) }
+}

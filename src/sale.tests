@@ -1,0 +1,81 @@
+import ./samples { accept, backup, cash, day, new_sale, standing, submit }
+
+test "an offer is accepted only when every owner has signed" {
+  var sale = new_sale()
+  submit(edit sale, "cy", cash(100))
+  for _ in 0..2 { sale.act(day(1), "ann", "cy", :sign(1)) }
+  expect standing(sale, "cy") is :open
+  sale.act(day(1), "bo", "cy", :sign(1))
+  expect standing(sale, "cy") is :primary
+}
+
+test "a counteroffer voids every signature, even if its terms are the same" {
+  var sale = new_sale()
+  submit(edit sale, "cy", cash(100))
+  sale.act(day(1), "ann", "cy", :sign(1))
+  sale.act(day(1), "bo", "cy", :counter(1, cash(each(100, 110))))
+  expect sale.open[0].signers == ["bo"]
+
+  for action in [Action.sign(1), :counter(1, cash(90)), :reject(1), :sign(3)] {
+    expect sale.act(day(1), "ann", "cy", action) fails Refusal.stale_revision
+  }
+
+  (first, last) = each(("ann", "cy"), ("cy", "ann"))
+  sale.act(day(1), first, "cy", :sign(2))
+  expect standing(sale, "cy") is :open
+  sale.act(day(1), last, "cy", :sign(2))
+  expect standing(sale, "cy") is :primary
+}
+
+test "accepted terms can't be countered or rejected" {
+  var sale = new_sale()
+  accept(edit sale, "cy", cash(100))
+  accept(edit sale, "di", backup(100))
+  action = each(Action.counter(1, cash(110)), Action.reject(1))
+  expect sale.act(day(1), "ann", each("cy", "di"), action) fails Refusal.not_open
+}
+
+test "a second offer is accepted only as a backup, and only if its terms allow that" {
+  var sale = new_sale()
+  accept(edit sale, "cy", backup(100))
+  terms = each(cash(200), backup(200, until: day(1)))
+  submit(edit sale, "di", terms)
+  sale.act(day(1), "ann", "di", :sign(1))
+  expect sale.act(day(1), "bo", "di", :sign(1)) fails Refusal.no_backup_clause
+  expect sale.open[0].signers == ["di", "ann"]
+}
+
+test "backups are promoted in the order that they were accepted, whatever they offer" {
+  var sale = new_sale()
+  submit(edit sale, "flo", backup(900))
+  for agent in ["cy", "di", "ed"] { accept(edit sale, agent, backup(100)) }
+  for owner in ["ann", "bo"] { sale.act(day(0), owner, "flo", :sign(1)) }
+  expect standing(sale, "flo") == :backup(3)
+
+  sale.act(day(1), "di", "di", :withdraw)
+  sale.act(day(2), "cy", "cy", :withdraw)
+  expect standing(sale, "cy") == :past(:withdrawn, day(2))
+  expect standing(sale, "ed") is :primary
+  expect standing(sale, "flo") == :backup(1)
+}
+
+test "only an owner rejects, only the agent withdraws, and another buyer can do nothing" {
+  var sale = new_sale()
+  for agent in ["cy", "di"] { submit(edit sale, agent, cash(100)) }
+  expect submit(edit sale, "ann", cash(100)) fails Refusal.own_home
+  expect sale.act(day(1), "cy", "cy", :reject(1)) fails Refusal.owners_only
+  expect sale.act(day(1), "ann", "cy", :withdraw) fails Refusal.agent_only
+  expect sale.act(day(1), "di", "cy", :sign(1)) fails Refusal.no_such_offer
+
+  sale.act(day(1), "bo", "cy", :reject(1))
+  expect standing(sale, "cy") == :past(:rejected, day(1))
+  expect sale.act(day(1), "ann", "cy", :sign(1)) fails Refusal.ended
+}
+
+test "a home that's full of offers takes another once one has ended" {
+  var sale = new_sale()
+  for number in 0..500 { submit(edit sale, "{number}", cash(100)) }
+  expect submit(edit sale, "cy", cash(100)) fails Refusal.too_many_offers
+  sale.act(day(0), "ann", "7", :reject(1))
+  submit(edit sale, "cy", cash(100))
+}
