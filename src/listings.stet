@@ -5,13 +5,21 @@ import server/http { Created, Reply, Request, Response, Staff }
 import server/verbs { Verbs }
 import ./money { Price }
 import ./state { Address, Home, Parcel, database }
+import ./terms { SellerCosts }
 
 pub fn add_routes(edit router: http.Router<Text>) { router.write("POST /listings", create) }
 
 type OwnerIds = List<Text>
   where 1 <= it.size <= 20 and Set.of(it).size == it.size, "must be 1 to 20 different members' ids"
 
-data NewListing is Json { parcel: Parcel, address: Address, asking_cents: Price, owners: OwnerIds }
+data NewListing is Json {
+  parcel: Parcel,
+  address: Address,
+  asking_cents: Price,
+  owners: OwnerIds,
+  costs: SellerCosts = SellerCosts {},
+}
+
 data Listed is Json { id: Text }
 
 fn create(caller: Staff<Text>, request: Request, new: NewListing) -> Response {
@@ -21,6 +29,6 @@ fn create(caller: Staff<Text>, request: Request, new: NewListing) -> Response {
     }
 
     home = Home { parcel: new.parcel, address: new.address, asking_cents: new.asking_cents }
-    Created(Listed { id: state.list_home(edit tx, home, new.owners) }).respond()
+    Created(Listed { id: state.list_home(edit tx, home, new.owners, new.costs) }).respond()
   })
 }

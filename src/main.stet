@@ -9,11 +9,13 @@ import server/members
 import server/saved_state
 import ./accounts
 import ./listings
+import ./offers
 import ./state { database, staff_role }
 
 fn add_routes(edit router: http.Router<Text>) {
   accounts.add_routes(edit router)
   listings.add_routes(edit router)
+  offers.add_routes(edit router)
   router.health("/healthz", () => true)
 }
 

@@ -1,13 +1,19 @@
 // Why an action on an offer is refused. A case's name is the error code that the client gets.
+import error
 
-pub table Refusal  | status: u16 | message: Literal {
-  no_such_offer    | 404         | "There's no such offer."
-  owners_only      | 403         | "Only an owner can do that."
-  agent_only       | 403         | "Only the buyer's agent can do that."
-  own_home         | 403         | "An owner can't make an offer on their own home."
-  stale_revision   | 409         | "The terms have changed. Read the offer again."
-  not_open         | 409         | "The offer is no longer being negotiated."
-  ended            | 409         | "The offer has ended."
-  no_backup_clause | 409         | "The home has a primary offer, and these terms don't allow a backup now."
-  too_many_offers  | 409         | "The home has too many offers."
+pub table Refusal            | status: u16 | message: error.Sentence {
+  credits_exceed_price       | 400         | "The credits add up to more than the price."
+  repeated_condition         | 400         | "Each kind of condition may appear only once."
+  condition_outlasts_closing | 400         | "A condition can't have more days than the closing."
+  kick_out_without_condition | 400         | "The kick-out clause has to name one of the conditions."
+  deadline_passed            | 400         | "sign_by and backup_until have to be in the future."
+  no_such_offer              | 404         | "There's no such offer."
+  owners_only                | 403         | "Only an owner can do that."
+  agent_only                 | 403         | "Only the buyer's agent can do that."
+  own_home                   | 403         | "An owner can't make an offer on their own home."
+  stale_revision             | 409         | "The terms have changed. Read the offer again."
+  not_open                   | 409         | "The offer is no longer being negotiated."
+  ended                      | 409         | "The offer has ended."
+  no_backup_clause           | 409         | "The home has a primary offer, and these terms don't allow a backup now."
+  too_many_offers            | 409         | "The home has too many offers."
 }

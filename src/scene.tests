@@ -2,6 +2,8 @@
 import json
 import server/scenarios { Reply, TestClient, anonymous, as_user }
 import ./main
+import ./money { Price }
+import ./terms { SellerCosts, Terms }
 
 pub fn with_server(scene: fn()) {
   scenarios.run(main.main, settings: ["STAFF_NAME=site", "STAFF_PASSWORD=site password"], scene)
@@ -24,9 +26,53 @@ pub fn listing_body(parcel: Str, owners: [Text]) -> Text {
     .put("address", "1 Elm Street")
     .put("asking_cents", 500_000_00)
     .put("owners", owners)
+    .put("costs", SellerCosts { commission_bps: 300, fixed_cents: 200_000_00 })
     .finish()
 }
 
 pub fn is_refused(reply: Reply, status: Int, code: Str) -> Bool {
   reply.status() == status and reply.text_at("error") == code
+}
+
+pub fn in_days(days: Int) -> Moment { Clock.now() + 24h * days }
+
+// An offer with no conditions, which may be a backup.
+pub fn plain(price_cents: Price) -> Terms {
+  Terms { price_cents, closing_days: 60, sign_by: in_days(10), backup_until: in_days(100) }
+}
+
+// A listing that Ann and Bo own, and two buyers' agents.
+pub data Market { listing: Text, ann: Person, bo: Person, cy: Person, di: Person }
+
+pub fn new_market() -> Market {
+  (ann, bo) = (sign_up("ann"), sign_up("bo"))
+  listing = staff().post("/listings", listing_body("12-345", [ann.id, bo.id])).text_at("id")
+  Market { listing, ann, bo, cy: sign_up("cy"), di: sign_up("di") }
+}
+
+pub fn Person.submit(self, listing: Str, terms: Terms) -> Reply {
+  body = json.object().put("buyer", "{@client.name}'s buyer").put("terms", terms).finish()
+  @client.post("/listings/{listing}/offers", body)
+}
+
+pub fn Person.read(self, id: Str) -> Reply { @client.get("/offers/{id}") }
+
+pub fn Person.post(self, id: Str, action: Str) -> Reply {
+  @client.post("/offers/{id}/{action}", "")
+}
+
+pub fn Person.sign(self, id: Str, revision: Int = 1) -> Reply {
+  @client.post("/offers/{id}/sign", json.object().put("revision", revision).finish())
+}
+
+pub fn Person.counter(self, id: Str, revision: Int, terms: Terms) -> Reply {
+  body = json.object().put("revision", revision).put("terms", terms).finish()
+  @client.post("/offers/{id}/counter", body)
+}
+
+// Has both owners sign a new offer, and returns its id.
+pub fn Market.accept(self, agent: Person, terms: Terms) -> Text {
+  id = agent.submit(@listing, terms).text_at("id")
+  for owner in [@ann, @bo] { expect owner.sign(id).status() == 200 }
+  id
 }

@@ -1,10 +1,20 @@
 // The stored data, and the rules that every change to it has to follow.
+part access
+
 import error
+import server/http { SignedIn }
 import server/saved_state { Tx }
 import server/store
 import ./money { Price }
+import ./refusal { Refusal }
+import ./sale { Action, PastOffer, Placed, Sale }
+import ./terms { SellerCosts, Terms }
+import ./view { OfferView }
 
 pub const staff_role = 1
+
+// How many offers one agent may ever make on one listing.
+const max_offers_per_agent = 20
 
 pub type Parcel = Text
   where it.size <= 64 and not parcel_key(it).is_empty() and it.is_ascii(),
@@ -19,7 +29,7 @@ fn parcel_key(parcel: Str) -> List<u8> {
 
 pub data Home { parcel: Parcel, address: Address, asking_cents: Price }
 
-data Listing { home: Home, owners: List<Text> }
+data Listing { home: Home, sale: Sale }
 data ListingIndexes { parcel: store.Index<Text> }
 
 ListingIndexes is store.Indexes<Text, Listing> {
@@ -29,8 +39,20 @@ ListingIndexes is store.Indexes<Text, Listing> {
   }
 }
 
+// Every offer has one of these. While it's live, the offer itself is in its listing's Sale, so that
+// one row settles which is primary. It moves to `past` when it ends.
+data Filed { listing: Text, agent: Text, past: PastOffer? = none }
+data FiledIndexes { listing_and_agent: store.Index<(Text, Text)> }
+
+FiledIndexes is store.Indexes<Text, Filed> {
+  fn add_keys(edit self, _id: Text, filed: Filed) {
+    @listing_and_agent.add((filed.listing, filed.agent))
+  }
+}
+
 pub type State {
   listings: store.Table<Text, Listing, store.InMemory, ListingIndexes> = store.Table(),
+  offers: store.Table<Text, Filed, store.InMemory, FiledIndexes> = store.Table(),
 }
 
 pub State is store.Tables
@@ -41,7 +63,7 @@ pub State is saved_state.Stored {
   keeps_members = true
 
   fn rules(before: State, after: State, edit tx: Tx) {
-    State { listings } = after
+    State { listings, offers: _ } = after
 
     listed_by_staff =
       listings.all_changes(before.listings, (_, was, _) => was is not none or tx.role >= staff_role)
@@ -50,13 +72,61 @@ pub State is saved_state.Stored {
 }
 
 // Returns the new listing's id.
-pub fn State.list_home(edit self, edit tx: Tx, take home: Home, take owners: List<Text>) -> Text {
+pub fn State.list_home(
+  edit self,
+  edit tx: Tx,
+  take home: Home,
+  take owners: List<Text>,
+  costs: SellerCosts,
+) -> Text {
   id = tx.new_id()
-  listing = Listing { home, owners }
+  listing = Listing { home, sale: Sale(owners, costs) }
   if @listings.has_conflict(id, listing) {
     fail error.conflict("That parcel is already listed.", code: "already_listed")
   }
 
   @listings.insert(id, listing)
   id
+}
+
+// Returns the new offer's id.
+pub fn State.submit(edit self, edit tx: Tx, listing_id: Str, buyer: Str, terms: Terms) -> Text {
+  if @offers.count_by(it => it.listing_and_agent, (listing_id, tx.user_id))
+      >= max_offers_per_agent {
+    fail error.conflict("You've made too many offers on this home.", code: "offer_quota")
+  }
+
+  id = tx.new_id()
+  @change_sale(listing_id, sale => sale.submit(tx.now, id, tx.user_id, buyer, terms))
+  @offers.insert(id, Filed { listing: listing_id, agent: tx.user_id })
+  id
+}
+
+pub fn State.act(edit self, tx: Tx, id: Str, action: Action) {
+  filed = @offers.get(id) else fail refused(:no_such_offer)
+  if filed.past is not none {
+    is_party = filed.agent == tx.user_id or @listing_of(filed).sale.owners.has(tx.user_id)
+    fail refused(if is_party { :ended } else { :no_such_offer })
+  }
+
+  @change_sale(filed.listing, sale => sale.act(tx.now, tx.user_id, id, action))
+}
+
+fn State.change_sale(edit self, listing_id: Str, change: fn(edit Sale) fails Refusal) {
+  var listing = error.found(@listings.get(listing_id))
+  change(edit listing.sale) catch refusal { fail refused(refusal) }
+  for past in listing.sale.take_past() {
+    is_filed = @offers.update(past.offer.id, filed => { filed.past = past })
+    if not is_filed { panic("every offer is filed when it's submitted") }
+  }
+
+  @listings.put(listing_id, listing)
+}
+
+fn State.listing_of(self, filed: Filed) -> Listing {
+  @listings.get(filed.listing) else panic("a listing is never removed")
+}
+
+fn refused(refusal: Refusal) -> error.Error {
+  error.new(refusal.status, refusal.message, code: "{refusal}")
 }

@@ -1,6 +1,7 @@
 // What a buyer offers, and what it would leave the sellers.
 import json { Json }
 import ./money { Cents, Commission, Price }
+import ./refusal { Refusal }
 
 pub type Purpose = closing_costs | repairs | rate_buydown | home_warranty | other
 
@@ -33,15 +34,8 @@ pub data Terms {
 
 pub Terms is Json
 
-pub type Flaw =
-  | credits_exceed_price
-  | repeated_condition
-  | condition_outlasts_closing
-  | kick_out_without_condition
-  | deadline_passed
-
 // Returns why these terms can't be proposed, if there's a reason.
-pub fn Terms.flaw(self, now: Moment) -> Flaw? {
+pub fn Terms.flaw(self, now: Moment) -> Refusal? {
   kinds = @conditions.map(condition => condition.kind)
   if @credit_cents() > @price_cents { return :credits_exceed_price }
   if kinds.any(kind => kinds.count(other => other == kind) > 1) { return :repeated_condition }

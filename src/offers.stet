@@ -1,0 +1,57 @@
+// The routes for offers. Each write answers with the offer as its caller now sees it.
+import json { Json }
+import server/http { Created, Reply, Request, Response, SignedIn }
+import server/verbs { Verbs }
+import ./sale { Action }
+import ./state { database }
+import ./terms { Terms }
+import ./view { OfferView }
+
+pub fn add_routes(edit router: http.Router<Text>) {
+  router.write("POST /listings/:id/offers", submit)
+  router.read("GET /offers/:id", show)
+  router.write("POST /offers/:id/sign", sign)
+  router.write("POST /offers/:id/counter", counter)
+  router.write("POST /offers/:id/reject", reject)
+  router.write("POST /offers/:id/withdraw", withdraw)
+}
+
+type BuyerName = Text where not it.is_blank() and it.char_count() <= 100
+data NewOffer is Json { buyer: BuyerName, terms: Terms }
+
+fn submit(caller: SignedIn<Text>, request: Request, id: Str, new: NewOffer) -> Response {
+  database.write(request, caller, (state, tx) => {
+    offer_id = state.submit(edit tx, id, new.buyer, new.terms)
+    Created(state.offer(caller, offer_id)).respond()
+  })
+}
+
+fn show(caller: SignedIn<Text>, request: Request, id: Str) -> OfferView {
+  database.read(request, state => state.offer(caller, id))
+}
+
+fn act(caller: SignedIn<Text>, request: Request, id: Str, action: Action) -> Response {
+  database.write(request, caller, (state, tx) => {
+    state.act(tx, id, action)
+    http.json_of(200, state.offer(caller, id))
+  })
+}
+
+data Seen is Json { revision: Int }
+data Counteroffer is Json { revision: Int, terms: Terms }
+
+fn sign(caller: SignedIn<Text>, request: Request, id: Str, seen: Seen) -> Response {
+  act(caller, request, id, :sign(seen.revision))
+}
+
+fn counter(caller: SignedIn<Text>, request: Request, id: Str, new: Counteroffer) -> Response {
+  act(caller, request, id, :counter(new.revision, new.terms))
+}
+
+fn reject(caller: SignedIn<Text>, request: Request, id: Str, seen: Seen) -> Response {
+  act(caller, request, id, :reject(seen.revision))
+}
+
+fn withdraw(caller: SignedIn<Text>, request: Request, id: Str) -> Response {
+  act(caller, request, id, :withdraw)
+}

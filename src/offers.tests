@@ -1,0 +1,66 @@
+import server/scenarios { kill, start }
+import ./scene { Market, is_refused, new_market, plain, staff, with_server }
+
+with scenarios
+
+test "an offer is countered, signed by everyone, and kept through a crash" {
+  with_server(() => {
+    Market { listing, ann, bo, cy, .. } = new_market()
+    id = cy.submit(listing, plain(480_000_00)).text_at("id")
+    expect ann.sign(id).int_at("signed_by.size") == 2
+
+    countered = bo.counter(id, 1, plain(500_000_00))
+    expect countered.int_at("revision") == 2 and countered.int_at("net_cents") == 285_000_00
+    expect countered.json_at("signed_by") == json.encode([bo.id])
+    expect is_refused(cy.sign(id, 1), 409, "stale_revision")
+    expect cy.sign(id, 2).text_at("stage") == "open"
+    expect ann.sign(id, 2).text_at("stage") == "primary"
+
+    kill()
+    start([])
+    kept = cy.read(id)
+    expect kept.text_at("stage") == "primary" and kept.int_at("terms.price_cents") == 500_000_00
+    expect not kept.contains("net_cents")
+  })
+}
+
+test "a backup is promoted when the first buyer withdraws" {
+  with_server(() => {
+    market = new_market()
+    first = market.accept(market.cy, plain(500_000_00))
+    second = market.accept(market.di, plain(490_000_00))
+    expect market.di.read(second).int_at("backup_rank") == 1
+    expect market.cy.post(first, "withdraw").text_at("ending") == "withdrawn"
+    expect market.di.read(second).text_at("stage") == "primary"
+    expect is_refused(market.ann.sign(first), 409, "ended")
+  })
+}
+
+test "to anyone but its parties, an offer is like one that doesn't exist, even once it has ended" {
+  with_server(() => {
+    Market { listing, ann, cy, di, .. } = new_market()
+    id = cy.submit(listing, plain(500_000_00)).text_at("id")
+    if each(false, true) {
+      expect ann.client.post("/offers/{id}/reject", `{"revision":1}`).text_at("ending")
+        == "rejected"
+    }
+
+    missing = di.read("nothing")
+    for reply in [di.read(id), di.sign(id), di.post(id, "withdraw"), staff().get("/offers/{id}")] {
+      expect reply.status() == 404 and reply.body == missing.body
+    }
+  })
+}
+
+test "an offer needs a listing and sound terms, and an agent has a quota" {
+  with_server(() => {
+    Market { listing, cy, di, .. } = new_market()
+    expect cy.submit("nothing", plain(100)).status() == 404
+    late = Terms { ..plain(100), sign_by: Moment.epoch() }
+    expect is_refused(cy.submit(listing, late), 400, "deadline_passed")
+
+    for _ in 0..20 { expect cy.submit(listing, plain(100)).status() == 201 }
+    expect is_refused(cy.submit(listing, plain(100)), 409, "offer_quota")
+    expect di.submit(listing, plain(100)).status() == 201
+  })
+}
