@@ -3,8 +3,8 @@ import json { Json }
 import server/http { Created, Reply, Request, Response, SignedIn }
 import server/verbs { Verbs }
 import ./sale { Action }
-import ./state { database }
-import ./terms { Terms }
+import ./state { database, keep_deadlines }
+import ./terms { ConditionKind, Terms }
 import ./view { OfferView }
 
 pub fn add_routes(edit router: http.Router<Text>) {
@@ -14,6 +14,8 @@ pub fn add_routes(edit router: http.Router<Text>) {
   router.write("POST /offers/:id/counter", counter)
   router.write("POST /offers/:id/reject", reject)
   router.write("POST /offers/:id/withdraw", withdraw)
+  router.write("POST /offers/:id/drop-condition", drop_condition)
+  router.background(() => keep_deadlines())
 }
 
 type BuyerName = Text where not it.is_blank() and it.char_count() <= 100
@@ -22,18 +24,19 @@ data NewOffer is Json { buyer: BuyerName, terms: Terms }
 fn submit(caller: SignedIn<Text>, request: Request, id: Str, new: NewOffer) -> Response {
   database.write(request, caller, (state, tx) => {
     offer_id = state.submit(edit tx, id, new.buyer, new.terms)
-    Created(state.offer(caller, offer_id)).respond()
+    Created(state.offer(caller, offer_id, tx.now)).respond()
   })
 }
 
 fn show(caller: SignedIn<Text>, request: Request, id: Str) -> OfferView {
-  database.read(request, state => state.offer(caller, id))
+  now = Clock.now()
+  database.read(request, state => state.offer(caller, id, now))
 }
 
 fn act(caller: SignedIn<Text>, request: Request, id: Str, action: Action) -> Response {
   database.write(request, caller, (state, tx) => {
     state.act(tx, id, action)
-    http.json_of(200, state.offer(caller, id))
+    http.json_of(200, state.offer(caller, id, tx.now))
   })
 }
 
@@ -54,4 +57,10 @@ fn reject(caller: SignedIn<Text>, request: Request, id: Str, seen: Seen) -> Resp
 
 fn withdraw(caller: SignedIn<Text>, request: Request, id: Str) -> Response {
   act(caller, request, id, :withdraw)
+}
+
+data Dropped is Json { kind: ConditionKind }
+
+fn drop_condition(caller: SignedIn<Text>, request: Request, id: Str, dropped: Dropped) -> Response {
+  act(caller, request, id, :drop_condition(dropped.kind))
 }

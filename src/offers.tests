@@ -1,5 +1,6 @@
-import server/scenarios { kill, start }
+import server/scenarios { day, kill, move_clock, start, wait }
 import ./scene { Market, is_refused, new_market, plain, staff, with_server }
+import ./terms { Condition, Conditions }
 
 with scenarios
 
@@ -30,7 +31,7 @@ test "a backup is promoted when the first buyer withdraws" {
     first = market.accept(market.cy, plain(500_000_00))
     second = market.accept(market.di, plain(490_000_00))
     expect market.di.read(second).int_at("backup_rank") == 1
-    expect market.cy.post(first, "withdraw").text_at("ending") == "withdrawn"
+    expect market.cy.post(first, "withdraw").text_at("ending") == "defaulted"
     expect market.di.read(second).text_at("stage") == "primary"
     expect is_refused(market.ann.sign(first), 409, "ended")
   })
@@ -62,5 +63,22 @@ test "an offer needs a listing and sound terms, and an agent has a quota" {
     for _ in 0..20 { expect cy.submit(listing, plain(100)).status() == 201 }
     expect is_refused(cy.submit(listing, plain(100)), 409, "offer_quota")
     expect di.submit(listing, plain(100)).status() == 201
+  })
+}
+
+test "a missed condition promotes the backup, and setting the clock back doesn't undo that" {
+  with_server(() => {
+    market = new_market()
+    conditions: Conditions = [Condition { kind: :inspection, days: 1 }]
+    first = market.accept(market.cy, Terms { ..plain(500_000_00), conditions })
+    second = market.accept(market.di, Terms { ..plain(490_000_00), conditions })
+    move_clock(day)
+    expect market.cy.read(first).text_at("ending") == "condition_not_met"
+
+    wait(5s)
+    move_clock(-12h)
+    expect market.di.read(second).text_at("deal.open_conditions.0.kind") == "inspection"
+    dropped = market.di.client.post("/offers/{second}/drop-condition", `{"kind":"inspection"}`)
+    expect dropped.int_at("deal.open_conditions.size") == 0
   })
 }

@@ -15,5 +15,7 @@ pub table Refusal            | status: u16 | message: error.Sentence {
   not_open                   | 409         | "The offer is no longer being negotiated."
   ended                      | 409         | "The offer has ended."
   no_backup_clause           | 409         | "The home has a primary offer, and these terms don't allow a backup now."
+  not_primary                | 409         | "The offer isn't the primary one."
+  no_such_condition          | 409         | "The deal has no such condition left."
   too_many_offers            | 409         | "The home has too many offers."
 }

@@ -2,20 +2,20 @@
 //
 // Nothing here reads a clock or the store. Callers say who is acting, and when.
 import server/store
+import ./deal { Deal, Ending }
 import ./offer { Offer }
 import ./refusal { Refusal }
-import ./terms { SellerCosts, Terms }
+import ./terms { ConditionKind, SellerCosts, Terms }
 
 pub const max_live_offers = 500
 
-pub type Ending = rejected | withdrawn
 pub data PastOffer { offer: Offer, ending: Ending, at: Moment }
 
 pub type Sale {
   pub readonly owners: List<Text>,
   pub readonly costs: SellerCosts,
   pub readonly open: List<Offer> = [],
-  pub readonly primary: Offer? = none,
+  pub readonly primary: Deal? = none,
   pub readonly backups: List<Offer> = [],   // in rank order, which is the order of acceptance
   pub readonly past: List<PastOffer> = [],  // only those that `take_past` hasn't taken yet
 }
@@ -24,11 +24,13 @@ pub Sale is store.Row
 
 pub fn Sale.new(take owners: List<Text>, costs: SellerCosts) -> Sale { Sale { owners, costs } }
 
-pub type Standing = open | primary | backup(rank: Int) | past(Ending, Moment)
+pub type Standing = open | primary(Deal) | backup(rank: Int) | past(Ending, Moment)
 pub data Placed { offer: Offer, standing: Standing }
 
 pub fn Sale.find(self, id: Str) -> Placed? {
-  if @primary is some(offer) and offer.id == id { return Placed { offer, standing: :primary } }
+  if @primary is some(deal) and deal.offer.id == id {
+    return Placed { offer: deal.offer, standing: :primary(deal) }
+  }
 
   if @backups.find_where(offer => offer.id == id) is some(at) {
     return Placed { offer: @backups[at], standing: :backup(at + 1) }
@@ -48,6 +50,7 @@ pub fn Sale.take_past(edit self) -> List<PastOffer> { replace(edit @past, []) }
 
 // `id` has to be new.
 pub fn Sale.submit(edit self, now: Moment, id: Str, agent: Str, buyer: Str, take terms: Terms) {
+  @advance(now)
   if @owners.has(agent) { fail Refusal.own_home }
   if @open.size + @backups.size >= max_live_offers { fail Refusal.too_many_offers }
   if terms.flaw(now) is some(flaw) { fail flaw }
@@ -59,9 +62,11 @@ pub type Action =
   | counter(revision: Int, terms: Terms)
   | reject(revision: Int)
   | withdraw
+  | drop_condition(ConditionKind)
 
 // Everything that a member does to an existing offer comes through here.
 pub fn Sale.act(edit self, now: Moment, member: Str, id: Str, action: Action) {
+  @advance(now)
   Placed { offer, standing } = @find(id) else fail Refusal.no_such_offer
   (is_agent, is_owner) = (member == offer.agent, @owners.has(member))
   if not is_agent and not is_owner { fail Refusal.no_such_offer }
@@ -79,7 +84,16 @@ pub fn Sale.act(edit self, now: Moment, member: Str, id: Str, action: Action) {
       if not is_agent { fail Refusal.agent_only }
       @withdraw(now, id)
     }
+    :drop_condition(kind) => {
+      if not is_agent { fail Refusal.agent_only }
+      @primary_deal(id).drop_condition(kind)
+    }
   }
+}
+
+fn Sale.primary_deal(self, id: Str) -> edit Deal fails Refusal {
+  if edit @primary is some(deal) and deal.offer.id == id { return deal }
+  fail Refusal.not_primary
 }
 
 // ## Negotiating
@@ -99,7 +113,7 @@ fn Sale.sign(edit self, now: Moment, signer: Str, id: Str, revision: Int) {
   }
 
   if @primary is none {
-    @primary = offer
+    @primary = Deal(offer, now)
   } else {
     if not offer.can_be_backup(now) { fail Refusal.no_backup_clause }
     @backups.push(offer)
@@ -123,7 +137,9 @@ fn Sale.reject(edit self, now: Moment, id: Str, revision: Int) {
 // ## When a deal fails
 
 fn Sale.withdraw(edit self, now: Moment, id: Str) {
-  if @primary?.id == id { return @end_primary(:withdrawn, now) }
+  if @primary is some(deal) and deal.offer.id == id {
+    return @end_primary(if deal.conditions.is_empty() { :defaulted } else { :withdrawn }, now)
+  }
 
   offer = if @backups.find_where(backup => backup.id == id) is some(at) {
     @backups.remove(at)
@@ -134,8 +150,45 @@ fn Sale.withdraw(edit self, now: Moment, id: Str) {
   @past.push(PastOffer { offer, ending: :withdrawn, at: now })
 }
 
-fn Sale.end_primary(edit self, ending: Ending, now: Moment) {
-  offer = @primary.take() else panic("there's a primary offer to end")
-  @past.push(PastOffer { offer, ending, at: now })
-  if not @backups.is_empty() { @primary = @backups.remove(0) }
+fn Sale.end_primary(edit self, ending: Ending, at: Moment) {
+  @expire_backups(at)
+  deal = @primary else panic("there's a primary offer to end")
+  @past.push(PastOffer { offer: deal.offer, ending, at })
+  @primary = if @backups.is_empty() { none } else { Deal(@backups.remove(0), at) }
+}
+
+// ## Deadlines
+
+// Applies every deadline up to and including `now`. Each takes effect at its own time, so who gets
+// the home doesn't depend on how late this is called.
+pub fn Sale.advance(edit self, now: Moment) {
+  while @primary?.failure() is some(failure) and failure.at <= now {
+    @end_primary(failure.ending, failure.at)
+  }
+
+  @expire_backups(now)
+  for offer in @open {
+    at = offer.terms.sign_by
+    if at <= now { @past.push(PastOffer { offer, ending: :expired, at }) }
+  }
+
+  @open.retain(offer => now < offer.terms.sign_by)
+}
+
+fn Sale.expire_backups(edit self, now: Moment) {
+  for offer in @backups {
+    if offer.terms.backup_until is some(at) and at <= now {
+      @past.push(PastOffer { offer, ending: :expired, at })
+    }
+  }
+
+  @backups.retain(offer => offer.can_be_backup(now))
+}
+
+// The first time at which `advance` has something to do.
+pub fn Sale.next_deadline(self) -> Moment? {
+  var deadlines = @open.map(offer => offer.terms.sign_by)
+  deadlines.append(@backups.filter_map(offer => offer.terms.backup_until))
+  if @primary?.failure() is some(failure) { deadlines.push(failure.at) }
+  deadlines.min()
 }

@@ -6,7 +6,7 @@ test "an offer is accepted only when every owner has signed" {
   for _ in 0..2 { sale.act(day(1), "ann", "cy", :sign(1)) }
   expect standing(sale, "cy") is :open
   sale.act(day(1), "bo", "cy", :sign(1))
-  expect standing(sale, "cy") is :primary
+  expect standing(sale, "cy") is :primary(_)
 }
 
 test "a counteroffer voids every signature, even if its terms are the same" {
@@ -24,7 +24,7 @@ test "a counteroffer voids every signature, even if its terms are the same" {
   sale.act(day(1), first, "cy", :sign(2))
   expect standing(sale, "cy") is :open
   sale.act(day(1), last, "cy", :sign(2))
-  expect standing(sale, "cy") is :primary
+  expect standing(sale, "cy") is :primary(_)
 }
 
 test "accepted terms can't be countered or rejected" {
@@ -54,8 +54,8 @@ test "backups are promoted in the order that they were accepted, whatever they o
 
   sale.act(day(1), "di", "di", :withdraw)
   sale.act(day(2), "cy", "cy", :withdraw)
-  expect standing(sale, "cy") == :past(:withdrawn, day(2))
-  expect standing(sale, "ed") is :primary
+  expect standing(sale, "cy") == :past(:defaulted, day(2))
+  expect standing(sale, "ed") is :primary(_)
   expect standing(sale, "flo") == :backup(1)
 }
 

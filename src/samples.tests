@@ -1,7 +1,7 @@
 // Values that the tests of a sale's rules share.
 import ./money { Price }
 import ./sale { Sale, Standing }
-import ./terms { SellerCosts, Terms }
+import ./terms { Condition, Days, SellerCosts, Terms }
 
 pub fn day(number: Int) -> Moment { Moment.epoch() + 24h * number }
 
@@ -29,4 +29,8 @@ pub fn accept(edit sale: Sale, agent: Str, terms: Terms, now: Moment = day(0)) {
 
 pub fn standing(sale: Sale, id: Str) -> Standing {
   sale.find(id)?.standing else panic("no such offer")
+}
+
+pub fn inspected(terms: Terms, days: Days) -> Terms {
+  Terms { ..terms, conditions: [Condition { kind: :inspection, days }] }
 }

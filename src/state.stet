@@ -3,6 +3,7 @@ part access
 
 import error
 import server/http { SignedIn }
+import server/jobs
 import server/saved_state { Tx }
 import server/store
 import ./money { Price }
@@ -30,12 +31,13 @@ fn parcel_key(parcel: Str) -> List<u8> {
 pub data Home { parcel: Parcel, address: Address, asking_cents: Price }
 
 data Listing { home: Home, sale: Sale }
-data ListingIndexes { parcel: store.Index<Text> }
+data ListingIndexes { parcel: store.Index<Text>, deadline: store.Due }
 
 ListingIndexes is store.Indexes<Text, Listing> {
   fn add_keys(edit self, _id: Text, listing: Listing) {
     // With two listings, one home could have two primary offers.
     @parcel.add_unique(parcel_key(listing.home.parcel).utf8_lossy())
+    @deadline.add(listing.sale.next_deadline())
   }
 }
 
@@ -110,6 +112,15 @@ pub fn State.act(edit self, tx: Tx, id: Str, action: Action) {
   }
 
   @change_sale(filed.listing, sale => sale.act(tx.now, tx.user_id, id, action))
+}
+
+// Saves what each deadline does as it passes, so that it stands even if the clock is set back.
+pub fn keep_deadlines() {
+  jobs.when_due(database, state => state.listings.times(it => it.deadline), pass_deadline)
+}
+
+fn pass_deadline(edit state: State, edit tx: Tx, listing_id: Str) {
+  state.change_sale(listing_id, sale => sale.advance(tx.now))
 }
 
 fn State.change_sale(edit self, listing_id: Str, change: fn(edit Sale) fails Refusal) {
