@@ -2,15 +2,24 @@
 import server/store
 import ./offer { Offer }
 import ./refusal { Refusal }
-import ./terms { Condition, ConditionKind }
+import ./terms { Condition, ConditionKind, KickOut }
 
 // Why an offer is over. `defaulted` is a withdrawal by a primary buyer who had no condition left.
-pub type Ending = rejected | expired | withdrawn | defaulted | condition_not_met
+pub type Ending = rejected | expired | withdrawn | defaulted | condition_not_met | kicked_out
+
+// The buyer has to drop the kick-out clause's condition before `due`. `backup` is the stronger
+// offer's id.
+pub data Notice { backup: Text, due: Moment }
+
+// A step that no owner can take alone.
+pub type Motion = give_notice(backup: Text)
 
 pub type Deal {
   pub readonly offer: Offer,
   pub readonly since: Moment,
   pub readonly conditions: List<Condition>,  // those that the buyer hasn't dropped
+  pub readonly notice: Notice? = none,
+  pub readonly consents: Map<Text, Motion> = Map(),  // each member's latest, by their id
 }
 
 pub Deal is store.Row
@@ -29,11 +38,36 @@ pub data Failure { at: Moment, ending: Ending }
 
 // When and how the deal will fail if nobody acts.
 pub fn Deal.failure(self) -> Failure? {
-  @conditions.min_by(it => it.days).map(it => Failure { at: @due(it), ending: :condition_not_met })
+  due = @due(try @conditions.min_by(it => it.days))
+  if @notice is some(notice) and notice.due < due {
+    return Failure { at: notice.due, ending: :kicked_out }
+  }
+
+  Failure { at: due, ending: :condition_not_met }
 }
 
 // The buyer drops a condition when it has been met, or when they'll go ahead without it.
 pub fn Deal.drop_condition(edit self, kind: ConditionKind) {
   if not @has_condition(kind) { fail Refusal.no_such_condition }
   @conditions.retain(it => it.kind != kind)
+  if @kick_out() is none { @notice = none }
+}
+
+// Returns the kick-out clause, for as long as its condition is left.
+pub fn Deal.kick_out(self) -> KickOut? {
+  clause = try @offer.terms.kick_out
+  if @has_condition(clause.condition) { clause } else { none }
+}
+
+pub fn Deal.has_consent(self, members: [Text], motion: Motion) -> Bool {
+  members.all(member => @consents.get(member) == motion)
+}
+
+pub fn Deal.consent(edit self, member: Str, take motion: Motion) { @consents[member] = motion }
+
+pub fn Deal.serve(edit self, take notice: Notice) { @notice = notice }
+
+// A notice stands only while the backup behind it does.
+pub fn Deal.lift_notice_from(edit self, backup: Str) {
+  if @notice?.backup == backup { @notice = none }
 }

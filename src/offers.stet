@@ -15,6 +15,7 @@ pub fn add_routes(edit router: http.Router<Text>) {
   router.write("POST /offers/:id/reject", reject)
   router.write("POST /offers/:id/withdraw", withdraw)
   router.write("POST /offers/:id/drop-condition", drop_condition)
+  router.write("POST /offers/:id/notice", give_notice)
   router.background(() => keep_deadlines())
 }
 
@@ -63,4 +64,10 @@ data Dropped is Json { kind: ConditionKind }
 
 fn drop_condition(caller: SignedIn<Text>, request: Request, id: Str, dropped: Dropped) -> Response {
   act(caller, request, id, :drop_condition(dropped.kind))
+}
+
+data Grounds is Json { backup: Text }
+
+fn give_notice(caller: SignedIn<Text>, request: Request, id: Str, grounds: Grounds) -> Response {
+  act(caller, request, id, :give_notice(grounds.backup))
 }

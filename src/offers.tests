@@ -1,5 +1,5 @@
 import server/scenarios { day, kill, move_clock, start, wait }
-import ./scene { Market, is_refused, new_market, plain, staff, with_server }
+import ./scene { Market, is_refused, new_market, plain, staff, with_kick_out, with_server }
 import ./terms { Condition, Conditions }
 
 with scenarios
@@ -80,5 +80,24 @@ test "a missed condition promotes the backup, and setting the clock back doesn't
     expect market.di.read(second).text_at("deal.open_conditions.0.kind") == "inspection"
     dropped = market.di.client.post("/offers/{second}/drop-condition", `{"kind":"inspection"}`)
     expect dropped.int_at("deal.open_conditions.size") == 0
+  })
+}
+
+test "a buyer on notice is told only when it runs out, and is then replaced" {
+  with_server(() => {
+    market = new_market()
+    first = market.accept(market.cy, with_kick_out(plain(500_000_00)))
+    second = market.accept(market.di, plain(512_345_67))
+    expect market.ann.give_notice(first, second).text_at("notice_requests.0.backup") == second
+    expect not market.cy.read(first).contains("notice")
+
+    due = market.bo.give_notice(first, second).text_at("deal.notice_due")
+    told = market.cy.read(first)
+    expect told.text_at("deal.notice_due") == due
+    expect not told.contains(second) and not told.contains("51234567")
+
+    move_clock(72h)
+    expect market.cy.read(first).text_at("ending") == "kicked_out"
+    expect market.di.read(second).text_at("deal.since") == due
   })
 }

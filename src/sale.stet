@@ -2,7 +2,7 @@
 //
 // Nothing here reads a clock or the store. Callers say who is acting, and when.
 import server/store
-import ./deal { Deal, Ending }
+import ./deal { Deal, Ending, Notice }
 import ./offer { Offer }
 import ./refusal { Refusal }
 import ./terms { ConditionKind, SellerCosts, Terms }
@@ -63,6 +63,7 @@ pub type Action =
   | reject(revision: Int)
   | withdraw
   | drop_condition(ConditionKind)
+  | give_notice(backup: Text)
 
 // Everything that a member does to an existing offer comes through here.
 pub fn Sale.act(edit self, now: Moment, member: Str, id: Str, action: Action) {
@@ -87,6 +88,10 @@ pub fn Sale.act(edit self, now: Moment, member: Str, id: Str, action: Action) {
     :drop_condition(kind) => {
       if not is_agent { fail Refusal.agent_only }
       @primary_deal(id).drop_condition(kind)
+    }
+    :give_notice(backup) => {
+      if not is_owner { fail Refusal.owners_only }
+      @give_notice(now, member, id, backup)
     }
   }
 }
@@ -134,6 +139,34 @@ fn Sale.reject(edit self, now: Moment, id: Str, revision: Int) {
   @past.push(PastOffer { offer: @open.remove(at), ending: :rejected, at: now })
 }
 
+// ## Kicking out
+
+// The last owner's consent serves the notice.
+fn Sale.give_notice(edit self, now: Moment, owner: Str, id: Str, backup: Str) {
+  notice = @notice_for(now, id, backup)
+  edit deal = @primary else panic("notice_for has just found it")
+  deal.consent(owner, :give_notice(backup))
+  if deal.has_consent(@owners, :give_notice(backup)) { deal.serve(notice) }
+}
+
+// The backup has to be the one that would get the home, or the sellers could lose a buyer for a
+// worse offer or none.
+fn Sale.notice_for(self, now: Moment, id: Str, backup: Str) -> Notice {
+  deal = @primary_deal(id)
+  clause = deal.kick_out() else fail Refusal.no_kick_out_clause
+  if deal.notice is not none { fail Refusal.notice_running }
+
+  next = @backups.first() else fail Refusal.not_next_in_line
+  if next.id != backup { fail Refusal.not_next_in_line }
+  if next.terms.net_cents(@costs) <= deal.offer.terms.net_cents(@costs) {
+    fail Refusal.not_stronger
+  }
+
+  due = now + 1h * clause.hours
+  if not next.can_be_backup(due) { fail Refusal.backup_lapses_first }
+  Notice { backup, due }
+}
+
 // ## When a deal fails
 
 fn Sale.withdraw(edit self, now: Moment, id: Str) {
@@ -147,6 +180,7 @@ fn Sale.withdraw(edit self, now: Moment, id: Str) {
     @open.remove(@open_position(id))
   }
 
+  if edit @primary is some(deal) { deal.lift_notice_from(id) }
   @past.push(PastOffer { offer, ending: :withdrawn, at: now })
 }
 

@@ -3,7 +3,7 @@ import json
 import server/scenarios { Reply, TestClient, anonymous, as_user }
 import ./main
 import ./money { Price }
-import ./terms { SellerCosts, Terms }
+import ./terms { Condition, KickOut, SellerCosts, Terms }
 
 pub fn with_server(scene: fn()) {
   scenarios.run(main.main, settings: ["STAFF_NAME=site", "STAFF_PASSWORD=site password"], scene)
@@ -75,4 +75,17 @@ pub fn Market.accept(self, agent: Person, terms: Terms) -> Text {
   id = agent.submit(@listing, terms).text_at("id")
   for owner in [@ann, @bo] { expect owner.sign(id).status() == 200 }
   id
+}
+
+// An offer from a buyer who has a house to sell, and may be given 72 hours' notice.
+pub fn with_kick_out(terms: Terms) -> Terms {
+  Terms {
+    ..terms,
+    conditions: [Condition { kind: :home_sale, days: 45 }],
+    kick_out: KickOut { condition: :home_sale, hours: 72 },
+  }
+}
+
+pub fn Person.give_notice(self, id: Str, backup: Str) -> Reply {
+  @client.post("/offers/{id}/notice", json.object().put("backup", backup).finish())
 }

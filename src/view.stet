@@ -7,7 +7,10 @@ import ./terms { ConditionKind, SellerCosts, Terms }
 pub type Stage = open | primary | backup | ended
 
 pub data OpenCondition { kind: ConditionKind, due: Moment }
-pub data DealView { since: Moment, open_conditions: List<OpenCondition> }
+pub data DealView { since: Moment, open_conditions: List<OpenCondition>, notice_due: Moment? }
+
+// An owner who has asked for a notice, and the backup that they named.
+pub data NoticeRequest { owner: Text, backup: Text }
 
 pub data OfferView is Json {
   id: Text,
@@ -22,7 +25,10 @@ pub data OfferView is Json {
   backup_rank: Int? = none,
   ending: Ending? = none,
   ended_at: Moment? = none,
-  net_cents: Int? = none,  // for owners only
+
+  // Only owners get these.
+  net_cents: Int? = none,
+  notice_requests: List<NoticeRequest>? = none,
 }
 
 pub fn for_agent(listing: Str, placed: Placed) -> OfferView {
@@ -47,12 +53,21 @@ pub fn for_agent(listing: Str, placed: Placed) -> OfferView {
 }
 
 pub fn for_owner(listing: Str, placed: Placed, costs: SellerCosts) -> OfferView {
-  OfferView { ..for_agent(listing, placed), net_cents: placed.offer.terms.net_cents(costs) }
+  var shown = for_agent(listing, placed)
+  shown.net_cents = placed.offer.terms.net_cents(costs)
+  if placed.standing is :primary(deal) {
+    shown.notice_requests = deal.consents.filter_map((owner, motion) => {
+      if motion is :give_notice(backup) { NoticeRequest { owner, backup } } else { none }
+    })
+  }
+
+  shown
 }
 
 fn deal_view(deal: Deal) -> DealView {
   DealView {
     since: deal.since,
     open_conditions: deal.conditions.map(it => OpenCondition { kind: it.kind, due: deal.due(it) }),
+    notice_due: deal.notice?.due,
   }
 }
