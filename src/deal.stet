@@ -5,14 +5,24 @@ import ./refusal { Refusal }
 import ./terms { Condition, ConditionKind, KickOut }
 
 // Why an offer is over. `defaulted` is a withdrawal by a primary buyer who had no condition left.
-pub type Ending = rejected | expired | withdrawn | defaulted | condition_not_met | kicked_out
+pub type Ending =
+  | rejected
+  | expired
+  | withdrawn
+  | defaulted
+  | condition_not_met
+  | kicked_out
+  | canceled
+  | closed
+  | sold_to_another
+  | delisted
 
 // The buyer has to drop the kick-out clause's condition before `due`. `backup` is the stronger
 // offer's id.
 pub data Notice { backup: Text, due: Moment }
 
-// A step that no owner can take alone.
-pub type Motion = give_notice(backup: Text)
+// A step that nobody can take alone.
+pub type Motion = give_notice(backup: Text) | cancel | close
 
 pub type Deal {
   pub readonly offer: Offer,
@@ -29,6 +39,8 @@ pub fn Deal.new(take offer: Offer, since: Moment) -> Deal {
 }
 
 pub fn Deal.due(self, condition: Condition) -> Moment { @since + 24h * condition.days }
+
+pub fn Deal.closing_due(self) -> Moment { @since + 24h * @offer.terms.closing_days }
 
 pub fn Deal.has_condition(self, kind: ConditionKind) -> Bool {
   @conditions.any(it => it.kind == kind)
@@ -61,6 +73,10 @@ pub fn Deal.kick_out(self) -> KickOut? {
 
 pub fn Deal.has_consent(self, members: [Text], motion: Motion) -> Bool {
   members.all(member => @consents.get(member) == motion)
+}
+
+pub fn Deal.consenting(self, motion: Motion) -> List<Text> {
+  @consents.keys().filter(member => @consents.get(member) == motion)
 }
 
 pub fn Deal.consent(edit self, member: Str, take motion: Motion) { @consents[member] = motion }

@@ -50,3 +50,40 @@ test "a backup's conditions run from its promotion, even if nobody was looking" 
   expect standing(sale, "di") == :past(:condition_not_met, day(14))
   expect standing(sale, "ed") is :primary(_) and sale.next_deadline() == day(21)
 }
+
+test "a deal closes once it has no conditions and every party confirms, which ends other offers" {
+  var sale = new_sale()
+  accept(edit sale, "cy", inspected(cash(100), 7))
+  accept(edit sale, "di", backup(100))
+  submit(edit sale, "ed", cash(100))
+  expect sale.act(day(1), "cy", "cy", :close) fails Refusal.conditions_left
+  expect sale.act(day(1), "di", "di", :close) fails Refusal.not_primary
+  sale.act(day(1), "cy", "cy", :drop_condition(:inspection))
+
+  for party in each(["ann", "bo", "cy"], ["cy", "bo", "ann"]) {
+    expect sale.outcome is none
+    sale.act(day(2), party, "cy", :close)
+  }
+
+  expect sale.outcome == :sold and standing(sale, "cy") == :past(:closed, day(2))
+  expect standing(sale, each("di", "ed")) == :past(:sold_to_another, day(2))
+  expect submit(edit sale, "flo", cash(100), day(3)) fails Refusal.not_for_sale
+}
+
+test "the owners together may cancel a deal that's late to close" {
+  var sale = new_sale()
+  accept(edit sale, "cy", cash(100))
+  accept(edit sale, "di", backup(100))
+  expect sale.act(day(60) - 1ms, "ann", "cy", :cancel) fails Refusal.not_overdue
+  expect sale.act(day(60), "cy", "cy", :cancel) fails Refusal.owners_only
+
+  // Ann changes her mind, so Bo is alone.
+  sale.act(day(60), "ann", "cy", :cancel)
+  sale.act(day(61), "ann", "cy", :close)
+  sale.act(day(62), "bo", "cy", :cancel)
+  expect standing(sale, "cy") is :primary(_)
+
+  sale.act(day(63), "ann", "cy", :cancel)
+  expect standing(sale, "cy") == :past(:canceled, day(63))
+  expect standing(sale, "di") is :primary(deal) and deal.consents.is_empty()
+}

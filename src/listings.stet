@@ -7,7 +7,10 @@ import ./money { Price }
 import ./state { Address, Home, Parcel, database }
 import ./terms { SellerCosts }
 
-pub fn add_routes(edit router: http.Router<Text>) { router.write("POST /listings", create) }
+pub fn add_routes(edit router: http.Router<Text>) {
+  router.write("POST /listings", create)
+  router.write("POST /listings/:id/delist", delist)
+}
 
 type OwnerIds = List<Text>
   where 1 <= it.size <= 20 and Set.of(it).size == it.size, "must be 1 to 20 different members' ids"
@@ -30,5 +33,12 @@ fn create(caller: Staff<Text>, request: Request, new: NewListing) -> Response {
 
     home = Home { parcel: new.parcel, address: new.address, asking_cents: new.asking_cents }
     Created(Listed { id: state.list_home(edit tx, home, new.owners, new.costs) }).respond()
+  })
+}
+
+fn delist(caller: Staff<Text>, request: Request, id: Str) -> Response {
+  database.write(request, caller, (state, tx) => {
+    state.delist(tx, id)
+    http.empty(204)
   })
 }

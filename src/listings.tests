@@ -1,5 +1,5 @@
 import server/scenarios { anonymous, kill, start }
-import ./scene { is_refused, listing_body, sign_up, staff, with_server }
+import ./scene { is_refused, listing_body, new_market, plain, sign_up, staff, with_server }
 
 with scenarios
 
@@ -31,5 +31,22 @@ test "a parcel is listed once, however it's written, and even after a crash" {
     again = site.post("/listings", listing_body("12345A", [ann.id]))
     expect is_refused(again, 409, "already_listed")
     expect site.post("/listings", listing_body("--", [ann.id])).status() == 400
+  })
+}
+
+test "a home can be delisted unless it's under contract, and can then be listed again" {
+  with_server(() => {
+    market = new_market()
+    (site, path) = (staff(), "/listings/{market.listing}/delist")
+    accepted = market.accept(market.cy, plain(500_000_00))
+    open = market.di.submit(market.listing, plain(490_000_00)).text_at("id")
+    expect is_refused(site.post(path, ""), 409, "under_contract")
+
+    expect market.cy.post(accepted, "withdraw").status() == 200
+    expect market.ann.client.post(path, "").status() == 403
+    expect site.post(path, "").status() == 204
+    expect market.di.read(open).text_at("ending") == "delisted"
+    expect is_refused(market.di.submit(market.listing, plain(100)), 409, "not_for_sale")
+    expect site.post("/listings", listing_body("12-345", [market.ann.id])).status() == 201
   })
 }

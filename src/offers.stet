@@ -16,6 +16,8 @@ pub fn add_routes(edit router: http.Router<Text>) {
   router.write("POST /offers/:id/withdraw", withdraw)
   router.write("POST /offers/:id/drop-condition", drop_condition)
   router.write("POST /offers/:id/notice", give_notice)
+  router.write("POST /offers/:id/cancel", cancel)
+  router.write("POST /offers/:id/close", close)
   router.background(() => keep_deadlines())
 }
 
@@ -70,4 +72,12 @@ data Grounds is Json { backup: Text }
 
 fn give_notice(caller: SignedIn<Text>, request: Request, id: Str, grounds: Grounds) -> Response {
   act(caller, request, id, :give_notice(grounds.backup))
+}
+
+fn cancel(caller: SignedIn<Text>, request: Request, id: Str) -> Response {
+  act(caller, request, id, :cancel)
+}
+
+fn close(caller: SignedIn<Text>, request: Request, id: Str) -> Response {
+  act(caller, request, id, :close)
 }

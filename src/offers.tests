@@ -101,3 +101,18 @@ test "a buyer on notice is told only when it runs out, and is then replaced" {
     expect market.di.read(second).text_at("deal.since") == due
   })
 }
+
+test "a late deal is canceled, and its backup closes" {
+  with_server(() => {
+    market = new_market()
+    first = market.accept(market.cy, Terms { ..plain(500_000_00), closing_days: 1 })
+    second = market.accept(market.di, plain(490_000_00))
+    move_clock(day)
+    expect market.ann.post(first, "cancel").text_at("cancel_requests.0") == market.ann.id
+    expect market.bo.post(first, "cancel").text_at("ending") == "canceled"
+
+    for owner in [market.ann, market.bo] { expect owner.post(second, "close").status() == 200 }
+    expect market.di.read(second).int_at("deal.closing_confirmed_by.size") == 2
+    expect market.di.post(second, "close").text_at("ending") == "closed"
+  })
+}

@@ -22,5 +22,9 @@ pub table Refusal            | status: u16 | message: error.Sentence {
   not_next_in_line           | 409         | "Only the backup that's next in line can support a notice."
   not_stronger               | 409         | "The backup doesn't net the sellers more than the primary offer."
   backup_lapses_first        | 409         | "The backup would lapse before the notice ran out."
+  conditions_left            | 409         | "The buyer still has conditions."
+  not_overdue                | 409         | "The closing date hasn't come."
+  not_for_sale               | 409         | "The home is no longer for sale."
+  under_contract             | 409         | "The home has an accepted offer."
   too_many_offers            | 409         | "The home has too many offers."
 }

@@ -2,7 +2,7 @@
 //
 // Nothing here reads a clock or the store. Callers say who is acting, and when.
 import server/store
-import ./deal { Deal, Ending, Notice }
+import ./deal { Deal, Ending, Motion, Notice }
 import ./offer { Offer }
 import ./refusal { Refusal }
 import ./terms { ConditionKind, SellerCosts, Terms }
@@ -11,6 +11,8 @@ pub const max_live_offers = 500
 
 pub data PastOffer { offer: Offer, ending: Ending, at: Moment }
 
+pub type Outcome = sold | delisted
+
 pub type Sale {
   pub readonly owners: List<Text>,
   pub readonly costs: SellerCosts,
@@ -18,6 +20,7 @@ pub type Sale {
   pub readonly primary: Deal? = none,
   pub readonly backups: List<Offer> = [],   // in rank order, which is the order of acceptance
   pub readonly past: List<PastOffer> = [],  // only those that `take_past` hasn't taken yet
+  pub readonly outcome: Outcome? = none,
 }
 
 pub Sale is store.Row
@@ -51,6 +54,7 @@ pub fn Sale.take_past(edit self) -> List<PastOffer> { replace(edit @past, []) }
 // `id` has to be new.
 pub fn Sale.submit(edit self, now: Moment, id: Str, agent: Str, buyer: Str, take terms: Terms) {
   @advance(now)
+  if @outcome is not none { fail Refusal.not_for_sale }
   if @owners.has(agent) { fail Refusal.own_home }
   if @open.size + @backups.size >= max_live_offers { fail Refusal.too_many_offers }
   if terms.flaw(now) is some(flaw) { fail flaw }
@@ -64,6 +68,8 @@ pub type Action =
   | withdraw
   | drop_condition(ConditionKind)
   | give_notice(backup: Text)
+  | cancel
+  | close
 
 // Everything that a member does to an existing offer comes through here.
 pub fn Sale.act(edit self, now: Moment, member: Str, id: Str, action: Action) {
@@ -93,12 +99,24 @@ pub fn Sale.act(edit self, now: Moment, member: Str, id: Str, action: Action) {
       if not is_owner { fail Refusal.owners_only }
       @give_notice(now, member, id, backup)
     }
+    :cancel => {
+      if not is_owner { fail Refusal.owners_only }
+      @cancel(now, member, id)
+    }
+    :close => @close(now, member, id)
   }
 }
 
 fn Sale.primary_deal(self, id: Str) -> edit Deal fails Refusal {
   if edit @primary is some(deal) and deal.offer.id == id { return deal }
   fail Refusal.not_primary
+}
+
+// Records a member's consent, and returns whether everyone who's needed has now given theirs.
+fn Sale.agree(edit self, member: Str, motion: Motion, needed: [Text]) -> Bool {
+  edit deal = @primary else panic("a motion is about the primary offer")
+  deal.consent(member, motion)
+  deal.has_consent(needed, motion)
 }
 
 // ## Negotiating
@@ -144,9 +162,7 @@ fn Sale.reject(edit self, now: Moment, id: Str, revision: Int) {
 // The last owner's consent serves the notice.
 fn Sale.give_notice(edit self, now: Moment, owner: Str, id: Str, backup: Str) {
   notice = @notice_for(now, id, backup)
-  edit deal = @primary else panic("notice_for has just found it")
-  deal.consent(owner, :give_notice(backup))
-  if deal.has_consent(@owners, :give_notice(backup)) { deal.serve(notice) }
+  if @agree(owner, :give_notice(backup), needed: @owners) { @primary_deal(id).serve(notice) }
 }
 
 // The backup has to be the one that would get the home, or the sellers could lose a buyer for a
@@ -184,11 +200,44 @@ fn Sale.withdraw(edit self, now: Moment, id: Str) {
   @past.push(PastOffer { offer, ending: :withdrawn, at: now })
 }
 
+// A late closing doesn't end the deal by itself, since it may only not have been recorded yet.
+fn Sale.cancel(edit self, now: Moment, owner: Str, id: Str) {
+  if now < @primary_deal(id).closing_due() { fail Refusal.not_overdue }
+  if @agree(owner, :cancel, needed: @owners) { @end_primary(:canceled, now) }
+}
+
 fn Sale.end_primary(edit self, ending: Ending, at: Moment) {
   @expire_backups(at)
   deal = @primary else panic("there's a primary offer to end")
   @past.push(PastOffer { offer: deal.offer, ending, at })
   @primary = if @backups.is_empty() { none } else { Deal(@backups.remove(0), at) }
+}
+
+// ## When the sale is over
+
+// The home is sold once the agent and every owner have confirmed the closing.
+fn Sale.close(edit self, now: Moment, party: Str, id: Str) {
+  deal = @primary_deal(id)
+  if not deal.conditions.is_empty() { fail Refusal.conditions_left }
+  if not @agree(party, :close, needed: @owners + [deal.offer.agent]) { return }
+
+  @past.push(PastOffer { offer: deal.offer, ending: :closed, at: now })
+  @finish(:sold, others: :sold_to_another, at: now)
+}
+
+pub fn Sale.delist(edit self, now: Moment) {
+  @advance(now)
+  if @outcome is not none { fail Refusal.not_for_sale }
+  if @primary is not none { fail Refusal.under_contract }
+  @finish(:delisted, others: :delisted, at: now)
+}
+
+fn Sale.finish(edit self, outcome: Outcome, others: Ending, at: Moment) {
+  for offer in @backups + @open { @past.push(PastOffer { offer, ending: others, at }) }
+  @open = []
+  @backups = []
+  @primary = none
+  @outcome = outcome
 }
 
 // ## Deadlines

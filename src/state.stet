@@ -36,7 +36,10 @@ data ListingIndexes { parcel: store.Index<Text>, deadline: store.Due }
 ListingIndexes is store.Indexes<Text, Listing> {
   fn add_keys(edit self, _id: Text, listing: Listing) {
     // With two listings, one home could have two primary offers.
-    @parcel.add_unique(parcel_key(listing.home.parcel).utf8_lossy())
+    if listing.sale.outcome is none {
+      @parcel.add_unique(parcel_key(listing.home.parcel).utf8_lossy())
+    }
+
     @deadline.add(listing.sale.next_deadline())
   }
 }
@@ -89,6 +92,10 @@ pub fn State.list_home(
 
   @listings.insert(id, listing)
   id
+}
+
+pub fn State.delist(edit self, tx: Tx, listing_id: Str) {
+  @change_sale(listing_id, sale => sale.delist(tx.now))
 }
 
 // Returns the new offer's id.

@@ -7,7 +7,14 @@ import ./terms { ConditionKind, SellerCosts, Terms }
 pub type Stage = open | primary | backup | ended
 
 pub data OpenCondition { kind: ConditionKind, due: Moment }
-pub data DealView { since: Moment, open_conditions: List<OpenCondition>, notice_due: Moment? }
+
+pub data DealView {
+  since: Moment,
+  open_conditions: List<OpenCondition>,
+  notice_due: Moment?,
+  closing_due: Moment,
+  closing_confirmed_by: List<Text>,
+}
 
 // An owner who has asked for a notice, and the backup that they named.
 pub data NoticeRequest { owner: Text, backup: Text }
@@ -29,6 +36,7 @@ pub data OfferView is Json {
   // Only owners get these.
   net_cents: Int? = none,
   notice_requests: List<NoticeRequest>? = none,
+  cancel_requests: List<Text>? = none,
 }
 
 pub fn for_agent(listing: Str, placed: Placed) -> OfferView {
@@ -56,6 +64,7 @@ pub fn for_owner(listing: Str, placed: Placed, costs: SellerCosts) -> OfferView 
   var shown = for_agent(listing, placed)
   shown.net_cents = placed.offer.terms.net_cents(costs)
   if placed.standing is :primary(deal) {
+    shown.cancel_requests = deal.consenting(:cancel)
     shown.notice_requests = deal.consents.filter_map((owner, motion) => {
       if motion is :give_notice(backup) { NoticeRequest { owner, backup } } else { none }
     })
@@ -69,5 +78,7 @@ fn deal_view(deal: Deal) -> DealView {
     since: deal.since,
     open_conditions: deal.conditions.map(it => OpenCondition { kind: it.kind, due: deal.due(it) }),
     notice_due: deal.notice?.due,
+    closing_due: deal.closing_due(),
+    closing_confirmed_by: deal.consenting(:close),
   }
 }
