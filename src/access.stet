@@ -1,6 +1,52 @@
 // Who may see what. State's tables are private, so routes can only read them through this file.
 part of state
 
+// ## What anyone may see
+
+pub fn State.listing(self, id: Str, now: Moment) -> ListingView {
+  error.found(@listings.get(id)).public_view(id, now)
+}
+
+// Newest first.
+pub fn State.listing_page(
+  self,
+  from: Str,
+  limit: PageSize,
+  now: Moment,
+) -> store.Page<ListingView> {
+  @listings.all().reversed().page(from, limit, (id, listing) => listing.public_view(id, now))
+}
+
+fn Listing.public_view(self, id: Str, now: Moment) -> ListingView {
+  Home { parcel, address, asking_cents } = @home
+  ListingView { id, parcel, address, asking_cents, status: @sale_at(now).status() }
+}
+
+// ## What only the parties may see
+
+// A listing's live offers, with the highest net proceeds first.
+pub fn State.comparison(self, caller: SignedIn<Text>, id: Str, now: Moment) -> Comparison {
+  sale = error.found(@listings.get(id)).sale_at(now)
+  if not sale.owners.has(caller.id) { fail refused(:owners_only) }
+  best_first = sale.live().sorted_by(placed => -placed.offer.terms.net_cents(sale.costs))
+  Comparison {
+    costs: sale.costs,
+    offers: best_first.map(placed => view.for_owner(id, placed, sale.costs)),
+  }
+}
+
+// The offers that the caller has made or received, newest first.
+pub fn State.offer_page(
+  self,
+  caller: SignedIn<Text>,
+  from: Str,
+  limit: PageSize,
+  now: Moment,
+) -> store.Page<OfferView> {
+  own = @offers.all_with_key(it => it.party, caller.id)
+  own.reversed().page(from, limit, (id, _) => @offer(caller, id, now))
+}
+
 // Someone else's offer gets 404, as if it didn't exist.
 pub fn State.offer(self, caller: SignedIn<Text>, id: Str, now: Moment) -> OfferView {
   filed = @offers.get(id) else fail refused(:no_such_offer)

@@ -1,15 +1,19 @@
 // The routes for listings.
 import error
 import json { Json }
-import server/http { Created, Reply, Request, Response, Staff }
+import server/http { Anyone, Created, Reply, Request, Response, Staff }
 import server/verbs { Verbs }
 import ./money { Price }
+import ./paging { Page, Wanted }
 import ./state { Address, Home, Parcel, database }
 import ./terms { SellerCosts }
+import ./view { ListingView }
 
 pub fn add_routes(edit router: http.Router<Text>) {
   router.write("POST /listings", create)
   router.write("POST /listings/:id/delist", delist)
+  router.read("GET /listings", list)
+  router.read("GET /listings/:id", show)
 }
 
 type OwnerIds = List<Text>
@@ -41,4 +45,14 @@ fn delist(caller: Staff<Text>, request: Request, id: Str) -> Response {
     state.delist(tx, id)
     http.empty(204)
   })
+}
+
+fn list(_: Anyone, request: Request, wanted: Wanted) -> Page<ListingView> {
+  now = Clock.now()
+  paging.reply(database.read(request, state => state.listing_page(wanted.from, wanted.limit, now)))
+}
+
+fn show(_: Anyone, request: Request, id: Str) -> ListingView {
+  now = Clock.now()
+  database.read(request, state => state.listing(id, now))
 }

@@ -1,5 +1,8 @@
-import server/scenarios { anonymous, kill, start }
-import ./scene { is_refused, listing_body, new_market, plain, sign_up, staff, with_server }
+import server/scenarios { anonymous, kill, move_clock, start }
+import ./scene {
+  is_refused, listing_body, new_market, plain, sign_up, staff, with_kick_out, with_server,
+}
+import ./terms { Condition, Terms }
 
 with scenarios
 
@@ -44,9 +47,55 @@ test "a home can be delisted unless it's under contract, and can then be listed 
 
     expect market.cy.post(accepted, "withdraw").status() == 200
     expect market.ann.client.post(path, "").status() == 403
-    expect site.post(path, "").status() == 204
+    expect site.post(path, "").status() == 204 and market.status() == "delisted"
     expect market.di.read(open).text_at("ending") == "delisted"
     expect is_refused(market.di.submit(market.listing, plain(100)), 409, "not_for_sale")
     expect site.post("/listings", listing_body("12-345", [market.ann.id])).status() == 201
+  })
+}
+
+test "the public status follows what has been agreed" {
+  with_server(() => {
+    market = new_market()
+    first = market.cy.submit(market.listing, with_kick_out(plain(500_000_00))).text_at("id")
+    expect market.ann.sign(first).status() == 200 and market.status() == "active"
+    expect market.bo.sign(first).status() == 200 and market.status() == "active_kick_out"
+
+    inspected = Terms {
+      ..plain(510_000_00),
+      conditions: [Condition { kind: :inspection, days: 7 }],
+    }
+
+    second = market.accept(market.di, inspected)
+    for owner in [market.ann, market.bo] { expect owner.give_notice(first, second).status() == 200 }
+    expect market.status() == "active_kick_out"
+    move_clock(72h)
+    expect market.status() == "contingent"
+    expect market.di.drop(second, "inspection").status() == 200 and market.status() == "pending"
+    expect market.di.post(second, "withdraw").status() == 200 and market.status() == "active"
+
+    third = market.accept(market.cy, plain(480_000_00))
+    for party in [market.ann, market.bo, market.cy] {
+      expect party.post(third, "close").status() == 200
+    }
+
+    expect market.status() == "sold"
+  })
+}
+
+test "listings come in pages, newest first, without their owners or costs" {
+  with_server(() => {
+    (site, ann) = (staff(), sign_up("ann"))
+    for parcel in ["1", "2", "3"] {
+      expect site.post("/listings", listing_body(parcel, [ann.id])).status() == 201
+    }
+
+    first = anonymous().get("/listings?limit=2")
+    expect first.int_at("items.size") == 2 and first.text_at("items.0.parcel") == "3"
+    expect not first.contains(ann.id) and not first.contains("costs")
+
+    last = anonymous().get("/listings?limit=2&from={first.text_at("next")}")
+    expect last.text_at("items.0.parcel") == "1" and not last.contains("next")
+    expect anonymous().get("/listings/nothing").status() == 404
   })
 }

@@ -2,13 +2,16 @@
 import json { Json }
 import server/http { Created, Reply, Request, Response, SignedIn }
 import server/verbs { Verbs }
+import ./paging { Page, Wanted }
 import ./sale { Action }
 import ./state { database, keep_deadlines }
 import ./terms { ConditionKind, Terms }
-import ./view { OfferView }
+import ./view { Comparison, OfferView }
 
 pub fn add_routes(edit router: http.Router<Text>) {
   router.write("POST /listings/:id/offers", submit)
+  router.read("GET /listings/:id/offers", compare)
+  router.read("GET /offers", list)
   router.read("GET /offers/:id", show)
   router.write("POST /offers/:id/sign", sign)
   router.write("POST /offers/:id/counter", counter)
@@ -29,6 +32,18 @@ fn submit(caller: SignedIn<Text>, request: Request, id: Str, new: NewOffer) -> R
     offer_id = state.submit(edit tx, id, new.buyer, new.terms)
     Created(state.offer(caller, offer_id, tx.now)).respond()
   })
+}
+
+fn compare(caller: SignedIn<Text>, request: Request, id: Str) -> Comparison {
+  now = Clock.now()
+  database.read(request, state => state.comparison(caller, id, now))
+}
+
+fn list(caller: SignedIn<Text>, request: Request, wanted: Wanted) -> Page<OfferView> {
+  now = Clock.now()
+  paging.reply(
+    database.read(request, state => state.offer_page(caller, wanted.from, wanted.limit, now))
+  )
 }
 
 fn show(caller: SignedIn<Text>, request: Request, id: Str) -> OfferView {

@@ -78,7 +78,7 @@ test "a missed condition promotes the backup, and setting the clock back doesn't
     wait(5s)
     move_clock(-12h)
     expect market.di.read(second).text_at("deal.open_conditions.0.kind") == "inspection"
-    dropped = market.di.client.post("/offers/{second}/drop-condition", `{"kind":"inspection"}`)
+    dropped = market.di.drop(second, "inspection")
     expect dropped.int_at("deal.open_conditions.size") == 0
   })
 }
@@ -114,5 +114,26 @@ test "a late deal is canceled, and its backup closes" {
     for owner in [market.ann, market.bo] { expect owner.post(second, "close").status() == 200 }
     expect market.di.read(second).int_at("deal.closing_confirmed_by.size") == 2
     expect market.di.post(second, "close").text_at("ending") == "closed"
+  })
+}
+
+test "owners compare the live offers by net proceeds, and an agent lists only their own" {
+  with_server(() => {
+    market = new_market()
+    Market { listing, ann, cy, di, .. } = market
+    ended = cy.submit(listing, plain(900_000_00)).text_at("id")
+    expect cy.post(ended, "withdraw").status() == 200
+    higher = market.accept(cy, Terms { ..plain(510_000_00), buyer_agent_bps: 300 })
+    better = di.submit(listing, plain(500_000_00)).text_at("id")
+
+    compared = ann.client.get("/listings/{listing}/offers")
+    expect compared.int_at("offers.size") == 2
+    expect compared.text_at("offers.0.id") == better and compared.text_at("offers.1.id") == higher
+    expect compared.int_at("offers.1.net_cents") == 279_400_00
+    expect is_refused(cy.client.get("/listings/{listing}/offers"), 403, "owners_only")
+
+    expect ann.client.get("/offers").int_at("items.size") == 3
+    own = cy.client.get("/offers")
+    expect own.int_at("items.size") == 2 and own.text_at("items.1.id") == ended
   })
 }

@@ -27,6 +27,21 @@ pub Sale is store.Row
 
 pub fn Sale.new(take owners: List<Text>, costs: SellerCosts) -> Sale { Sale { owners, costs } }
 
+pub type Status = active | active_kick_out | contingent | pending | sold | delisted
+
+// This is never stored, so it can't fall behind what has been agreed.
+pub fn Sale.status(self) -> Status {
+  match @outcome {
+    some(:sold) => :sold
+    some(:delisted) => :delisted
+    none => {
+      deal = @primary else return :active
+      if deal.kick_out() is not none { return :active_kick_out }
+      if deal.conditions.is_empty() { :pending } else { :contingent }
+    }
+  }
+}
+
 pub type Standing = open | primary(Deal) | backup(rank: Int) | past(Ending, Moment)
 pub data Placed { offer: Offer, standing: Standing }
 
@@ -44,6 +59,18 @@ pub fn Sale.find(self, id: Str) -> Placed? {
   }
 
   @past.first_where(past => past.offer.id == id).map(past => past.placed())
+}
+
+// The primary offer, then the backups by rank, and then those being negotiated.
+pub fn Sale.live(self) -> List<Placed> {
+  var live = List<Placed>()
+  if @primary is some(deal) {
+    live.push(Placed { offer: deal.offer, standing: :primary(deal) })
+  }
+
+  for at, offer in @backups { live.push(Placed { offer, standing: :backup(at + 1) }) }
+  for offer in @open { live.push(Placed { offer, standing: :open }) }
+  live
 }
 
 pub fn PastOffer.placed(self) -> Placed { Placed { offer: @offer, standing: :past(@ending, @at) } }

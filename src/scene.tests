@@ -89,3 +89,9 @@ pub fn with_kick_out(terms: Terms) -> Terms {
 pub fn Person.give_notice(self, id: Str, backup: Str) -> Reply {
   @client.post("/offers/{id}/notice", json.object().put("backup", backup).finish())
 }
+
+pub fn Market.status(self) -> Text { anonymous().get("/listings/{@listing}").text_at("status") }
+
+pub fn Person.drop(self, id: Str, kind: Str) -> Reply {
+  @client.post("/offers/{id}/drop-condition", json.object().put("kind", kind).finish())
+}

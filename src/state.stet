@@ -7,10 +7,11 @@ import server/jobs
 import server/saved_state { Tx }
 import server/store
 import ./money { Price }
+import ./paging { PageSize }
 import ./refusal { Refusal }
 import ./sale { Action, PastOffer, Placed, Sale }
 import ./terms { SellerCosts, Terms }
-import ./view { OfferView }
+import ./view { Comparison, ListingView, OfferView }
 
 pub const staff_role = 1
 
@@ -46,12 +47,14 @@ ListingIndexes is store.Indexes<Text, Listing> {
 
 // Every offer has one of these. While it's live, the offer itself is in its listing's Sale, so that
 // one row settles which is primary. It moves to `past` when it ends.
-data Filed { listing: Text, agent: Text, past: PastOffer? = none }
-data FiledIndexes { listing_and_agent: store.Index<(Text, Text)> }
+data Filed { listing: Text, agent: Text, owners: List<Text>, past: PastOffer? = none }
+data FiledIndexes { party: store.Index<Text>, listing_and_agent: store.Index<(Text, Text)> }
 
 FiledIndexes is store.Indexes<Text, Filed> {
   fn add_keys(edit self, _id: Text, filed: Filed) {
     @listing_and_agent.add((filed.listing, filed.agent))
+    @party.add(filed.agent)
+    for owner in filed.owners { @party.add(owner) }
   }
 }
 
@@ -107,14 +110,15 @@ pub fn State.submit(edit self, edit tx: Tx, listing_id: Str, buyer: Str, terms: 
 
   id = tx.new_id()
   @change_sale(listing_id, sale => sale.submit(tx.now, id, tx.user_id, buyer, terms))
-  @offers.insert(id, Filed { listing: listing_id, agent: tx.user_id })
+  owners = error.found(@listings.get(listing_id)).sale.owners
+  @offers.insert(id, Filed { listing: listing_id, agent: tx.user_id, owners })
   id
 }
 
 pub fn State.act(edit self, tx: Tx, id: Str, action: Action) {
   filed = @offers.get(id) else fail refused(:no_such_offer)
   if filed.past is not none {
-    is_party = filed.agent == tx.user_id or @listing_of(filed).sale.owners.has(tx.user_id)
+    is_party = filed.agent == tx.user_id or filed.owners.has(tx.user_id)
     fail refused(if is_party { :ended } else { :no_such_offer })
   }
 

@@ -1,8 +1,16 @@
-// What a party is shown of an offer.
+// What the public is shown of a listing, and what a party is shown of an offer.
 import json { Json }
 import ./deal { Deal, Ending }
-import ./sale { Placed }
+import ./sale { Placed, Status }
 import ./terms { ConditionKind, SellerCosts, Terms }
+
+pub data ListingView is Json {
+  id: Text,
+  parcel: Text,
+  address: Text,
+  asking_cents: Int,
+  status: Status,
+}
 
 pub type Stage = open | primary | backup | ended
 
@@ -38,6 +46,8 @@ pub data OfferView is Json {
   notice_requests: List<NoticeRequest>? = none,
   cancel_requests: List<Text>? = none,
 }
+
+pub data Comparison is Json { costs: SellerCosts, offers: List<OfferView> }
 
 pub fn for_agent(listing: Str, placed: Placed) -> OfferView {
   offer = placed.offer
