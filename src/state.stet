@@ -71,12 +71,51 @@ pub State is saved_state.Stored {
   keeps_members = true
 
   fn rules(before: State, after: State, edit tx: Tx) {
-    State { listings, offers: _ } = after
+    State { listings, offers } = after
 
     listed_by_staff =
       listings.all_changes(before.listings, (_, was, _) => was is not none or tx.role >= staff_role)
     tx.guard_rule("only staff list a home", listed_by_staff)
+
+    same_home = listings.all_changes(before.listings, (_, was, now) => {
+      first = was else return true
+      now is some(last) and last.home == first.home and last.sale.owners == first.sale.owners
+    })
+
+    tx.guard_rule("a listing keeps its home and its owners", same_home)
+
+    primary_is_kept = listings.all_changes(before.listings, (_, was, now) => {
+      deal = was?.sale.primary else return true
+      now?.sale.primary?.offer == deal.offer or offers.get(deal.offer.id)?.past?.offer == deal.offer
+    })
+
+    tx.guard_rule("a primary offer stays as it was signed until it ends", primary_is_kept)
+
+    own_signatures = listings.all_changes(before.listings, (_, was, now) => {
+      last = now else return true
+      only_signs_for(tx.user_id, was?.sale.live() else [], last.sale.live())
+    })
+
+    tx.guard_rule("nobody's signature is put on terms by someone else", own_signatures)
+
+    past_is_fixed = offers.all_old_rows(before.offers, filed => filed.past is none)
+    tx.guard_rule("an offer that has ended never changes", past_is_fixed)
   }
+}
+
+// Whether each signature in `after` is the member's own, or was already on the very same terms.
+fn only_signs_for(member: Str, before: [Placed], after: [Placed]) -> Bool {
+  var positions = Map<Str, Int>()
+  for at, placed in before { positions[placed.offer.id] = at }
+
+  after.all(placed => {
+    offer = placed.offer
+    if positions.get(offer.id) is some(at) and before[at].offer.terms == offer.terms {
+      offer.signers.all(signer => signer == member or before[at].offer.signers.has(signer))
+    } else {
+      offer.signers == [member]
+    }
+  })
 }
 
 // Returns the new listing's id.

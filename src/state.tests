@@ -1,0 +1,63 @@
+// These break each rule in `State.rules` on purpose. The routes never do, so nothing else would
+// notice if a rule were weakened or removed.
+import ./samples { accept, cash, day, new_sale, submit }
+
+const home = Home { parcel: "1", address: "1 Elm Street", asking_cents: 100 }
+
+fn state_with(sale: Sale) -> State {
+  var state = State {}
+  state.listings.put("home", Listing { home, sale })
+  for placed in sale.live() {
+    (id, agent) = (placed.offer.id, placed.offer.agent)
+    state.offers.put(id, Filed { listing: "home", agent, owners: sale.owners })
+  }
+
+  state
+}
+
+// Returns the name of the rule that this change breaks, or "".
+fn broken(member: Str, before: State, after: State) -> Text {
+  var tx = saved_state.fake_tx(member, day(0))
+  saved_state.run_rules(before, after, edit tx)
+  tx.broken_rule?.text() else ""
+}
+
+test "only staff list a home" {
+  expect broken("ann", State {}, state_with(new_sale())).contains("only staff")
+}
+
+test "a listing keeps its home and its owners" {
+  before = state_with(new_sale())
+  expect broken("ann", before, state_with(Sale(["ann"], SellerCosts {}))).contains("its owners")
+  expect broken("ann", before, State {}).contains("its owners")
+}
+
+test "a primary offer stays as it was signed until it ends, and then never changes" {
+  var sale = new_sale()
+  accept(edit sale, "cy", cash(100))
+  accepted = state_with(sale)
+  expect broken("cy", accepted, state_with(new_sale())).contains("a primary offer")
+
+  var ended = copy accepted
+  ended.act(saved_state.fake_tx("cy", day(0)), "cy", :withdraw)
+  expect broken("cy", accepted, ended) == ""
+
+  var erased = copy ended
+  erased.offers.remove("cy")
+  expect broken("cy", ended, erased).contains("has ended")
+}
+
+fn signed_by_ann(terms: Terms) -> State {
+  var sale = new_sale()
+  submit(edit sale, "cy", terms)
+  sale.act(day(0), "ann", "cy", :sign(1))
+  state_with(sale)
+}
+
+test "nobody's signature is put on terms by someone else" {
+  var sale = new_sale()
+  submit(edit sale, "cy", cash(100))
+  expect broken("ann", state_with(sale), signed_by_ann(cash(100))) == ""
+  expect broken("bo", state_with(sale), signed_by_ann(cash(100))).contains("signature")
+  expect broken("cy", signed_by_ann(cash(100)), signed_by_ann(cash(1))).contains("signature")
+}
