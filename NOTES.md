@@ -6,6 +6,8 @@
   backup that's next in line can support a notice.
 - **What makes a backup "stronger"?** Here it's strictly higher net proceeds. A tie isn't stronger,
   and its own conditions don't count.
+- **Is the public status itself a term?** It has to follow the deal, so it shows everyone whether the
+  primary offer has any condition left, and whether a kick-out clause still applies. It shows no more.
 - **Who vouches for the owners?** The service can't check a title. So only the website's staff list a
   home, and they name its parcel and its owners.
 - **Do buyers have accounts?** Not here. An agent signs and acts for the buyer. Any member may be an

@@ -1,0 +1,167 @@
+// Tests of the whole server: callers who act at once, crashes, and what outsiders can learn.
+import tasks
+import server/access_test { Customer }
+import server/request_search
+import server/scenarios { anonymous, move_clock, wait }
+import server/two_worlds
+import ./money { Price }
+import ./scene {
+  in_days, Market, Person, listing_body, log_in, new_market, plain, sign_up, staff, with_kick_out,
+  with_server,
+}
+import ./terms { Condition, Credit, KickOut, Terms }
+
+with scenarios
+
+test "when two offers get their last signatures at once, one is primary and one is its backup" {
+  with_server(() => {
+    Market { listing, ann, bo, cy, di } = new_market()
+    ids = [cy, di].map(agent => agent.submit(listing, plain(500_000_00)).text_at("id"))
+    expect ann.sign(ids[0]).status() == 200 and bo.sign(ids[1]).status() == 200
+
+    last_signers = [bo, ann]
+    replies = simulate(only: [], () => tasks.map_index(2, i => last_signers[i].sign(ids[i])))
+    expect replies.map(reply => reply.text_at("stage")).sorted() == ["backup", "primary"]
+  })
+}
+
+test "when the last signature races a counteroffer, only one of them counts" {
+  with_server(() => {
+    Market { listing, ann, bo, cy, .. } = new_market()
+    id = cy.submit(listing, plain(500_000_00)).text_at("id")
+    expect ann.sign(id).status() == 200
+
+    (signed, countered) = simulate(only: [], () => {
+      tasks.all(() => bo.sign(id), () => cy.counter(id, 1, plain(1)))
+    })
+
+    offer = ann.read(id)
+    if signed.status() == 200 {
+      expect countered.status() == 409
+      expect offer.text_at("stage") == "primary" and offer.int_at("terms.price_cents") == 500_000_00
+    } else {
+      expect signed.status() == 409 and countered.status() == 200
+      expect offer.text_at("stage") == "open" and offer.int_at("signed_by.size") == 1
+    }
+  })
+}
+
+test "whatever fails, a withdrawal and its promotion are saved together, and once" {
+  with_server(() => {
+    market = new_market()
+    first = market.accept(market.cy, plain(500_000_00))
+    second = market.accept(market.di, plain(490_000_00))
+    cy = Person { ..market.cy, client: market.cy.client.with_header("idempotency-key", "leave") }
+
+    reply = simulate(() => cy.post(first, "withdraw"))
+    stages = [first, second].map(id => market.ann.read(id).text_at("stage"))
+    if reply.end is :status(200) or stages != ["primary", "backup"] {
+      expect stages == ["ended", "primary"]
+    }
+
+    expect cy.post(first, "withdraw").status() == 200
+    expect market.di.read(second).text_at("stage") == "primary"
+  })
+}
+
+test "whatever fails as a notice runs out, the backup is promoted as of that moment" {
+  with_server(() => {
+    market = new_market()
+    first = market.accept(market.cy, with_kick_out(plain(500_000_00)))
+    second = market.accept(market.di, plain(510_000_00))
+    expect market.ann.give_notice(first, second).status() == 200
+    due = market.bo.give_notice(first, second).text_at("deal.notice_due")
+
+    move_clock(72h - 3s)
+    simulate(() => wait(6s))
+    expect market.cy.read(first).text_at("ended_at") == due
+    expect market.di.read(second).text_at("deal.since") == due
+  })
+}
+
+// Terms that use every field.
+fn elaborate(price_cents: Price) -> Terms {
+  Terms {
+    price_cents,
+    credits: [Credit { purpose: :repairs, cents: 5 }, Credit { purpose: :home_warranty, cents: 7 }],
+    buyer_agent_bps: 250,
+    conditions: [Condition { kind: :financing, days: 20 }, Condition { kind: :title, days: 9 }],
+    kick_out: KickOut { condition: :financing, hours: 48 },
+    closing_days: 30,
+    sign_by: in_days(5),
+    backup_until: in_days(50),
+  }
+}
+
+// This runs in two worlds, which differ only in the backup's terms. It fails if the first buyer,
+// the staff or a guest is sent anything different on any route. Both have a kick-out clause, since
+// the public status says whether there's one once the backup has been promoted.
+test "nobody but its parties can tell what a backup offers" {
+  two_worlds.run(with_server, worlds => {
+    market = new_market()
+    first = market.accept(market.cy, with_kick_out(plain(500_000_00)))
+    made = worlds.secretly_either(
+      owner: market.di.client,
+      outsiders: [market.cy.client, staff(), anonymous()],
+      () => market.di.submit(market.listing, with_kick_out(plain(510_000_00))),
+      () => market.di.submit(market.listing, elaborate(700_000_00)),
+    )
+
+    second = made.text_at("id")
+    expect market.cy.counter(second, 1, plain(600_000_00)).status() == 404
+    expect market.cy.drop(second, "home_sale").status() == 404
+    expect market.cy.post(second, "close").status() == 404
+    for owner in [market.ann, market.bo] { expect owner.sign(second).status() == 200 }
+    for owner in [market.ann, market.bo] { expect owner.give_notice(first, second).status() == 200 }
+  })
+}
+
+// A customer is one home's owner, and an agent who makes offers on it. The two tests below find
+// each route by themselves, and copy these requests where they can't make one up.
+fn set_up_customer(name: Str) -> Customer {
+  (owner, agent, site) = (sign_up(name), sign_up("{name}-agent"), staff())
+  listing = site.post("/listings", listing_body(name, [owner.id])).text_at("id")
+  terms = [
+    Terms { ..plain(90), closing_days: 1 },
+    with_kick_out(plain(100)),
+    elaborate(200),
+    plain(300),
+    plain(400),
+  ]
+  [late, first, stronger, countered, rejected] =
+    terms.map(it => agent.submit(listing, it).text_at("id")) else panic("there are five")
+  for id in [late, first, stronger] { expect owner.sign(id).status() == 200 }
+  expect owner.counter(countered, 1, elaborate(350)).status() == 200
+  expect owner.client.post("/offers/{rejected}/reject", `{"revision":1}`).status() == 200
+
+  withdrawn = agent.submit(listing, plain(500)).text_at("id")
+  expect agent.post(withdrawn, "withdraw").status() == 200
+
+  move_clock(24h)
+  expect owner.post(late, "cancel").status() == 200
+  expect owner.give_notice(first, stronger).status() == 200
+  expect agent.drop(first, "home_sale").status() == 200
+
+  spare = log_in(name).client
+  Customer {
+    people: [owner.client, agent.client],
+    staff: [site],
+    staff_only: ["POST /listings", "POST /listings/:id/delist"],
+    leavers: [(spare, spare.new_request("POST", "/logout", ""))],
+  }
+}
+
+test "each route keeps one home's parties apart from another's" {
+  set_time_limit(5m)
+  access_test.run(with_server, set_up_customer, [
+    // Listings are public, and any member may make an offer on one.
+    :shared("GET /listings"),
+    :shared("GET /listings/:id"),
+    :shared_input("POST /listings/:id/offers", "id"),
+  ])
+}
+
+test "no sequence of requests breaks a rule" (seed: request_search.Seed) {
+  set_time_limit(5m)
+  request_search.run(with_server, seed, set_up_customer)
+}
