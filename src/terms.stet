@@ -21,15 +21,18 @@ pub type Conditions = List<Condition> where it.size <= 5
 // Lets the sellers give the buyer `hours` to drop this condition, if they get a stronger backup.
 pub data KickOut { condition: ConditionKind, hours: Hours }
 
+// An offset can put a time in the year 10000, which a reply couldn't give back as RFC 3339.
+pub type Deadline = Moment where it.seconds() < 253_402_300_800, "must be before the year 10000"
+
 pub data Terms {
   price_cents: Price,
   credits: Credits = [],
   buyer_agent_bps: Commission = 0,  // paid by the sellers
   conditions: Conditions = [],
   kick_out: KickOut? = none,
-  closing_days: Days,            // from when the offer becomes primary
-  sign_by: Moment,               // An offer that isn't fully signed expires then.
-  backup_until: Moment? = none,  // With none, the offer can't be accepted as a backup.
+  closing_days: Days,              // from when the offer becomes primary
+  sign_by: Deadline,               // An offer that isn't fully signed expires then.
+  backup_until: Deadline? = none,  // With none, the offer can't be accepted as a backup.
 }
 
 pub Terms is Json

@@ -51,3 +51,9 @@ test "terms can't be proposed once a deadline in them has come" {
   expect cash(100).flaw(day(10)) == :deadline_passed
   expect Terms { ..cash(100), backup_until: day(1) }.flaw(day(1)) == :deadline_passed
 }
+
+test "a deadline has to be one that can be written back" {
+  body = `{"price_cents":1,"closing_days":1,"sign_by":"9999-12-31T23:59:59Z"}`
+  expect json.try_decode<Terms>(body) is not none
+  expect json.try_decode<Terms>(body.replace("Z", "-23:00")) is none
+}
