@@ -24,8 +24,14 @@ fn Listing.public_view(self, id: Str, now: Moment) -> ListingView {
 
 // ## What only the parties may see
 
+spec fn State.is_owner(self, member: Str, listing_id: Str) -> Bool {
+  @listings.row(listing_id) is some(listing) and listing.sale.owners.has(member)
+}
+
 // A listing's live offers, with the highest net proceeds first.
 pub fn State.comparison(self, caller: SignedIn<Text>, id: Str, now: Moment) -> Comparison {
+  claim if succeeds { @is_owner(caller.id, id) }
+
   sale = error.found(@listings.get(id)).sale_at(now)
   if not sale.owners.has(caller.id) { fail refused(:owners_only) }
   best_first = sale.live().sorted_by(placed => -placed.offer.terms.net_cents(sale.costs))
@@ -49,6 +55,13 @@ pub fn State.offer_page(
 
 // Someone else's offer gets 404, as if it didn't exist.
 pub fn State.offer(self, caller: SignedIn<Text>, id: Str, now: Moment) -> OfferView {
+  claim if succeeds and not @is_owner(caller.id, result.listing) {
+    result.agent == caller.id
+      and result.net_cents is none
+      and result.notice_requests is none
+      and result.cancel_requests is none
+  }
+
   filed = @offers.get(id) else fail refused(:no_such_offer)
   sale = @listing_of(filed).sale_at(now)
   placed = filed.past.map(past => past.placed())

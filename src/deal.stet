@@ -31,6 +31,10 @@ pub type Deal {
   pub readonly notice: Notice? = none,
   pub readonly consents: Map<Text, Motion> = Map(),  // each member's latest, by their id
 }
+  // A buyer is only on notice if they agreed to that, and still have the condition that it's about.
+  claim if @notice is not none {
+    @offer.terms.kick_out is some(clause) and @conditions.any(it => it.kind == clause.condition)
+  }
 
 pub Deal is store.Row
 
@@ -50,6 +54,9 @@ pub data Failure { at: Moment, ending: Ending }
 
 // When and how the deal will fail if nobody acts.
 pub fn Deal.failure(self) -> Failure? {
+  claim (result is none) == @conditions.is_empty()
+  claim if result is some(failure) and @notice is some(notice) { failure.at <= notice.due }
+
   due = @due(try @conditions.min_by(it => it.days))
   if @notice is some(notice) and notice.due < due {
     return Failure { at: notice.due, ending: :kicked_out }
@@ -62,7 +69,7 @@ pub fn Deal.failure(self) -> Failure? {
 pub fn Deal.drop_condition(edit self, kind: ConditionKind) {
   if not @has_condition(kind) { fail Refusal.no_such_condition }
   @conditions.retain(it => it.kind != kind)
-  if @kick_out() is none { @notice = none }
+  if @offer.terms.kick_out?.condition == kind { @notice = none }
 }
 
 // Returns the kick-out clause, for as long as its condition is left.
@@ -81,7 +88,11 @@ pub fn Deal.consenting(self, motion: Motion) -> List<Text> {
 
 pub fn Deal.consent(edit self, member: Str, take motion: Motion) { @consents[member] = motion }
 
-pub fn Deal.serve(edit self, take notice: Notice) { @notice = notice }
+pub fn Deal.serve(edit self, take notice: Notice) {
+  proved require @kick_out() is not none
+
+  @notice = notice
+}
 
 // A notice stands only while the backup behind it does.
 pub fn Deal.lift_notice_from(edit self, backup: Str) {

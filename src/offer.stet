@@ -12,6 +12,11 @@ pub type Offer {
   pub readonly revision: Int,
   pub readonly signers: List<Text>,
 }
+  // Whatever changes the terms starts a new revision, and no signature outlives its revision.
+  claim every method {
+    (@terms == old @terms and @revision == old @revision)
+      or (@revision > old @revision and @signers.size == 1)
+  }
 
 pub Offer is store.Row
 
@@ -27,11 +32,21 @@ pub fn Offer.check_revision(self, revision: Int) {
 }
 
 pub fn Offer.sign(edit self, signer: Str, revision: Int) {
+  claim succeeds == (revision == old @revision)
+  claim every member: Text {
+    @signers.has(member) == ((old @signers).has(member) or (succeeds and member == signer))
+  }
+
   @check_revision(revision)
   @signers.push_unique(signer)
 }
 
 pub fn Offer.counter(edit self, proposer: Str, revision: Int, take terms: Terms) {
+  claim succeeds == (revision == old @revision)
+  claim if succeeds {
+    @terms == old terms and @signers == [proposer] and @revision > revision
+  }
+
   @check_revision(revision)
   @terms = terms
   @revision += 1
@@ -39,9 +54,13 @@ pub fn Offer.counter(edit self, proposer: Str, revision: Int, take terms: Terms)
 }
 
 pub fn Offer.is_fully_signed(self, owners: [Text]) -> Bool {
+  claim result == every party in owners + [@agent] { @signers.has(party) }
+
   @signers.has(@agent) and owners.all(owner => @signers.has(owner))
 }
 
 pub fn Offer.can_be_backup(self, now: Moment) -> Bool {
+  claim if @terms.backup_until is some(until) { result == (until > now) } else { not result }
+
   @terms.backup_until is some(until) and now < until
 }

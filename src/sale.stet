@@ -22,6 +22,23 @@ pub type Sale {
   pub readonly past: List<PastOffer> = [],  // only those that `take_past` hasn't taken yet
   pub readonly outcome: Outcome? = none,
 }
+  // The buyer's agent and every owner have signed each accepted offer.
+  claim if @primary is some(deal) { deal.offer.is_fully_signed(@owners) }
+  claim every backup in @backups { backup.is_fully_signed(@owners) }
+
+  // No backup is left waiting behind nobody, and a sale that's over has no live offers.
+  claim if @primary is none { @backups.is_empty() }
+  claim if @outcome is not none { @primary is none and @open.is_empty() }
+
+  // If a notice runs out, there's a backup to take over, and it leaves the sellers more.
+  claim if @primary is some(deal) and deal.notice is some(notice) {
+    @backups.first() is some(next)
+      and next.id == notice.backup
+      and next.can_be_backup(notice.due)
+      and next.terms.net_cents(@costs) > deal.offer.terms.net_cents(@costs)
+  }
+
+  claim every method { @owners == old @owners and @costs == old @costs }
 
 pub Sale is store.Row
 
@@ -31,6 +48,15 @@ pub type Status = active | active_kick_out | contingent | pending | sold | delis
 
 // This is never stored, so it can't fall behind what has been agreed.
 pub fn Sale.status(self) -> Status {
+  claim (result is :sold) == (@outcome == :sold)
+  claim (result is :active) == (@outcome is none and @primary is none and @backups.is_empty())
+  claim (result is :pending) == (@primary is some(deal) and deal.conditions.is_empty())
+  claim (result is :active_kick_out)
+    == (@primary is some(deal)
+      and deal.offer.terms.kick_out is some(clause)
+      and deal.conditions.any(it => it.kind == clause.condition))
+  claim (result is :delisted) == (@outcome == :delisted)
+
   match @outcome {
     some(:sold) => :sold
     some(:delisted) => :delisted
@@ -120,7 +146,7 @@ pub fn Sale.act(edit self, now: Moment, member: Str, id: Str, action: Action) {
     }
     :drop_condition(kind) => {
       if not is_agent { fail Refusal.agent_only }
-      @primary_deal(id).drop_condition(kind)
+      @drop_condition(id, kind)
     }
     :give_notice(backup) => {
       if not is_owner { fail Refusal.owners_only }
@@ -134,8 +160,8 @@ pub fn Sale.act(edit self, now: Moment, member: Str, id: Str, action: Action) {
   }
 }
 
-fn Sale.primary_deal(self, id: Str) -> edit Deal fails Refusal {
-  if edit @primary is some(deal) and deal.offer.id == id { return deal }
+fn Sale.primary_deal(self, id: Str) -> Deal {
+  if @primary is some(deal) and deal.offer.id == id { return deal }
   fail Refusal.not_primary
 }
 
@@ -184,12 +210,29 @@ fn Sale.reject(edit self, now: Moment, id: Str, revision: Int) {
   @past.push(PastOffer { offer: @open.remove(at), ending: :rejected, at: now })
 }
 
-// ## Kicking out
+// ## Conditions and notices
+
+fn Sale.drop_condition(edit self, id: Str, kind: ConditionKind) {
+  if edit @primary is some(deal) and deal.offer.id == id { return deal.drop_condition(kind) }
+  fail Refusal.not_primary
+}
 
 // The last owner's consent serves the notice.
 fn Sale.give_notice(edit self, now: Moment, owner: Str, id: Str, backup: Str) {
+  // A new notice has every owner's consent, and gives the buyer all the time that they were
+  // promised.
+  claim if (old @primary)?.notice is none
+      and @primary is some(deal)
+      and deal.notice is some(served) {
+    @owners.all(each_owner => deal.consents.get(each_owner) == :give_notice(served.backup))
+      and deal.offer.terms.kick_out is some(clause)
+      and served.due == now + 1h * clause.hours
+  }
+
   notice = @notice_for(now, id, backup)
-  if @agree(owner, :give_notice(backup), needed: @owners) { @primary_deal(id).serve(notice) }
+  if not @agree(owner, :give_notice(backup), needed: @owners) { return }
+  edit deal = @primary else panic("a notice is about the primary offer")
+  deal.serve(notice)
 }
 
 // The backup has to be the one that would get the home, or the sellers could lose a buyer for a
@@ -234,7 +277,9 @@ fn Sale.cancel(edit self, now: Moment, owner: Str, id: Str) {
 }
 
 fn Sale.end_primary(edit self, ending: Ending, at: Moment) {
-  @expire_backups(at)
+  claim @primary?.offer == (old @backups).first_where(backup => backup.can_be_backup(at))
+
+  expire_backups(edit @backups, edit @past, at)
   deal = @primary else panic("there's a primary offer to end")
   @past.push(PastOffer { offer: deal.offer, ending, at })
   @primary = if @backups.is_empty() { none } else { Deal(@backups.remove(0), at) }
@@ -276,7 +321,7 @@ pub fn Sale.advance(edit self, now: Moment) {
     @end_primary(failure.ending, failure.at)
   }
 
-  @expire_backups(now)
+  expire_backups(edit @backups, edit @past, now)
   for offer in @open {
     at = offer.terms.sign_by
     if at <= now { @past.push(PastOffer { offer, ending: :expired, at }) }
@@ -285,14 +330,16 @@ pub fn Sale.advance(edit self, now: Moment) {
   @open.retain(offer => now < offer.terms.sign_by)
 }
 
-fn Sale.expire_backups(edit self, now: Moment) {
-  for offer in @backups {
+fn expire_backups(edit backups: List<Offer>, edit past: List<PastOffer>, now: Moment) {
+  claim backups == (old backups).filter(offer => offer.can_be_backup(now))
+
+  for offer in backups {
     if offer.terms.backup_until is some(at) and at <= now {
-      @past.push(PastOffer { offer, ending: :expired, at })
+      past.push(PastOffer { offer, ending: :expired, at })
     }
   }
 
-  @backups.retain(offer => offer.can_be_backup(now))
+  backups.retain(offer => offer.can_be_backup(now))
 }
 
 // The first time at which `advance` has something to do.

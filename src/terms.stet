@@ -58,7 +58,18 @@ pub data SellerCosts is Json { commission_bps: Commission = 0, fixed_cents: Cent
 
 // This is negative if the sellers would have to bring money to the closing.
 pub fn Terms.net_cents(self, costs: SellerCosts) -> Int {
+  // It's within half a cent of the exact amount.
+  spec kept_bps = 10_000 - costs.commission_bps - @buyer_agent_bps
+  spec outgoings = @credits.sum(credit => credit.cents) + costs.fixed_cents
+  claim -5_000 <= (result + outgoings) * 10_000 - @price_cents * kept_bps < 5_000
+
   // Rounding each commission by itself could make a higher price net a cent less.
   commissions = (@price_cents * (costs.commission_bps + @buyer_agent_bps) + 5_000) / 10_000
   @price_cents - @credit_cents() - commissions - costs.fixed_cents
+}
+
+pub proof fn a_higher_price_never_nets_less(terms: Terms, price_cents: Price, costs: SellerCosts) {
+  require price_cents >= terms.price_cents
+
+  claim Terms { ..terms, price_cents }.net_cents(costs) >= terms.net_cents(costs)
 }

@@ -50,6 +50,8 @@ pub data OfferView is Json {
 pub data Comparison is Json { costs: SellerCosts, offers: List<OfferView> }
 
 pub fn for_agent(listing: Str, placed: Placed) -> OfferView {
+  claim result.agent == placed.offer.agent and result.terms == placed.offer.terms
+
   offer = placed.offer
   open = OfferView {
     id: offer.id,
