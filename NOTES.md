@@ -24,3 +24,25 @@
    and the backup that would replace me leaves the sellers more.
 6. No other buyer sees my terms, and no buyer sees the sellers' net proceeds.
 7. The public status says what has really been agreed.
+
+## Other rules
+- A deadline has passed at its very moment. A backup that lapses just as a deal fails isn't promoted.
+- A deadline takes effect at its own time even if the server was down, so a promoted backup's days
+  count from then. A day is 24 hours.
+- A notice never extends a condition. If both run out at once, the ending is `condition_not_met`.
+- A buyer on notice is told when it runs out, and nothing about the backup. A backup is told its rank.
+- A primary buyer who withdraws with no condition left has `defaulted`. Deposits aren't handled.
+- A party's request for a notice, a cancellation or a closing stands until they make a different one.
+  The agent sees only who has confirmed the closing.
+- Offers that are still being negotiated stay open when another is accepted, and keep their signatures.
+- Only an offer's latest terms are kept.
+- The two commissions are added up and rounded once, with half a cent going up. Net proceeds may be
+  negative.
+- Credits can't exceed the price, a kind of condition appears once, and none may outlast the closing.
+- Parcels are compared by their letters and digits alone, in any case, so "1-23" and "12-3" are one
+  home. Staff should give a parcel's full, zero-padded number, with its county.
+- A listing can't be edited. It can be delisted and listed again, and so can a home that has sold.
+- Staff see no offers. One agent may act for several buyers on a home, and sees each of their offers.
+- An account can't be deleted, and its password can't be changed.
+- A listing has up to 20 owners and 500 live offers, and one agent may make 20 offers on it in all.
+  Terms have up to 10 credits, 730 days, 720 hours of notice, $10 billion and 50% for each commission.
