@@ -3,7 +3,14 @@ part of state
 
 // ## What anyone may see
 
+spec fn State.is_true_at(self, shown: ListingView, now: Moment) -> Bool {
+  @listings.row(shown.id) is some(listing) and shown.status == status_at(listing.sale, now)
+}
+
 pub fn State.listing(self, id: Str, now: Moment) -> ListingView {
+  claim succeeds == (@listings.row(id) is not none)
+  claim if succeeds { result.id == id and @is_true_at(result, now) }
+
   error.found(@listings.get(id)).public_view(id, now)
 }
 
@@ -14,10 +21,17 @@ pub fn State.listing_page(
   limit: PageSize,
   now: Moment,
 ) -> store.Page<ListingView> {
-  @listings.all().reversed().page(from, limit, (id, listing) => listing.public_view(id, now))
+  claim if succeeds {
+    every shown in result.items { @is_true_at(shown, now) }
+  }
+
+  ids = @listings.all().reversed().page<Text>(from, limit, (id, _) => id)
+  store.Page { items: ids.items.map(id => @listing(id, now)), next: ids.next }
 }
 
 fn Listing.public_view(self, id: Str, now: Moment) -> ListingView {
+  claim result.id == id and result.status == status_at(@sale, now)
+
   Home { parcel, address, asking_cents } = @home
   ListingView { id, parcel, address, asking_cents, status: @sale_at(now).status() }
 }

@@ -1,6 +1,7 @@
 // The primary offer, and what has happened to it since it became primary.
 import server/store
 import ./offer { Offer }
+import ./promises { has_failed, missed_condition, missed_notice }
 import ./refusal { Refusal }
 import ./terms { Condition, ConditionKind, KickOut }
 
@@ -56,6 +57,15 @@ pub data Failure { at: Moment, ending: Ending }
 pub fn Deal.failure(self) -> Failure? {
   claim (result is none) == @conditions.is_empty()
   claim if result is some(failure) and @notice is some(notice) { failure.at <= notice.due }
+
+  // It's the first moment at which a deadline has been missed, and it names that deadline.
+  claim every now: Moment {
+    has_failed(self, now) == (result is some(first) and first.at <= now)
+  }
+
+  claim if result is some(Failure { at, ending }) {
+    if missed_condition(self, at) { ending is :condition_not_met } else { ending is :kicked_out }
+  }
 
   due = @due(try @conditions.min_by(it => it.days))
   if @notice is some(notice) and notice.due < due {

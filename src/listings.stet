@@ -5,7 +5,7 @@ import server/http { Anyone, Created, Reply, Request, Response, Staff }
 import server/verbs { Verbs }
 import ./money { Price }
 import ./paging { Page, Wanted }
-import ./state { Address, Home, Parcel, database }
+import ./state { Address, Home, Parcel, State, database }
 import ./terms { SellerCosts }
 import ./view { ListingView }
 
@@ -48,11 +48,15 @@ fn delist(caller: Staff<Text>, request: Request, id: Str) -> Response {
 }
 
 fn list(_: Anyone, request: Request, wanted: Wanted) -> Page<ListingView> {
+  claim before State.listing_page(_, _, _, at) { last Clock.now returned read and read == at }
+
   now = Clock.now()
   paging.reply(database.read(request, state => state.listing_page(wanted.from, wanted.limit, now)))
 }
 
 fn show(_: Anyone, request: Request, id: Str) -> ListingView {
+  claim before State.listing(_, _, at) { last Clock.now returned read and read == at }
+
   now = Clock.now()
   database.read(request, state => state.listing(id, now))
 }

@@ -4,6 +4,7 @@
 import server/store
 import ./deal { Deal, Ending, Motion, Notice }
 import ./offer { Offer }
+import ./promises { holder_at, is_up_to_date }
 import ./refusal { Refusal }
 import ./terms { ConditionKind, SellerCosts, Terms }
 
@@ -317,7 +318,19 @@ fn Sale.finish(edit self, outcome: Outcome, others: Ending, at: Moment) {
 // Applies every deadline up to and including `now`. Each takes effect at its own time, so who gets
 // the home doesn't depend on how late this is called.
 pub fn Sale.advance(edit self, now: Moment) {
+  claim is_up_to_date(self, now)
+  claim identical(@primary, holder_at(old @primary, old @backups, now))
+  claim @open == (old @open).filter(offer => now < offer.terms.sign_by)
+  claim @outcome == old @outcome
+  claim terminates
+
   while @primary?.failure() is some(failure) and failure.at <= now {
+    decreases @backups.size + (if @primary is none { 0 } else { 1 })
+    invariant identical(
+      holder_at(@primary, @backups, now),
+      holder_at(old @primary, old @backups, now),
+    )
+
     @end_primary(failure.ending, failure.at)
   }
 
@@ -344,6 +357,10 @@ fn expire_backups(edit backups: List<Offer>, edit past: List<PastOffer>, now: Mo
 
 // The first time at which `advance` has something to do.
 pub fn Sale.next_deadline(self) -> Moment? {
+  claim every now: Moment {
+    is_up_to_date(self, now) != (result is some(first) and first <= now)
+  }
+
   var deadlines = @open.map(offer => offer.terms.sign_by)
   deadlines.append(@backups.filter_map(offer => offer.terms.backup_until))
   if @primary?.failure() is some(failure) { deadlines.push(failure.at) }

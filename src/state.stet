@@ -8,6 +8,7 @@ import server/saved_state { Tx }
 import server/store
 import ./money { Price }
 import ./paging { PageSize }
+import ./promises { status_at }
 import ./refusal { Refusal }
 import ./sale { Action, PastOffer, Placed, Sale }
 import ./terms { SellerCosts, Terms }

@@ -1,6 +1,7 @@
 // These break each rule in `State.rules` on purpose. The routes never do, so nothing else would
 // notice if a rule were weakened or removed.
-import ./samples { accept, cash, day, new_sale, submit }
+import ./sale { Status }
+import ./samples { accept, backup, cash, day, inspected, new_sale, submit }
 
 const home = Home { parcel: "1", address: "1 Elm Street", asking_cents: 100 }
 
@@ -60,4 +61,23 @@ test "nobody's signature is put on terms by someone else" {
   expect broken("ann", state_with(sale), signed_by_ann(cash(100))) == ""
   expect broken("bo", state_with(sale), signed_by_ann(cash(100))).contains("signature")
   expect broken("cy", signed_by_ann(cash(100)), signed_by_ann(cash(1))).contains("signature")
+}
+
+// No job runs here, so only the read itself can apply the deadlines.
+test "the public is shown each deadline's effect before it has been saved" {
+  var sale = new_sale()
+  accept(edit sale, "cy", inspected(cash(100), 7))
+  accept(edit sale, "di", inspected(backup(100), 3))
+  (until, after_di) = each((day(10), Status.active), (day(10) + 1ms, Status.pending))
+  accept(edit sale, "ed", backup(100, until))
+
+  state = state_with(sale)
+  for (now, status) in [
+    (day(10) - 1ms, Status.contingent),
+    (day(10), after_di),
+    (day(9_999), after_di),
+  ] {
+    expect state.listing("home", now).status == status
+    expect state.listing_page("", 1, now).items[0].status == status
+  }
 }
