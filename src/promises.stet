@@ -34,23 +34,58 @@ pub spec fn is_up_to_date(sale: Sale, now: Moment) -> Bool {
     and (every offer in sale.open { now < offer.terms.sign_by })
 }
 
-// Who has the home at `now`, if nobody acts. Whenever a deal fails, the first backup that's in
-// force at that moment takes over, and its own days start to count.
-pub spec fn holder_at(primary: Deal?, backups: [Offer], now: Moment) -> Deal? {
-  decreases backups.size
+// The accepted offers: the one that has the home, and those that wait for it, by rank.
+pub spec data Line { primary: Deal?, backups: List<Offer> }
 
-  deal = try primary
-  failure = deal.failure() else return deal
-  if now < failure.at { return deal }
-  waiting = backups.filter(backup => is_in_force(backup, failure.at))
-  holder_at(Deal(try waiting.first(), failure.at), waiting[1..], now)
+pub spec fn line_of(sale: Sale) -> Line { Line { primary: sale.primary, backups: sale.backups } }
+
+pub spec fn in_force(backups: [Offer], at: Moment) -> [Offer] {
+  backups.filter(backup => is_in_force(backup, at))
+}
+
+// The line once its deal has ended. The first backup that's in force at that moment takes over, its
+// own days start to count, and the rest keep their order.
+pub spec fn promoted(line: Line, at: Moment) -> Line {
+  waiting = in_force(line.backups, at)
+  next = waiting.first() else return Line { primary: none, backups: [] }
+  Line { primary: Deal(next, at), backups: waiting[1..] }
+}
+
+// The line at `now`, if nobody acts.
+pub spec fn line_at(line: Line, now: Moment) -> Line {
+  decreases line.backups.size + (if line.primary is none { 0 } else { 1 })
+
+  if line.primary?.failure() is some(failure) and failure.at <= now {
+    return line_at(promoted(line, failure.at), now)
+  }
+
+  Line { primary: line.primary, backups: in_force(line.backups, now) }
+}
+
+// However many deals fail, the backups that are still in force keep their order, and only leave
+// from the front of the line.
+pub proof fn deadlines_keep_the_order(line: Line, now: Moment) {
+  decreases line.backups.size + (if line.primary is none { 0 } else { 1 })
+
+  spec (waiting, left) = (in_force(line.backups, now), line_at(line, now).backups)
+  claim left.size <= waiting.size and left == waiting[waiting.size - left.size..]
+
+  if line.primary?.failure() is some(failure) and failure.at <= now {
+    deadlines_keep_the_order(promoted(line, failure.at), now)
+    lapsed_backups_stay_lapsed(line.backups, failure.at, now)
+  }
+}
+
+proof fn lapsed_backups_stay_lapsed(backups: [Offer], earlier: Moment, now: Moment) {
+  require earlier <= now
+  claim identical(in_force(in_force(backups, earlier), now), in_force(backups, now))
 }
 
 // What has really been agreed as of `now`, however long ago the sale was saved.
 pub spec fn status_at(sale: Sale, now: Moment) -> Status {
   if sale.outcome == :sold { return :sold }
   if sale.outcome == :delisted { return :delisted }
-  deal = holder_at(sale.primary, sale.backups, now) else return :active
+  deal = line_at(line_of(sale), now).primary else return :active
   if deal.conditions.is_empty() { return :pending }
   clause = deal.offer.terms.kick_out else return :contingent
   if deal.conditions.any(it => it.kind == clause.condition) {
@@ -58,4 +93,23 @@ pub spec fn status_at(sale: Sale, now: Moment) -> Status {
   } else {
     :contingent
   }
+}
+
+// ## What a member may do to the line
+
+// Once the deadlines have been applied, the deal goes on, or it ends and the next backup takes
+// over, or the home is sold.
+pub spec fn keeps_line(before: Sale, after: Sale, member: Str, now: Moment) -> Bool {
+  was = line_at(line_of(before), now)
+  deal = was.primary else return after.backups.is_empty()
+  (after.primary?.offer == deal.offer and keeps_ranks(was.backups, after.backups, member))
+    or identical(line_of(after), promoted(was, now))
+    or after.outcome == :sold
+}
+
+// One backup may join at the end, or be withdrawn by its own agent. Nothing else moves.
+spec fn keeps_ranks(was: [Offer], backups: [Offer], member: Str) -> Bool {
+  backups == was
+    or (backups.size == was.size + 1 and was.is_prefix_of(backups))
+    or any at, backup in was { backup.agent == member and backups == was.without(at) }
 }

@@ -4,7 +4,7 @@
 import server/store
 import ./deal { Deal, Ending, Motion, Notice }
 import ./offer { Offer }
-import ./promises { holder_at, is_up_to_date }
+import ./promises { is_up_to_date, keeps_line, line_at, line_of, promoted }
 import ./refusal { Refusal }
 import ./terms { ConditionKind, SellerCosts, Terms }
 
@@ -107,6 +107,8 @@ pub fn Sale.take_past(edit self) -> List<PastOffer> { replace(edit @past, []) }
 
 // `id` has to be new.
 pub fn Sale.submit(edit self, now: Moment, id: Str, agent: Str, buyer: Str, take terms: Terms) {
+  claim identical(line_of(self), line_at(line_of(old self), now))
+
   @advance(now)
   if @outcome is not none { fail Refusal.not_for_sale }
   if @owners.has(agent) { fail Refusal.own_home }
@@ -127,6 +129,8 @@ pub type Action =
 
 // Everything that a member does to an existing offer comes through here.
 pub fn Sale.act(edit self, now: Moment, member: Str, id: Str, action: Action) {
+  claim keeps_line(old self, self, member, now)
+
   @advance(now)
   Placed { offer, standing } = @find(id) else fail Refusal.no_such_offer
   (is_agent, is_owner) = (member == offer.agent, @owners.has(member))
@@ -181,6 +185,18 @@ fn Sale.open_position(self, id: Str) -> Size {
 
 // The last signature accepts the offer.
 fn Sale.sign(edit self, now: Moment, signer: Str, id: Str, revision: Int) {
+  // An offer that's accepted leaves the negotiations, and goes behind every other accepted offer.
+  claim if @open.size == old @open.size {
+    identical(line_of(self), line_of(old self))
+  } else if old @primary is none {
+    @primary is some(deal) and deal.offer.id == id and deal.since == now and @backups.is_empty()
+  } else {
+    @backups.last() is some(last)
+      and last.id == id
+      and @backups == old @backups + [last]
+      and identical(@primary, old @primary)
+  }
+
   at = @open_position(id)
   var offer = copy @open[at]
   offer.sign(signer, revision)
@@ -279,6 +295,7 @@ fn Sale.cancel(edit self, now: Moment, owner: Str, id: Str) {
 
 fn Sale.end_primary(edit self, ending: Ending, at: Moment) {
   claim @primary?.offer == (old @backups).first_where(backup => backup.can_be_backup(at))
+  claim identical(line_of(self), promoted(line_of(old self), at))
 
   expire_backups(edit @backups, edit @past, at)
   deal = @primary else panic("there's a primary offer to end")
@@ -299,6 +316,8 @@ fn Sale.close(edit self, now: Moment, party: Str, id: Str) {
 }
 
 pub fn Sale.delist(edit self, now: Moment) {
+  claim identical(line_of(self), line_at(line_of(old self), now))
+
   @advance(now)
   if @outcome is not none { fail Refusal.not_for_sale }
   if @primary is not none { fail Refusal.under_contract }
@@ -319,17 +338,14 @@ fn Sale.finish(edit self, outcome: Outcome, others: Ending, at: Moment) {
 // the home doesn't depend on how late this is called.
 pub fn Sale.advance(edit self, now: Moment) {
   claim is_up_to_date(self, now)
-  claim identical(@primary, holder_at(old @primary, old @backups, now))
+  claim identical(line_of(self), line_at(line_of(old self), now))
   claim @open == (old @open).filter(offer => now < offer.terms.sign_by)
   claim @outcome == old @outcome
   claim terminates
 
   while @primary?.failure() is some(failure) and failure.at <= now {
     decreases @backups.size + (if @primary is none { 0 } else { 1 })
-    invariant identical(
-      holder_at(@primary, @backups, now),
-      holder_at(old @primary, old @backups, now),
-    )
+    invariant identical(line_at(line_of(self), now), line_at(line_of(old self), now))
 
     @end_primary(failure.ending, failure.at)
   }
