@@ -40,6 +40,11 @@ pub type Deal {
 pub Deal is store.Row
 
 pub fn Deal.new(take offer: Offer, since: Moment) -> Deal {
+  // A backup that's promoted inherits nothing from the deal that it replaces.
+  claim result.offer == old offer and result.since == since
+  claim result.conditions == result.offer.terms.conditions
+  claim result.notice is none and result.consents.is_empty()
+
   Deal { conditions: offer.terms.conditions, offer, since }
 }
 

@@ -2,7 +2,7 @@
 //
 // These come from README.md and NOTES.md. They don't call the code that they judge, since a slip
 // there would then change both.
-import ./deal { Deal }
+import ./deal { Deal, Motion }
 import ./offer { Offer }
 import ./sale { Sale, Status }
 
@@ -95,16 +95,52 @@ pub spec fn status_at(sale: Sale, now: Moment) -> Status {
   }
 }
 
-// ## What a member may do to the line
+// ## What a member may do
 
-// Once the deadlines have been applied, the deal goes on, or it ends and the next backup takes
-// over, or the home is sold.
+// Whether each party has asked for this. The member who's acting is asking for it now.
+spec fn all_agree(parties: [Text], motion: Motion, deal: Deal, member: Str) -> Bool {
+  parties.has(member)
+    and every party in parties { party == member or deal.consents.get(party) == motion }
+}
+
+pub spec fn may_cancel(deal: Deal, owners: [Text], member: Str, now: Moment) -> Bool {
+  deal.since + 24h * deal.offer.terms.closing_days <= now
+    and all_agree(owners, :cancel, deal, member)
+}
+
+pub spec fn may_close(deal: Deal, owners: [Text], member: Str) -> Bool {
+  deal.conditions.is_empty() and all_agree(owners + [deal.offer.agent], :close, deal, member)
+}
+
+// All that one member can do to the accepted offers, once the deadlines have been applied. The deal
+// goes on, or the next backup takes over from it, or the home is sold.
 pub spec fn keeps_line(before: Sale, after: Sale, member: Str, now: Moment) -> Bool {
   was = line_at(line_of(before), now)
-  deal = was.primary else return after.backups.is_empty()
-  (after.primary?.offer == deal.offer and keeps_ranks(was.backups, after.backups, member))
-    or identical(line_of(after), promoted(was, now))
-    or after.outcome == :sold
+  deal = was.primary else return starts_line(before, after, now)
+  if after.outcome is not none {
+    return after.outcome == :sold and may_close(deal, before.owners, member)
+  }
+
+  may_end = member == deal.offer.agent or may_cancel(deal, before.owners, member, now)
+  (may_end and identical(line_of(after), promoted(was, now)))
+    or (after.primary is some(next)
+      and goes_on(deal, next, member)
+      and keeps_ranks(was.backups, after.backups, member))
+}
+
+// With no deal, an offer may become primary, or the home may be delisted. It can't be sold.
+spec fn starts_line(before: Sale, after: Sale, now: Moment) -> Bool {
+  after.backups.is_empty()
+    and (if after.primary is some(deal) { identical(deal, Deal(deal.offer, now)) })
+    and (after.outcome == before.outcome or (before.outcome is none and after.outcome == :delisted))
+}
+
+// Nobody can bring a deadline forward, and only the buyer can drop a condition.
+spec fn goes_on(deal: Deal, next: Deal, member: Str) -> Bool {
+  next.offer == deal.offer
+    and next.since == deal.since
+    and (every condition in next.conditions { deal.conditions.has(condition) })
+    and (next.conditions == deal.conditions or member == deal.offer.agent)
 }
 
 // One backup may join at the end, or be withdrawn by its own agent. Nothing else moves.

@@ -4,7 +4,7 @@
 import server/store
 import ./deal { Deal, Ending, Motion, Notice }
 import ./offer { Offer }
-import ./promises { is_up_to_date, keeps_line, line_at, line_of, promoted }
+import ./promises { is_up_to_date, keeps_line, line_at, line_of, may_cancel, may_close, promoted }
 import ./refusal { Refusal }
 import ./terms { ConditionKind, SellerCosts, Terms }
 
@@ -130,6 +130,34 @@ pub type Action =
 // Everything that a member does to an existing offer comes through here.
 pub fn Sale.act(edit self, now: Moment, member: Str, id: Str, action: Action) {
   claim keeps_line(old self, self, member, now)
+
+  // Only these three actions end a deal, and its record says which one did.
+  spec was = line_at(line_of(old self), now)
+  claim if was.primary is some(deal) and @primary?.offer != deal.offer {
+    id == deal.offer.id and any past in @past {
+      past.offer == deal.offer and past.at == now and match past.ending {
+        :withdrawn =>
+          action is :withdraw and member == deal.offer.agent and not deal.conditions.is_empty()
+        :defaulted =>
+          action is :withdraw and member == deal.offer.agent and deal.conditions.is_empty()
+        :canceled => action is :cancel and may_cancel(deal, @owners, member, now)
+        :closed => action is :close and may_close(deal, @owners, member)
+        else => false
+      }
+    }
+  }
+
+  // Each of them takes effect whenever it's allowed.
+  claim if was.primary is some(deal) and id == deal.offer.id {
+    match action {
+      :withdraw if member == deal.offer.agent =>
+        succeeds and identical(line_of(self), promoted(was, now))
+      :cancel if may_cancel(deal, @owners, member, now) =>
+        succeeds and identical(line_of(self), promoted(was, now))
+      :close if may_close(deal, @owners, member) => succeeds and @outcome == :sold
+      else => true
+    }
+  }
 
   @advance(now)
   Placed { offer, standing } = @find(id) else fail Refusal.no_such_offer
