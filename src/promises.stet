@@ -125,6 +125,7 @@ pub spec fn keeps_line(before: Sale, after: Sale, member: Str, now: Moment) -> B
   (may_end and identical(line_of(after), promoted(was, now)))
     or (after.primary is some(next)
       and goes_on(deal, next, member)
+      and keeps_notice(was, after, member, now)
       and keeps_ranks(was.backups, after.backups, member))
 }
 
@@ -135,12 +136,31 @@ spec fn starts_line(before: Sale, after: Sale, now: Moment) -> Bool {
     and (after.outcome == before.outcome or (before.outcome is none and after.outcome == :delisted))
 }
 
-// Nobody can bring a deadline forward, and only the buyer can drop a condition.
+// Nobody can move a deadline, only the buyer can drop a condition, and each party speaks only for
+// themselves.
 spec fn goes_on(deal: Deal, next: Deal, member: Str) -> Bool {
   next.offer == deal.offer
     and next.since == deal.since
     and (every condition in next.conditions { deal.conditions.has(condition) })
     and (next.conditions == deal.conditions or member == deal.offer.agent)
+    and every party: Text {
+      party == member or next.consents.get(party) == deal.consents.get(party)
+    }
+}
+
+// A notice is served only by all the owners, and for all the agreed hours. It then stands as it is,
+// until the buyer drops the condition or the backup withdraws.
+spec fn keeps_notice(was: Line, after: Sale, member: Str, now: Moment) -> Bool {
+  deal = was.primary else return true
+  match (deal.notice, after.primary?.notice) {
+    (none, none) => true
+    (none, some(served)) => all_agree(after.owners, :give_notice(served.backup), deal, member)
+      and deal.offer.terms.kick_out is some(clause)
+      and served.due == now + 1h * clause.hours
+    (some(running), some(notice)) => notice == running
+    (some(running), none) => member == deal.offer.agent
+      or any backup in was.backups { backup.id == running.backup and backup.agent == member }
+  }
 }
 
 // One backup may join at the end, or be withdrawn by its own agent. Nothing else moves.

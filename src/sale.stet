@@ -127,9 +127,17 @@ pub type Action =
   | cancel
   | close
 
+spec fn Action.asks_for(self, motion: Motion) -> Bool {
+  match motion {
+    :give_notice(backup) => self == :give_notice(backup)
+    :cancel => self is :cancel
+    :close => self is :close
+  }
+}
+
 // Everything that a member does to an existing offer comes through here.
 pub fn Sale.act(edit self, now: Moment, member: Str, id: Str, action: Action) {
-  claim keeps_line(old self, self, member, now)
+  claim keeps_line(old self, self, member, now) by { cases action }
 
   // Only these three actions end a deal, and its record says which one did.
   spec was = line_at(line_of(old self), now)
@@ -157,6 +165,11 @@ pub fn Sale.act(edit self, now: Moment, member: Str, id: Str, action: Action) {
       :close if may_close(deal, @owners, member) => succeeds and @outcome == :sold
       else => true
     }
+  }
+
+  // A member is never taken to have asked for anything but what they did.
+  claim if @primary is some(deal) and deal.consents.get(member) is some(motion) {
+    was.primary?.consents.get(member) == motion or (id == deal.offer.id and action.asks_for(motion))
   }
 
   @advance(now)

@@ -6,7 +6,9 @@ import server/http { SignedIn }
 import server/jobs
 import server/saved_state { Tx }
 import server/store
+import ./deal { Motion }
 import ./money { Price }
+import ./offer { Offer }
 import ./paging { PageSize }
 import ./promises { status_at }
 import ./refusal { Refusal }
@@ -99,6 +101,41 @@ pub State is saved_state.Stored {
 
     tx.guard_rule("nobody's signature is put on terms by someone else", own_signatures)
 
+    notice_is_agreed = listings.all_changes(before.listings, (_, was, now) => {
+      sale = now?.sale else return true
+      deal = sale.primary else return true
+      notice = deal.notice else return true
+      (was?.sale.primary?.offer == deal.offer and was?.sale.primary?.notice == notice)
+        or sale.owners.all(
+          owner => consents(owner, :give_notice(notice.backup), deal.offer, was, tx.user_id)
+        )
+    })
+
+    tx.guard_rule("a notice has every owner's consent", notice_is_agreed)
+
+    ending_is_agreed = offers.all_changes(before.offers, (_, _, now) => {
+      filed = now else return true
+      past = filed.past else return true
+      was = before.listings.get(filed.listing)
+      match past.ending {
+        :canceled =>
+          filed.owners.all(owner => consents(owner, :cancel, past.offer, was, tx.user_id))
+        :closed => (filed.owners + [filed.agent]).all(
+          party => consents(party, :close, past.offer, was, tx.user_id)
+        )
+        else => true
+      }
+    })
+
+    tx.guard_rule("a cancellation or a closing has everyone's consent", ending_is_agreed)
+
+    own_consents = listings.all_changes(before.listings, (_, was, now) => {
+      deal = now?.sale.primary else return true
+      deal.consents.all((party, motion) => consents(party, motion, deal.offer, was, tx.user_id))
+    })
+
+    tx.guard_rule("nobody's consent is given by someone else", own_consents)
+
     past_is_fixed = offers.all_old_rows(before.offers, filed => filed.past is none)
     tx.guard_rule("an offer that has ended never changes", past_is_fixed)
   }
@@ -117,6 +154,15 @@ fn only_signs_for(member: Str, before: [Placed], after: [Placed]) -> Bool {
       offer.signers == [member]
     }
   })
+}
+
+// Whether the party is the member who makes this change, or had already asked for this motion on
+// the very same offer.
+fn consents(party: Str, motion: Motion, offer: Offer, was: Listing?, member: Str) -> Bool {
+  party == member
+    or (was?.sale.primary is some(deal)
+      and deal.offer == offer
+      and deal.consents.get(party) == motion)
 }
 
 // Returns the new listing's id.

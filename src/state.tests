@@ -2,7 +2,9 @@
 // notice if a rule were weakened or removed.
 import ./sale { Status }
 import ./samples { accept, backup, cash, day, inspected, new_sale, submit }
+import ./terms { KickOut }
 
+const owners: List<Text> = ["ann", "bo"]
 const home = Home { parcel: "1", address: "1 Elm Street", asking_cents: 100 }
 
 fn state_with(sale: Sale) -> State {
@@ -61,6 +63,69 @@ test "nobody's signature is put on terms by someone else" {
   expect broken("ann", state_with(sale), signed_by_ann(cash(100))) == ""
   expect broken("bo", state_with(sale), signed_by_ann(cash(100))).contains("signature")
   expect broken("cy", signed_by_ann(cash(100)), signed_by_ann(cash(1))).contains("signature")
+}
+
+// Cy's deal on these terms, and Di's stronger backup.
+fn under_contract(terms: Terms) -> State {
+  var sale = new_sale()
+  accept(edit sale, "cy", terms)
+  accept(edit sale, "di", backup(200))
+  state_with(sale)
+}
+
+// Has each member take this action on Cy's deal, on the day that it's due to close.
+fn after_asking(state: State, members: [Text], action: Action) -> State {
+  var after = copy state
+  for member in members {
+    after.act(saved_state.fake_tx(member, day(60)), "cy", action)
+  }
+
+  after
+}
+
+// A condition that has a kick-out clause, and is still left on day 60.
+fn with_clause() -> Terms {
+  kick_out = KickOut { condition: :inspection, hours: 72 }
+  Terms { ..inspected(cash(100), 90), closing_days: 90, kick_out }
+}
+
+test "nobody's consent is given by someone else" {
+  (terms, action) = each(
+    (cash(100), Action.cancel),
+    (cash(100), Action.close),
+    (with_clause(), Action.give_notice("di")),
+  )
+
+  before = under_contract(terms)
+  asked = after_asking(before, ["ann"], action)
+  expect broken("ann", before, asked) == ""
+  expect broken(each("bo", "cy", ""), before, asked).contains("by someone else")
+}
+
+test "nobody's consent is turned into another by someone else" {
+  before = after_asking(under_contract(cash(100)), ["ann"], :cancel)
+  changed = after_asking(before, ["ann"], :close)
+  expect broken("ann", before, changed) == ""
+  expect broken("bo", before, changed).contains("by someone else")
+}
+
+test "a notice, a cancellation and a closing each have everyone's consent" {
+  (terms, action, parties) = each(
+    (with_clause(), Action.give_notice("di"), owners),
+    (cash(100), Action.cancel, owners),
+    (cash(100), Action.close, owners + ["cy"]),
+  )
+
+  rule = if action is :give_notice(_) { "a notice has" } else { "a cancellation or a closing has" }
+  unasked = under_contract(terms)
+  for last in parties {
+    others = parties.filter(party => party != last)
+    before = after_asking(unasked, others, action)
+    agreed = after_asking(before, [last], action)
+    expect broken(last, before, agreed) == ""
+    expect broken(last, unasked, agreed).contains(rule)
+    for other in others + [""] { expect broken(other, before, agreed).contains(rule) }
+  }
 }
 
 // No job runs here, so only the read itself can apply the deadlines.
