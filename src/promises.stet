@@ -54,6 +54,9 @@ pub spec fn promoted(line: Line, at: Moment) -> Line {
 // The line at `now`, if nobody acts.
 pub spec fn line_at(line: Line, now: Moment) -> Line {
   decreases line.backups.size + (if line.primary is none { 0 } else { 1 })
+  claim if result.primary is some(deal) {
+    identical(result.primary, line.primary) or (deal.notice is none and deal.consents.is_empty())
+  }
 
   if line.primary?.failure() is some(failure) and failure.at <= now {
     return line_at(promoted(line, failure.at), now)

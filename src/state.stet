@@ -1,5 +1,5 @@
 // The stored data, and the rules that every change to it has to follow.
-part access
+part access, invariants
 
 import error
 import server/http { SignedIn }
@@ -10,7 +10,7 @@ import ./deal { Motion }
 import ./money { Price }
 import ./offer { Offer }
 import ./paging { PageSize }
-import ./promises { status_at }
+import ./promises { keeps_line, status_at }
 import ./refusal { Refusal }
 import ./sale { Action, PastOffer, Placed, Sale }
 import ./terms { SellerCosts, Terms }
@@ -78,14 +78,16 @@ pub State is saved_state.Stored {
 
     listed_by_staff =
       listings.all_changes(before.listings, (_, was, _) => was is not none or tx.role >= staff_role)
-    tx.guard_rule("only staff list a home", listed_by_staff)
+    kept_listed_by_staff = tx.keeps_rule("only staff list a home", listed_by_staff)
+    proved require kept_listed_by_staff
 
     same_home = listings.all_changes(before.listings, (_, was, now) => {
       first = was else return true
       now is some(last) and last.home == first.home and last.sale.owners == first.sale.owners
     })
 
-    tx.guard_rule("a listing keeps its home and its owners", same_home)
+    kept_same_home = tx.keeps_rule("a listing keeps its home and its owners", same_home)
+    proved require kept_same_home
 
     primary_is_kept = listings.all_changes(before.listings, (_, was, now) => {
       deal = was?.sale.primary else return true
@@ -111,7 +113,8 @@ pub State is saved_state.Stored {
         )
     })
 
-    tx.guard_rule("a notice has every owner's consent", notice_is_agreed)
+    kept_notice_is_agreed = tx.keeps_rule("a notice has every owner's consent", notice_is_agreed)
+    proved require kept_notice_is_agreed
 
     ending_is_agreed = offers.all_changes(before.offers, (_, _, now) => {
       filed = now else return true
@@ -134,10 +137,17 @@ pub State is saved_state.Stored {
       deal.consents.all((party, motion) => consents(party, motion, deal.offer, was, tx.user_id))
     })
 
-    tx.guard_rule("nobody's consent is given by someone else", own_consents)
+    kept_own_consents = tx.keeps_rule("nobody's consent is given by someone else", own_consents)
+    proved require kept_own_consents
 
     past_is_fixed = offers.all_old_rows(before.offers, filed => filed.past is none)
     tx.guard_rule("an offer that has ended never changes", past_is_fixed)
+
+    // These are proved for every route and job, and never run.
+    if not tx.skips_proof {
+      proved require after.keeps_lines(before, tx.user_id, tx.now)
+      proved require if before.lists_each_parcel_once() { after.lists_each_parcel_once() }
+    }
   }
 }
 
@@ -173,13 +183,12 @@ pub fn State.list_home(
   take owners: List<Text>,
   costs: SellerCosts,
 ) -> Text {
-  id = tx.new_id()
-  listing = Listing { home, sale: Sale(owners, costs) }
-  if @listings.has_conflict(id, listing) {
+  if @listings.find(it => it.parcel, parcel_key(home.parcel).utf8_lossy()) is not none {
     fail error.conflict("That parcel is already listed.", code: "already_listed")
   }
 
-  @listings.insert(id, listing)
+  id = tx.new_id()
+  @listings.insert(id, Listing { home, sale: Sale(owners, costs) })
   id
 }
 

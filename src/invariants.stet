@@ -1,0 +1,30 @@
+// What `State.rules` proves of every change, without testing it as the server runs.
+part of state
+
+pub proof fn a_new_server_is_sound() { claim State {}.lists_each_parcel_once() }
+
+// A new listing has no deal. After that, a change does only what its member may do to the line.
+spec fn State.keeps_lines(self, before: State, member: Str, now: Moment) -> Bool {
+  every id: Text {
+    match (before.listings.row(id)?.sale, @listings.row(id)?.sale) {
+      (none, none) => true
+      (none, some(sale)) => sale.primary is none and sale.outcome is none
+      (some(was), some(sale)) => identical(was, sale) or keeps_line(was, sale, member, now)
+      (some(_), none) => false
+    }
+  }
+}
+
+// The parcel that this listing offers, for as long as it's on the market.
+spec fn State.parcel_for_sale(self, id: Str) -> [u8]? {
+  listing = try @listings.row(id)
+  if listing.sale.outcome is none { parcel_key(listing.home.parcel) } else { none }
+}
+
+spec fn State.lists_each_parcel_once(self) -> Bool {
+  every id: Text {
+    every other: Text {
+      id == other or @parcel_for_sale(id) is none or @parcel_for_sale(id) != @parcel_for_sale(other)
+    }
+  }
+}
