@@ -1,7 +1,9 @@
 // What `State.rules` proves of every change, without testing it as the server runs.
 part of state
 
-pub proof fn a_new_server_is_sound() { claim State {}.lists_each_parcel_once() }
+pub proof fn a_new_server_is_sound() {
+  claim State {}.lists_each_parcel_once() and State {}.files_each_offer()
+}
 
 // A new listing has no deal. After that, a change does only what its member may do to the line.
 spec fn State.keeps_lines(self, before: State, member: Str, now: Moment) -> Bool {
@@ -27,4 +29,33 @@ spec fn State.lists_each_parcel_once(self) -> Bool {
       id == other or @parcel_for_sale(id) is none or @parcel_for_sale(id) != @parcel_for_sale(other)
     }
   }
+}
+
+// Each offer in a sale is there once, and is filed under that listing as one that hasn't ended.
+spec fn State.files_each_offer(self) -> Bool {
+  every listing_id: Text {
+    if @listings.row(listing_id) is some(listing) {
+      every id: Text {
+        copies(listing.sale, id) == 0
+          or (copies(listing.sale, id) == 1
+            and @offers.row(id) is some(filed)
+            and filed.listing == listing_id
+            and filed.past is none)
+      }
+    }
+  }
+}
+
+// Whether these offers' rows now say how they ended, and no other row has changed.
+spec fn State.has_filed(self, ended: [PastOffer], before: State) -> Bool {
+  (every id: Text {
+    if ended.count(past => past.offer.id == id) == 0 {
+      identical(@offers.row(id), before.offers.row(id))
+    }
+  })
+    and every past in ended {
+      if ended.count(other => other.offer.id == past.offer.id) == 1 {
+        @offers.row(past.offer.id)?.past == past
+      }
+    }
 }

@@ -4,7 +4,7 @@
 // there would then change both.
 import ./deal { Deal, Motion }
 import ./offer { Offer }
-import ./sale { Sale, Status }
+import ./sale { PastOffer, Sale, Status }
 
 // ## Deadlines
 
@@ -171,4 +171,21 @@ spec fn keeps_ranks(was: [Offer], backups: [Offer], member: Str) -> Bool {
   backups == was
     or (backups.size == was.size + 1 and was.is_prefix_of(backups))
     or any at, backup in was { backup.agent == member and backups == was.without(at) }
+}
+
+// ## Keeping track of offers
+
+// In how many places the sale has an offer with this id.
+pub spec fn copies(sale: Sale, id: Str) -> Int {
+  (if sale.primary?.offer.id == id { 1 } else { 0 })
+    + copies_in(sale.backups + sale.open, sale.past, id)
+}
+
+pub spec fn copies_in(live: [Offer], past: [PastOffer], id: Str) -> Int {
+  live.count(offer => offer.id == id) + past.count(ended => ended.offer.id == id)
+}
+
+// Whether this very offer is the primary one, or is among those that have ended.
+pub spec fn is_primary_or_past(offer: Offer, sale: Sale) -> Bool {
+  sale.primary?.offer == offer or sale.past.any(past => past.offer == offer)
 }

@@ -4,7 +4,10 @@
 import server/store
 import ./deal { Deal, Ending, Motion, Notice }
 import ./offer { Offer }
-import ./promises { is_up_to_date, keeps_line, line_at, line_of, may_cancel, may_close, promoted }
+import ./promises {
+  copies, copies_in, is_primary_or_past, is_up_to_date, keeps_line, line_at, line_of, may_cancel,
+  may_close, promoted,
+}
 import ./refusal { Refusal }
 import ./terms { ConditionKind, SellerCosts, Terms }
 
@@ -40,6 +43,17 @@ pub type Sale {
   }
 
   claim every method { @owners == old @owners and @costs == old @costs }
+
+  // No offer is lost, or is in two places at once.
+  claim every method except [submit, take_past] {
+    every id: Text { copies(self, id) == copies(old self, id) }
+  }
+
+  // The primary offer stays as it was signed, and can only leave by ending.
+  claim every method except [take_past] {
+    (old @past).is_prefix_of(@past)
+      and if old @primary is some(deal) { is_primary_or_past(deal.offer, self) }
+  }
 
 pub Sale is store.Row
 
@@ -108,6 +122,9 @@ pub fn Sale.take_past(edit self) -> List<PastOffer> { replace(edit @past, []) }
 // `id` has to be new.
 pub fn Sale.submit(edit self, now: Moment, id: Str, agent: Str, buyer: Str, take terms: Terms) {
   claim identical(line_of(self), line_at(line_of(old self), now))
+  claim every other: Text {
+    copies(self, other) == copies(old self, other) + (if succeeds and other == id { 1 } else { 0 })
+  }
 
   @advance(now)
   if @outcome is not none { fail Refusal.not_for_sale }
@@ -350,10 +367,9 @@ fn Sale.end_primary(edit self, ending: Ending, at: Moment) {
 fn Sale.close(edit self, now: Moment, party: Str, id: Str) {
   deal = @primary_deal(id)
   if not deal.conditions.is_empty() { fail Refusal.conditions_left }
-  if not @agree(party, :close, needed: @owners + [deal.offer.agent]) { return }
-
-  @past.push(PastOffer { offer: deal.offer, ending: :closed, at: now })
-  @finish(:sold, others: :sold_to_another, at: now)
+  if @agree(party, :close, needed: @owners + [deal.offer.agent]) {
+    @finish(:sold, others: :sold_to_another, at: now)
+  }
 }
 
 pub fn Sale.delist(edit self, now: Moment) {
@@ -365,8 +381,13 @@ pub fn Sale.delist(edit self, now: Moment) {
   @finish(:delisted, others: :delisted, at: now)
 }
 
+// Closes the deal, if there is one, and ends every other offer.
 fn Sale.finish(edit self, outcome: Outcome, others: Ending, at: Moment) {
-  for offer in @backups + @open { @past.push(PastOffer { offer, ending: others, at }) }
+  if @primary is some(deal) {
+    @past.push(PastOffer { offer: deal.offer, ending: :closed, at })
+  }
+
+  @past.append((@backups + @open).map(offer => PastOffer { offer, ending: others, at }))
   @open = []
   @backups = []
   @primary = none
@@ -392,21 +413,44 @@ pub fn Sale.advance(edit self, now: Moment) {
   }
 
   expire_backups(edit @backups, edit @past, now)
-  for offer in @open {
-    at = offer.terms.sign_by
-    if at <= now { @past.push(PastOffer { offer, ending: :expired, at }) }
+  expire_unsigned(edit @open, edit @past, now)
+}
+
+fn expire_unsigned(edit open: List<Offer>, edit past: List<PastOffer>, now: Moment) {
+  claim open == (old open).filter(offer => now < offer.terms.sign_by)
+  claim (old past).is_prefix_of(past)
+  claim every id: Text {
+    copies_in(open, past, id) == copies_in(old open, old past, id)
   }
 
-  @open.retain(offer => now < offer.terms.sign_by)
+  for done, offer in open {
+    invariant every id: Text {
+      copies_in(open[..done].filter(it => now < it.terms.sign_by), past, id)
+        == copies_in(open[..done], old past, id)
+    }
+
+    at = offer.terms.sign_by
+    if at <= now { past.push(PastOffer { offer, ending: :expired, at }) }
+  }
+
+  open.retain(offer => now < offer.terms.sign_by)
 }
 
 fn expire_backups(edit backups: List<Offer>, edit past: List<PastOffer>, now: Moment) {
   claim backups == (old backups).filter(offer => offer.can_be_backup(now))
+  claim (old past).is_prefix_of(past)
+  claim every id: Text {
+    copies_in(backups, past, id) == copies_in(old backups, old past, id)
+  }
 
-  for offer in backups {
-    if offer.terms.backup_until is some(at) and at <= now {
-      past.push(PastOffer { offer, ending: :expired, at })
+  for done, offer in backups {
+    invariant every id: Text {
+      copies_in(backups[..done].filter(it => it.can_be_backup(now)), past, id)
+        == copies_in(backups[..done], old past, id)
     }
+
+    at = offer.terms.backup_until else panic("a backup's terms say how long it will wait")
+    if at <= now { past.push(PastOffer { offer, ending: :expired, at }) }
   }
 
   backups.retain(offer => offer.can_be_backup(now))

@@ -10,7 +10,7 @@ import ./deal { Motion }
 import ./money { Price }
 import ./offer { Offer }
 import ./paging { PageSize }
-import ./promises { keeps_line, status_at }
+import ./promises { copies, keeps_line, status_at }
 import ./refusal { Refusal }
 import ./sale { Action, PastOffer, Placed, Sale }
 import ./terms { SellerCosts, Terms }
@@ -147,6 +147,9 @@ pub State is saved_state.Stored {
     if not tx.skips_proof {
       proved require after.keeps_lines(before, tx.user_id, tx.now)
       proved require if before.lists_each_parcel_once() { after.lists_each_parcel_once() }
+      proved require if before.files_each_offer() { after.files_each_offer() }
+      proved require if before.files_each_offer() { primary_is_kept }
+      proved require if before.files_each_offer() { past_is_fixed }
     }
   }
 }
@@ -204,9 +207,9 @@ pub fn State.submit(edit self, edit tx: Tx, listing_id: Str, buyer: Str, terms: 
   }
 
   id = tx.new_id()
-  @change_sale(listing_id, sale => sale.submit(tx.now, id, tx.user_id, buyer, terms))
   owners = error.found(@listings.get(listing_id)).sale.owners
   @offers.insert(id, Filed { listing: listing_id, agent: tx.user_id, owners })
+  @change_sale(listing_id, sale => sale.submit(tx.now, id, tx.user_id, buyer, terms))
   id
 }
 
@@ -232,12 +235,20 @@ fn pass_deadline(edit state: State, edit tx: Tx, listing_id: Str) {
 fn State.change_sale(edit self, listing_id: Str, change: fn(edit Sale) fails Refusal) {
   var listing = error.found(@listings.get(listing_id))
   change(edit listing.sale) catch refusal { fail refused(refusal) }
-  for past in listing.sale.take_past() {
+  @file_as_ended(listing.sale.take_past())
+  @listings.put(listing_id, listing)
+}
+
+fn State.file_as_ended(edit self, ended: [PastOffer]) {
+  claim identical(@listings, old @listings)
+  claim @has_filed(ended, old self)
+
+  for done, past in ended {
+    invariant @has_filed(ended[..done], old self)
+
     is_filed = @offers.update(past.offer.id, filed => { filed.past = past })
     if not is_filed { panic("every offer is filed when it's submitted") }
   }
-
-  @listings.put(listing_id, listing)
 }
 
 fn State.listing_of(self, filed: Filed) -> Listing {
