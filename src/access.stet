@@ -42,9 +42,23 @@ spec fn State.is_owner(self, member: Str, listing_id: Str) -> Bool {
   @listings.row(listing_id) is some(listing) and listing.sale.owners.has(member)
 }
 
+spec fn State.may_see(self, member: Str, shown: OfferView) -> Bool {
+  @is_owner(member, shown.listing)
+    or (shown.agent == member
+      and shown.net_cents is none
+      and shown.notice_requests is none
+      and shown.cancel_requests is none)
+}
+
 // A listing's live offers, with the highest net proceeds first.
 pub fn State.comparison(self, caller: SignedIn<Text>, id: Str, now: Moment) -> Comparison {
-  claim if succeeds { @is_owner(caller.id, id) }
+  claim succeeds == @is_owner(caller.id, id)
+  claim if fails refusal {
+    identical(
+      refusal,
+      if @listings.row(id) is none { error.not_found() } else { refused(:owners_only) },
+    )
+  }
 
   sale = error.found(@listings.get(id)).sale_at(now)
   if not sale.owners.has(caller.id) { fail refused(:owners_only) }
@@ -63,17 +77,38 @@ pub fn State.offer_page(
   limit: PageSize,
   now: Moment,
 ) -> store.Page<OfferView> {
+  // Each item is just what the caller would get by asking for that offer.
+  claim if succeeds {
+    every shown in result.items {
+      @may_see(caller.id, shown) and any id: Text {
+        @offer(caller, id, now) returns one and identical(one, shown)
+      }
+    }
+  }
+
   own = @offers.all_with_key(it => it.party, caller.id)
-  own.reversed().page(from, limit, (id, _) => @offer(caller, id, now))
+  ids = own.reversed().page<Text>(from, limit, (id, _) => id)
+  store.Page { items: ids.items.map(id => @offer(caller, id, now)), next: ids.next }
 }
 
 // Someone else's offer gets 404, as if it didn't exist.
 pub fn State.offer(self, caller: SignedIn<Text>, id: Str, now: Moment) -> OfferView {
-  claim if succeeds and not @is_owner(caller.id, result.listing) {
-    result.agent == caller.id
-      and result.net_cents is none
-      and result.notice_requests is none
-      and result.cancel_requests is none
+  claim if succeeds { @may_see(caller.id, result) }
+
+  // Every refusal is the same.
+  claim if fails refusal { identical(refusal, refused(:no_such_offer)) }
+
+  // Anyone but an owner gets an offer just when they're its agent. The reply is then made from that
+  // offer and its standing alone, so it has nothing of other offers' terms or the sellers' costs.
+  claim if @offers.row(id) is some(filed)
+      and @listings.row(filed.listing) is some(listing)
+      and not listing.sale.owners.has(caller.id) {
+    if (filed.past.map(past => past.placed()) else listing.sale_at(now).find(id)) is some(own)
+        and own.offer.agent == caller.id {
+      succeeds and identical(result, view.for_agent(filed.listing, own))
+    } else {
+      fails
+    }
   }
 
   filed = @offers.get(id) else fail refused(:no_such_offer)

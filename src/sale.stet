@@ -87,6 +87,17 @@ pub type Standing = open | primary(Deal) | backup(rank: Int) | past(Ending, Mome
 pub data Placed { offer: Offer, standing: Standing }
 
 pub fn Sale.find(self, id: Str) -> Placed? {
+  // An offer never comes with another buyer's deal, and a backup's rank is its place in the line.
+  claim (result is none) == (copies(self, id) == 0)
+  claim if result is some(Placed { offer, standing }) {
+    offer.id == id and match standing {
+      :open => @open.has(offer)
+      :primary(deal) => identical(some(deal), @primary) and deal.offer == offer
+      :backup(rank) => @backups.get(rank - 1) == offer
+      :past(ending, at) => @past.has(PastOffer { offer, ending, at })
+    }
+  }
+
   if @primary is some(deal) and deal.offer.id == id {
     return Placed { offer: deal.offer, standing: :primary(deal) }
   }
