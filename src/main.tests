@@ -1,15 +1,13 @@
-// Tests of the whole server: callers who act at once, crashes, and what outsiders can learn.
+// Tests of the whole server: callers who act at once, crashes, and who may call each route.
 import tasks
 import server/access_test { Customer }
 import server/request_search
-import server/scenarios { anonymous, move_clock, wait }
-import server/two_worlds
-import ./money { Price }
+import server/scenarios { move_clock, wait }
 import ./scene {
-  in_days, Market, Person, listing_body, log_in, new_market, plain, sign_up, staff, with_kick_out,
+  Market, Person, elaborate, listing_body, log_in, new_market, plain, sign_up, staff, with_kick_out,
   with_server,
 }
-import ./terms { Condition, Credit, KickOut, Terms }
+import ./terms { Terms }
 
 with scenarios
 
@@ -76,43 +74,6 @@ test "whatever fails as a notice runs out, the backup is promoted as of that mom
     simulate(() => wait(6s))
     expect market.cy.read(first).text_at("ended_at") == due
     expect market.di.read(second).text_at("deal.since") == due
-  })
-}
-
-// Terms that use every field.
-fn elaborate(price_cents: Price) -> Terms {
-  Terms {
-    price_cents,
-    credits: [Credit { purpose: :repairs, cents: 5 }, Credit { purpose: :home_warranty, cents: 7 }],
-    buyer_agent_bps: 250,
-    conditions: [Condition { kind: :financing, days: 20 }, Condition { kind: :title, days: 9 }],
-    kick_out: KickOut { condition: :financing, hours: 48 },
-    closing_days: 30,
-    sign_by: in_days(5),
-    backup_until: in_days(50),
-  }
-}
-
-// This runs in two worlds, which differ only in the backup's terms. It fails if the first buyer,
-// the staff or a guest is sent anything different on any route. Both have a kick-out clause, since
-// the public status says whether there's one once the backup has been promoted.
-test "nobody but its parties can tell what a backup offers" {
-  two_worlds.run(with_server, worlds => {
-    market = new_market()
-    first = market.accept(market.cy, with_kick_out(plain(500_000_00)))
-    made = worlds.secretly_either(
-      owner: market.di.client,
-      outsiders: [market.cy.client, staff(), anonymous()],
-      () => market.di.submit(market.listing, with_kick_out(plain(510_000_00))),
-      () => market.di.submit(market.listing, elaborate(700_000_00)),
-    )
-
-    second = made.text_at("id")
-    expect market.cy.counter(second, 1, plain(600_000_00)).status() == 404
-    expect market.cy.drop(second, "home_sale").status() == 404
-    expect market.cy.post(second, "close").status() == 404
-    for owner in [market.ann, market.bo] { expect owner.sign(second).status() == 200 }
-    for owner in [market.ann, market.bo] { expect owner.give_notice(first, second).status() == 200 }
   })
 }
 

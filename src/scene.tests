@@ -3,7 +3,7 @@ import json
 import server/scenarios { Reply, TestClient, anonymous, as_user }
 import ./main
 import ./money { Price }
-import ./terms { Condition, KickOut, SellerCosts, Terms }
+import ./terms { Condition, Credit, KickOut, SellerCosts, Terms }
 
 pub fn with_server(scene: fn()) {
   scenarios.run(main.main, settings: ["STAFF_NAME=site", "STAFF_PASSWORD=site password"], scene)
@@ -20,13 +20,15 @@ pub fn sign_up(name: Str) -> Person { enter("/join", name) }
 pub fn log_in(name: Str) -> Person { enter("/login", name) }
 pub fn staff() -> TestClient { log_in("site").client }
 
-pub fn listing_body(parcel: Str, owners: [Text]) -> Text {
+const usual_costs = SellerCosts { commission_bps: 300, fixed_cents: 200_000_00 }
+
+pub fn listing_body(parcel: Str, owners: [Text], costs: SellerCosts = usual_costs) -> Text {
   json.object()
     .put("parcel", parcel)
     .put("address", "1 Elm Street")
     .put("asking_cents", 500_000_00)
     .put("owners", owners)
-    .put("costs", SellerCosts { commission_bps: 300, fixed_cents: 200_000_00 })
+    .put("costs", costs)
     .finish()
 }
 
@@ -70,6 +72,10 @@ pub fn Person.counter(self, id: Str, revision: Int, terms: Terms) -> Reply {
   @client.post("/offers/{id}/counter", body)
 }
 
+pub fn Person.reject(self, id: Str, revision: Int) -> Reply {
+  @client.post("/offers/{id}/reject", json.object().put("revision", revision).finish())
+}
+
 // Has both owners sign a new offer, and returns its id.
 pub fn Market.accept(self, agent: Person, terms: Terms) -> Text {
   id = agent.submit(@listing, terms).text_at("id")
@@ -83,6 +89,20 @@ pub fn with_kick_out(terms: Terms) -> Terms {
     ..terms,
     conditions: [Condition { kind: :home_sale, days: 45 }],
     kick_out: KickOut { condition: :home_sale, hours: 72 },
+  }
+}
+
+// Terms that use every field.
+pub fn elaborate(price_cents: Price) -> Terms {
+  Terms {
+    price_cents,
+    credits: [Credit { purpose: :repairs, cents: 5 }, Credit { purpose: :home_warranty, cents: 7 }],
+    buyer_agent_bps: 250,
+    conditions: [Condition { kind: :financing, days: 20 }, Condition { kind: :title, days: 9 }],
+    kick_out: KickOut { condition: :financing, hours: 48 },
+    closing_days: 30,
+    sign_by: in_days(5),
+    backup_until: in_days(50),
   }
 }
 

@@ -1,0 +1,131 @@
+// Each of these runs the server in two worlds that differ only in one secret. It fails if an
+// outsider is sent anything different, in the scene or on any route after it.
+//
+// Where two sets of terms may become primary, both have a kick-out clause, since the public status
+// says whether there's one.
+import server/scenarios { Reply, anonymous }
+import server/two_worlds
+import ./scene {
+  Market, Person, elaborate, listing_body, log_in, new_market, plain, sign_up, staff, with_kick_out,
+  with_server,
+}
+import ./terms { SellerCosts, Terms }
+
+with scenarios
+
+// Has a rival, the staff and a guest try the writes that two_worlds can't make up by itself.
+fn pry(rival: Person, id: Str) {
+  guest = Person { id: "", client: anonymous() }
+  for (outsider, status) in [(rival, 404), (log_in("site"), 404), (guest, 401)] {
+    for revision in [1, 2] {
+      expect outsider.sign(id, revision).status() == status
+      expect outsider.counter(id, revision, plain(600_000_00)).status() == status
+      expect outsider.reject(id, revision).status() == status
+    }
+
+    for kind in ["home_sale", "financing"] { expect outsider.drop(id, kind).status() == status }
+    for action in ["cancel", "close"] { expect outsider.post(id, action).status() == status }
+  }
+}
+
+// Bids below, between and above the secret prices, and has the last bid accepted. Returns its id.
+fn bid(market: Market, agent: Person) -> Text {
+  id = agent.submit(market.listing, plain(1_000_00)).text_at("id")
+  expect agent.counter(id, 1, plain(900_000_00)).status() == 200
+  expect agent.counter(id, 2, with_kick_out(plain(600_000_00))).status() == 200
+  for owner in [market.ann, market.bo] { expect owner.sign(id, 3).status() == 200 }
+  id
+}
+
+test "nobody but its parties can tell what a backup offers" {
+  two_worlds.run(with_server, worlds => {
+    market = new_market()
+    first = market.accept(market.cy, with_kick_out(plain(500_000_00)))
+    made = worlds.secretly_either(
+      owner: market.di.client,
+      outsiders: [market.cy.client, staff(), anonymous()],
+      () => market.di.submit(market.listing, with_kick_out(plain(510_000_00))),
+      () => market.di.submit(market.listing, elaborate(700_000_00)),
+    )
+
+    second = made.text_at("id")
+    pry(market.cy, second)
+    for owner in [market.ann, market.bo] { expect owner.sign(second).status() == 200 }
+    for owner in [market.ann, market.bo] { expect owner.give_notice(first, second).status() == 200 }
+  })
+}
+
+// Accepts Cy's offer ahead of `backup`, and has the owners try to give notice. The backup is the
+// stronger offer in only one world, so only there do they succeed. A write that's saved takes
+// longer than one that's refused, and two_worlds only evens that out within the secret's own step.
+fn accept_ahead_of(backup: Str, market: Market, terms: Terms, notice_status: Int) -> Reply {
+  first = market.accept(market.cy, terms)
+  for owner in [market.ann, market.bo] { expect owner.sign(backup).status() == 200 }
+  for owner in [market.ann, market.bo] {
+    expect owner.give_notice(first, backup).status() == notice_status
+  }
+
+  market.cy.read(first)
+}
+
+test "a backup's agent can't tell what the primary offer is, even once it has ended" {
+  has_ended = each(false, true)
+  two_worlds.run(with_server, worlds => {
+    market = new_market()
+    second = market.di.submit(market.listing, with_kick_out(plain(600_000_00))).text_at("id")
+    made = worlds.secretly_either(
+      owner: market.cy.client,
+      outsiders: [market.di.client, staff(), anonymous()],
+      () => accept_ahead_of(second, market, with_kick_out(plain(500_000_00)), notice_status: 200),
+      () => accept_ahead_of(second, market, elaborate(700_000_00), notice_status: 409),
+    )
+
+    first = made.text_at("id")
+    expect market.di.read(bid(market, market.di)).int_at("backup_rank") == 2
+    if has_ended { expect market.cy.post(first, "withdraw").status() == 200 }
+    pry(market.di, first)
+  })
+}
+
+test "nobody but its parties can tell what an open offer is, or whether it has been countered" {
+  two_worlds.run(with_server, worlds => {
+    (market, ed) = (new_market(), sign_up("ed"))
+    made = worlds.secretly_either(
+      owner: ed.client,
+      outsiders: [market.cy.client, market.di.client, staff(), anonymous()],
+      () => {
+        reply = ed.submit(market.listing, elaborate(700_000_00))
+        expect market.ann.counter(reply.text_at("id"), 1, elaborate(800_000_00)).status() == 200
+        reply
+      },
+      () => ed.submit(market.listing, plain(500_000_00)),
+    )
+
+    // Cy's offer becomes primary, and Di's stays open.
+    _ = bid(market, market.cy)
+    expect market.di.submit(market.listing, plain(550_000_00)).status() == 201
+    for rival in [market.cy, market.di] { pry(rival, made.text_at("id")) }
+  })
+}
+
+// In one world every offer here would leave the sellers short.
+test "no buyer can tell what the sellers' costs are" {
+  two_worlds.run(with_server, worlds => {
+    (site, ann, bo, cy, di) = (staff(), sign_up("ann"), sign_up("bo"), sign_up("cy"), sign_up("di"))
+    heavy = SellerCosts { commission_bps: 700, fixed_cents: 950_000_00 }
+    made = worlds.secretly_either(
+      owner: ann.client,
+      outsiders: [cy.client, di.client, anonymous()],
+      () => site.post("/listings", listing_body("1", [ann.id, bo.id], SellerCosts {})),
+      () => site.post("/listings", listing_body("1", [ann.id, bo.id], heavy)),
+    )
+
+    market = Market { listing: made.text_at("id"), ann, bo, cy, di }
+    first = market.accept(cy, with_kick_out(plain(500_000_00)))
+    second = bid(market, di)
+    for owner in [ann, bo] { expect owner.give_notice(first, second).status() == 200 }
+    expect cy.drop(first, "home_sale").status() == 200 and cy.post(first, "close").status() == 200
+    pry(cy, second)
+    pry(di, first)
+  })
+}
