@@ -33,7 +33,7 @@
 - A buyer on notice is told when it runs out, and nothing about the backup. A backup is told its rank.
 - A primary buyer who withdraws with no condition left has `defaulted`. Deposits aren't handled.
 - A party's request for a notice, a cancellation or a closing stands until they make a different one.
-  The agent sees only who has confirmed the closing.
+  The agent sees only who has confirmed the closing, in the order of their ids.
 - Offers that are still being negotiated stay open when another is accepted, and keep their signatures.
 - Only an offer's latest terms are kept.
 - The two commissions are added up and rounded once, with half a cent going up. Net proceeds may be

@@ -97,8 +97,13 @@ pub fn Deal.has_consent(self, members: [Text], motion: Motion) -> Bool {
   members.all(member => @consents.get(member) == motion)
 }
 
+// These are sorted, since the Map's own order would show the buyer who had first asked for
+// something else, such as a notice.
 pub fn Deal.consenting(self, motion: Motion) -> List<Text> {
-  @consents.keys().filter(member => @consents.get(member) == motion)
+  claim result.is_sorted()
+  claim every member: Text { result.has(member) == (@consents.get(member) == motion) }
+
+  @consents.keys().filter(member => @consents.get(member) == motion).sorted()
 }
 
 pub fn Deal.consent(edit self, member: Str, take motion: Motion) { @consents[member] = motion }

@@ -129,3 +129,22 @@ test "no buyer can tell what the sellers' costs are" {
     pry(di, first)
   })
 }
+
+test "a buyer can't tell that one owner had asked for a notice" {
+  two_worlds.run(with_server, worlds => {
+    market = new_market()
+    first = market.accept(market.cy, with_kick_out(plain(500_000_00)))
+    second = bid(market, market.di)
+    _ = worlds.secretly(
+      owner: market.ann.client,
+      outsiders: [market.cy.client, market.di.client, anonymous()],
+      () => market.bo.give_notice(first, second),
+    )
+
+    expect market.ann.read(first).status() == 200
+    expect market.cy.drop(first, "home_sale").status() == 200
+    for party in [market.cy, market.bo] { expect party.post(first, "close").status() == 200 }
+    pry(market.cy, second)
+    pry(market.di, first)
+  })
+}
