@@ -1,10 +1,10 @@
 // The words in which the claims about a sale are written. Nothing here is built into the server.
 //
-// These come from README.md and NOTES.md. They don't call the code that they judge, since a slip
-// there would then change both.
+// These come from README.md and NOTES.md. A slip in code that they called would change them too, so
+// the only code that they call is `Deal.new` and `Deal.failure`, whose own claims are exact.
 import ./deal { Deal, Motion }
 import ./offer { Offer }
-import ./sale { PastOffer, Sale, Status }
+import ./sale { Outcome, PastOffer, Sale, Status }
 
 // ## Deadlines
 
@@ -90,18 +90,18 @@ pub spec fn status_at(sale: Sale, now: Moment) -> Status {
   if sale.outcome == :delisted { return :delisted }
   deal = line_at(line_of(sale), now).primary else return :active
   if deal.conditions.is_empty() { return :pending }
-  clause = deal.offer.terms.kick_out else return :contingent
-  if deal.conditions.any(it => it.kind == clause.condition) {
-    :active_kick_out
-  } else {
-    :contingent
-  }
+  if can_be_kicked_out(deal) { :active_kick_out } else { :contingent }
+}
+
+spec fn can_be_kicked_out(deal: Deal) -> Bool {
+  deal.offer.terms.kick_out is some(clause)
+    and deal.conditions.any(it => it.kind == clause.condition)
 }
 
 // ## What a member may do
 
 // Whether each party has asked for this. The member who's acting is asking for it now.
-spec fn all_agree(parties: [Text], motion: Motion, deal: Deal, member: Str) -> Bool {
+pub spec fn all_agree(parties: [Text], motion: Motion, deal: Deal, member: Str) -> Bool {
   parties.has(member)
     and every party in parties { party == member or deal.consents.get(party) == motion }
 }
@@ -115,16 +115,26 @@ pub spec fn may_close(deal: Deal, owners: [Text], member: Str) -> Bool {
   deal.conditions.is_empty() and all_agree(owners + [deal.offer.agent], :close, deal, member)
 }
 
-// All that one member can do to the accepted offers, once the deadlines have been applied. The deal
-// goes on, or the next backup takes over from it, or the home is sold.
+// The deadlines are applied, and then the member makes at most one move.
 pub spec fn keeps_line(before: Sale, after: Sale, member: Str, now: Moment) -> Bool {
-  was = line_at(line_of(before), now)
-  deal = was.primary else return starts_line(before, after, now)
+  is_allowed_move(line_at(line_of(before), now), before.outcome, after, member, now)
+}
+
+// All that one member can do to the accepted offers. The deal goes on, or the next backup takes
+// over from it, or the home is sold.
+pub spec fn is_allowed_move(
+  was: Line,
+  outcome: Outcome?,
+  after: Sale,
+  member: Str,
+  now: Moment,
+) -> Bool {
+  deal = was.primary else return starts_line(outcome, after, now)
   if after.outcome is not none {
-    return after.outcome == :sold and may_close(deal, before.owners, member)
+    return after.outcome == :sold and may_close(deal, after.owners, member)
   }
 
-  may_end = member == deal.offer.agent or may_cancel(deal, before.owners, member, now)
+  may_end = member == deal.offer.agent or may_cancel(deal, after.owners, member, now)
   (may_end and identical(line_of(after), promoted(was, now)))
     or (after.primary is some(next)
       and goes_on(deal, next, member)
@@ -133,10 +143,10 @@ pub spec fn keeps_line(before: Sale, after: Sale, member: Str, now: Moment) -> B
 }
 
 // With no deal, an offer may become primary, or the home may be delisted. It can't be sold.
-spec fn starts_line(before: Sale, after: Sale, now: Moment) -> Bool {
+spec fn starts_line(outcome: Outcome?, after: Sale, now: Moment) -> Bool {
   after.backups.is_empty()
     and (if after.primary is some(deal) { identical(deal, Deal(deal.offer, now)) })
-    and (after.outcome == before.outcome or (before.outcome is none and after.outcome == :delisted))
+    and (after.outcome == outcome or (outcome is none and after.outcome == :delisted))
 }
 
 // Nobody can move a deadline, only the buyer can drop a condition, and each party speaks only for
@@ -161,8 +171,10 @@ spec fn keeps_notice(was: Line, after: Sale, member: Str, now: Moment) -> Bool {
       and deal.offer.terms.kick_out is some(clause)
       and served.due == now + 1h * clause.hours
     (some(running), some(notice)) => notice == running
-    (some(running), none) => member == deal.offer.agent
-      or any backup in was.backups { backup.id == running.backup and backup.agent == member }
+    (some(running), none) => (after.primary is some(next) and not can_be_kicked_out(next))
+      or any at, backup in was.backups {
+        backup.id == running.backup and after.backups == was.backups.without(at)
+      }
   }
 }
 

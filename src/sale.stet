@@ -5,8 +5,8 @@ import server/store
 import ./deal { Deal, Ending, Motion, Notice }
 import ./offer { Offer }
 import ./promises {
-  copies, copies_in, is_primary_or_past, is_up_to_date, keeps_line, line_at, line_of, may_cancel,
-  may_close, promoted,
+  all_agree, copies, copies_in, is_allowed_move, is_in_force, is_primary_or_past, is_up_to_date,
+  keeps_line, line_at, line_of, may_cancel, may_close, promoted,
 }
 import ./refusal { Refusal }
 import ./terms { ConditionKind, SellerCosts, Terms }
@@ -132,6 +132,11 @@ pub fn Sale.take_past(edit self) -> List<PastOffer> { replace(edit @past, []) }
 
 // `id` has to be new.
 pub fn Sale.submit(edit self, now: Moment, id: Str, agent: Str, buyer: Str, take terms: Terms) {
+  // Sound terms are taken, whatever the other offers' terms and the sellers' costs are.
+  claim if old @outcome is none and not @owners.has(agent) and (old terms).flaw(now) is none {
+    succeeds or @open.size + @backups.size >= max_live_offers
+  }
+
   claim identical(line_of(self), line_at(line_of(old self), now))
   claim every other: Text {
     copies(self, other) == copies(old self, other) + (if succeeds and other == id { 1 } else { 0 })
@@ -165,10 +170,27 @@ spec fn Action.asks_for(self, motion: Motion) -> Bool {
 
 // Everything that a member does to an existing offer comes through here.
 pub fn Sale.act(edit self, now: Moment, member: Str, id: Str, action: Action) {
-  claim keeps_line(old self, self, member, now) by { cases action }
+  claim keeps_line(old self, self, member, now)
+
+  // Each other owner had already asked for a new notice, and on this very deal.
+  claim if succeeds and @primary is some(deal) and deal.notice is some(notice) {
+    if old @primary is some(earlier) and earlier.offer == deal.offer {
+      earlier.notice == notice or all_agree(@owners, :give_notice(notice.backup), earlier, member)
+    } else {
+      every owner in @owners { owner == member }
+    }
+  }
+
+  @advance(now)
+  @apply(now, member, id, action)
+}
+
+fn Sale.apply(edit self, now: Moment, member: Str, id: Str, action: Action) {
+  spec was = line_of(old self)
+  claim is_allowed_move(was, old @outcome, self, member, now) by { cases action }
+  claim if fails { identical(self, old self) }
 
   // Only these three actions end a deal, and its record says which one did.
-  spec was = line_at(line_of(old self), now)
   claim if was.primary is some(deal) and @primary?.offer != deal.offer {
     id == deal.offer.id and any past in @past {
       past.offer == deal.offer and past.at == now and match past.ending {
@@ -200,7 +222,6 @@ pub fn Sale.act(edit self, now: Moment, member: Str, id: Str, action: Action) {
     was.primary?.consents.get(member) == motion or (id == deal.offer.id and action.asks_for(motion))
   }
 
-  @advance(now)
   Placed { offer, standing } = @find(id) else fail Refusal.no_such_offer
   (is_agent, is_owner) = (member == offer.agent, @owners.has(member))
   if not is_agent and not is_owner { fail Refusal.no_such_offer }
@@ -241,6 +262,10 @@ fn Sale.primary_deal(self, id: Str) -> Deal {
 
 // Records a member's consent, and returns whether everyone who's needed has now given theirs.
 fn Sale.agree(edit self, member: Str, motion: Motion, needed: [Text]) -> Bool {
+  claim result == every party in needed {
+    party == member or (old @primary)?.consents.get(party) == motion
+  }
+
   edit deal = @primary else panic("a motion is about the primary offer")
   deal.consent(member, motion)
   deal.has_consent(needed, motion)
@@ -254,6 +279,14 @@ fn Sale.open_position(self, id: Str) -> Size {
 
 // The last signature accepts the offer.
 fn Sale.sign(edit self, now: Moment, signer: Str, id: Str, revision: Int) {
+  // The latest terms can always be signed, unless that would make a backup of an unwilling buyer.
+  claim if (old @open).first_where(offer => offer.id == id) is some(offer)
+      and offer.revision == revision {
+    is_last = every party in @owners + [offer.agent] { party == signer or offer.signers.has(party) }
+    succeeds == (not is_last or old @primary is none or is_in_force(offer, now))
+      and (@open.size < old @open.size) == (succeeds and is_last)
+  }
+
   // An offer that's accepted leaves the negotiations, and goes behind every other accepted offer.
   claim if @open.size == old @open.size {
     identical(line_of(self), line_of(old self))
@@ -285,6 +318,10 @@ fn Sale.sign(edit self, now: Moment, signer: Str, id: Str, revision: Int) {
 }
 
 fn Sale.counter(edit self, now: Moment, proposer: Str, id: Str, revision: Int, take terms: Terms) {
+  claim succeeds
+    == ((old @open).first_where(offer => offer.id == id)?.revision == revision
+      and (old terms).flaw(now) is none)
+
   at = @open_position(id)
   if terms.flaw(now) is some(flaw) { fail flaw }
   @open[at].counter(proposer, revision, terms)
@@ -342,6 +379,16 @@ fn Sale.notice_for(self, now: Moment, id: Str, backup: Str) -> Notice {
 // ## When a deal fails
 
 fn Sale.withdraw(edit self, now: Moment, id: Str) {
+  spec was = line_of(old self)
+  claim @outcome == old @outcome
+  claim if was.primary?.offer.id == id {
+    succeeds and identical(line_of(self), promoted(was, now))
+  } else if was.backups.find_where(backup => backup.id == id) is some(at) {
+    @backups == was.backups.without(at)
+  } else {
+    @backups == was.backups
+  }
+
   if @primary is some(deal) and deal.offer.id == id {
     return @end_primary(if deal.conditions.is_empty() { :defaulted } else { :withdrawn }, now)
   }
@@ -376,6 +423,12 @@ fn Sale.end_primary(edit self, ending: Ending, at: Moment) {
 
 // The home is sold once the agent and every owner have confirmed the closing.
 fn Sale.close(edit self, now: Moment, party: Str, id: Str) {
+  claim if old @primary is some(deal)
+      and deal.offer.id == id
+      and (party == deal.offer.agent or @owners.has(party)) {
+    (@outcome is not none) == may_close(deal, @owners, party)
+  }
+
   deal = @primary_deal(id)
   if not deal.conditions.is_empty() { fail Refusal.conditions_left }
   if @agree(party, :close, needed: @owners + [deal.offer.agent]) {
@@ -394,6 +447,11 @@ pub fn Sale.delist(edit self, now: Moment) {
 
 // Closes the deal, if there is one, and ends every other offer.
 fn Sale.finish(edit self, outcome: Outcome, others: Ending, at: Moment) {
+  claim @outcome == outcome
+  claim if old @primary is some(deal) {
+    @past.has(PastOffer { offer: deal.offer, ending: :closed, at })
+  }
+
   if @primary is some(deal) {
     @past.push(PastOffer { offer: deal.offer, ending: :closed, at })
   }

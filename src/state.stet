@@ -10,7 +10,7 @@ import ./deal { Motion }
 import ./money { Price }
 import ./offer { Offer }
 import ./paging { PageSize }
-import ./promises { copies, keeps_line, status_at }
+import ./promises { copies, is_primary_or_past, keeps_line, line_of, status_at }
 import ./refusal { Refusal }
 import ./sale { Action, PastOffer, Placed, Sale }
 import ./terms { SellerCosts, Terms }
@@ -119,15 +119,12 @@ pub State is saved_state.Stored {
     ending_is_agreed = offers.all_changes(before.offers, (_, _, now) => {
       filed = now else return true
       past = filed.past else return true
+      if past.ending is not :canceled | :closed { return true }
+
       was = before.listings.get(filed.listing)
-      match past.ending {
-        :canceled =>
-          filed.owners.all(owner => consents(owner, :cancel, past.offer, was, tx.user_id))
-        :closed => (filed.owners + [filed.agent]).all(
-          party => consents(party, :close, past.offer, was, tx.user_id)
-        )
-        else => true
-      }
+      motion: Motion = if past.ending is :closed { :close } else { :cancel }
+      filed.owners.all(owner => consents(owner, motion, past.offer, was, tx.user_id))
+        and (motion is :cancel or consents(filed.agent, motion, past.offer, was, tx.user_id))
     })
 
     tx.guard_rule("a cancellation or a closing has everyone's consent", ending_is_agreed)
@@ -235,14 +232,25 @@ fn pass_deadline(edit state: State, edit tx: Tx, listing_id: Str) {
 fn State.change_sale(edit self, listing_id: Str, change: fn(edit Sale) fails Refusal) {
   var listing = error.found(@listings.get(listing_id))
   change(edit listing.sale) catch refusal { fail refused(refusal) }
-  @file_as_ended(listing.sale.take_past())
+  @file_ended_offers(edit listing.sale)
   @listings.put(listing_id, listing)
 }
 
-fn State.file_as_ended(edit self, ended: [PastOffer]) {
+fn State.file_ended_offers(edit self, edit sale: Sale) {
   claim identical(@listings, old @listings)
-  claim @has_filed(ended, old self)
+  claim @has_filed((old sale).past, old self)
+  claim identical(line_of(sale), line_of(old sale)) and sale.outcome == old sale.outcome
+  claim every id: Text {
+    copies(sale, id) == copies(old sale, id) - (old sale).past.count(past => past.offer.id == id)
+  }
 
+  claim every offer: Offer {
+    if is_primary_or_past(offer, old sale) and copies(old sale, offer.id) <= 1 {
+      sale.primary?.offer == offer or @offers.row(offer.id)?.past?.offer == offer
+    }
+  }
+
+  ended = sale.take_past()
   for done, past in ended {
     invariant @has_filed(ended[..done], old self)
 
