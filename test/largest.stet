@@ -1,5 +1,6 @@
 // Runs the built server with the largest listing that it allows: 20 owners, and 500 live offers
-// whose terms use every field. It then kills the server, and checks what was kept.
+// whose terms use every field. It then kills the server, checks what was kept, and closes the
+// deal, which ends every other offer in one write.
 import exec
 import json { Json }
 import settings
@@ -14,6 +15,7 @@ data Page is Json { items: List<Offer> }
 data Member { id: Text, api: web.Client }
 
 const most_cents = 1_000_000_000_000
+const kinds: List<Text> = ["inspection", "appraisal", "financing", "title", "home_sale"]
 const password = "a long password"
 
 fn check(holds: Bool, what: Literal) {
@@ -49,7 +51,6 @@ data Credit is Json { purpose: Text, cents: Int }
 data Condition is Json { kind: Text, days: Int }
 
 fn largest_offer(price_cents: Int) -> Text {
-  kinds = ["inspection", "appraisal", "financing", "title", "home_sale"]
   terms = json.object()
     .put("price_cents", price_cents)
     .put("credits", List.filled(10, Credit { purpose: "closing_costs", cents: most_cents / 20 }))
@@ -108,5 +109,18 @@ fn main() {
     compared.size == 499 and compared[0].id == ids[499],
     "the best of every live offer comes first",
   )
+
+  for kind in kinds {
+    dropped = json.object().put("kind", kind).finish()
+    _ = agents[1].api.post_json<Offer>("/offers/{ids[1]}/drop-condition", dropped)
+  }
+
+  for owner in owners {
+    _ = owner.api.post_json<Offer>("/offers/{ids[1]}/close", `{}`)
+  }
+
+  _ = agents[1].api.post_json<Offer>("/offers/{ids[1]}/close", `{}`)
+  check(site.api.get_json<Listing>("/listings/{listing}").status == "sold", "the home is sold")
+  check(owners[0].api.get_json<Offer>("/offers/{ids[499]}").stage == "ended", "other offers end")
   check(exec.stop(server, :term, 10s) is :exited(0), "the server stops cleanly")
 }
