@@ -22,8 +22,11 @@
 4. When a deal fails, the home goes to the earliest-ranked backup that's still in force.
 5. I'm only forced to drop a condition or leave if my agreement allows it, every owner asks for it,
    and the backup that would replace me leaves the sellers more.
-6. No other buyer sees my terms, and no buyer sees the sellers' net proceeds.
-7. The public status says what has really been agreed.
+6. No other buyer sees my terms, and no buyer sees the sellers' costs or net proceeds.
+7. The public status says what has really been agreed, as of now.
+8. My deal only ends if I withdraw or miss a deadline, if every owner cancels it once it's overdue, or
+   if we all confirm the closing. Nobody can consent for me.
+9. My backup keeps its place in line. One that's accepted later goes behind it.
 
 ## Other rules
 - A deadline has passed at its very moment. A backup that lapses just as a deal fails isn't promoted.

@@ -78,22 +78,49 @@ is left, `contingent` while any other is, `pending` with none, and finally `sold
 
 ## What's proved, and what isn't
 
-A listing has room for only one primary offer, by its type. These are proved:
+A listing has room for only one primary offer, by its type. The proofs cover calls that return, and take
+the store's word for what it saves. They trust sign-in to say who is calling.
+
+**Proved for every route and job,** including any that's added later:
+- A deal ends only in these ways: the buyer misses a condition's deadline or a notice's, the buyer's
+  agent withdraws, every owner cancels once the closing is overdue, or the agent and every owner confirm
+  the closing with no condition left. Nothing else sells the home.
+- When a deal fails, the first backup that's in force at that moment becomes primary, and its own days
+  start then. That holds however many deals have failed since anyone last acted.
+- A new backup joins at the end of the line, and nothing reorders it. A backup leaves only by lapsing,
+  being promoted or being withdrawn by its agent, or because the home is sold.
+- Nobody gives, changes or takes back another's consent to a notice, a cancellation or a closing. Only
+  the buyer's agent drops a condition.
+- A notice needs every owner's consent, and gives the agreed hours. A buyer is on notice only while they
+  have a kick-out clause and its condition, and the next backup nets more and outlasts the notice.
 - Every accepted offer has the signatures of its agent and of every owner.
+- Only staff list a home, and a listing keeps its home and its owners.
+- A primary offer stays as it was signed until it ends, an ended offer never changes, and a parcel has
+  one live listing. These three take it that only this service has written the data. Which spellings
+  are the same parcel is only tested.
+
+**Proved of the functions that the routes call.** That each route sends what they return is only tested.
+- The public status, for one listing or a page of them, has had every deadline applied up to the time
+  that the request read from the clock, whether or not that has been saved yet.
 - Terms only change in a new revision, and a counteroffer leaves only its proposer's signature. Signing
   or countering any other revision is refused.
-- When a deal is ended, the first backup in line that's in force at that moment becomes primary. The
-  order of the line, and when a deal ends, are only tested.
-- A buyer is on notice only while they have a kick-out clause and its condition, and the next backup
-  nets more and outlasts the notice. A notice needs every owner's consent, and gives the agreed hours.
+- A sale takes an offer with sound terms if it has room, and a signature or a sound counteroffer on an
+  open offer's latest revision. The last signature accepts the offer, unless it can't be a backup and
+  would have to be. A withdrawal, cancellation or closing of the deal that's allowed takes effect.
+  Which terms are sound is only tested.
 - Net proceeds are within half a cent of the exact amount, and a higher price never nets less.
-- The status matches the sale that it's worked out from. Bringing that up to date is only tested.
-- The lookup behind each reply about an offer gives anyone but an owner only an offer of their own,
-  without net proceeds. Only an owner gets the comparison. That nothing else leaks is only tested.
+- Anyone but an owner is shown only offers of their own, by `GET /offers` too. Each is made from that
+  offer and its standing alone, without net proceeds or the lists of owners' requests. Every refusal to
+  show one is the same. Owners get the comparison, and nobody else does.
 
-These are checked on every write: a parcel has one live listing, a listing keeps its owners, nobody's
-signature is added by someone else, a primary offer is unchanged until it ends, and an ended offer
-never changes.
+**Checked on every write, and not proved:** nobody's signature is added by someone else, and no offer is
+filed as canceled or closed without everyone's consent. The proved rules on staff, owners, parcels,
+consents, and primary and ended offers are checked on every write as well.
 
-The rest is only tested: deadlines, who may take each action, closing and canceling (against a plain
-model), and sign-in, races, crashes and the largest listing (on the whole server).
+**Only tested:**
+- That nothing else leaks, through a write's refusal, a standing, or a page's size and order. The whole
+  server is run in two worlds that differ in a backup's terms, the primary's, an open offer's, the
+  sellers' costs, or one owner's request for a notice. How long a reply takes isn't compared.
+- Who may sign, counter, reject or withdraw an offer that's being negotiated, that an allowed notice is
+  served, and the reason and time that an offer shows when a deadline ended it (against a plain model).
+- Sign-in, quotas, races, crashes and the largest listing (on the whole server).

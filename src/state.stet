@@ -140,7 +140,7 @@ pub State is saved_state.Stored {
     past_is_fixed = offers.all_old_rows(before.offers, filed => filed.past is none)
     tx.guard_rule("an offer that has ended never changes", past_is_fixed)
 
-    // These are proved for every route and job, and never run.
+    // These are proved for every route and job, and never run. The last two prove rules from above.
     if not tx.skips_proof {
       proved require after.keeps_lines(before, tx.user_id, tx.now)
       proved require if before.lists_each_parcel_once() { after.lists_each_parcel_once() }
