@@ -104,10 +104,10 @@ the store's word for what it saves. They trust sign-in to say who is calling.
   that the request read from the clock, whether or not that has been saved yet.
 - Terms only change in a new revision, and a counteroffer leaves only its proposer's signature. Signing
   or countering any other revision is refused.
-- A sale takes an offer with sound terms if it has room, and a signature or a sound counteroffer on an
-  open offer's latest revision. The last signature accepts the offer, unless it can't be a backup and
-  would have to be. A withdrawal, cancellation or closing of the deal that's allowed takes effect.
-  Which terms are sound is only tested.
+- A home that's for sale and has room takes an offer with sound terms from anyone but an owner. An open
+  offer takes a signature or a sound counteroffer on its latest revision. The last signature accepts it,
+  unless it can't be a backup and would have to be. A withdrawal, cancellation or closing of the deal
+  that's allowed takes effect. Which terms are sound is only tested.
 - Net proceeds are within half a cent of the exact amount, and a higher price never nets less.
 - Anyone but an owner is shown only offers of their own, by `GET /offers` too. Each is made from that
   offer and its standing alone, without net proceeds or the lists of owners' requests. Every refusal to
