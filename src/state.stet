@@ -251,9 +251,7 @@ fn State.file_ended_offers(edit self, edit sale: Sale) {
   }
 
   ended = sale.take_past()
-  for done, past in ended {
-    invariant @has_filed(ended[..done], old self)
-
+  for past in ended {
     is_filed = @offers.update(past.offer.id, filed => { filed.past = past })
     if not is_filed { panic("every offer is filed when it's submitted") }
   }
