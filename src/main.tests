@@ -1,4 +1,5 @@
 // Tests of the whole server: callers who act at once, crashes, and who may call each route.
+import json
 import tasks
 import server/access_test { Customer }
 import server/request_search
@@ -41,6 +42,29 @@ test "when the last signature races a counteroffer, only one of them counts" {
       expect signed.status() == 409 and countered.status() == 200
       expect offer.text_at("stage") == "open" and offer.int_at("signed_by.size") == 1
     }
+  })
+}
+
+test "a backup isn't told that it's primary while the first buyer's answer is being saved" {
+  with_server(() => {
+    market = new_market()
+    first = market.accept(market.cy, with_kick_out(plain(500_000_00)))
+    second = market.accept(market.di, plain(510_000_00))
+    expect market.ann.give_notice(first, second).status() == 200
+    due = json.decode<Moment>(market.bo.give_notice(first, second).json_at("deal.notice_due"))
+
+    move_clock(due - Clock.now() - 1ms)
+    (dropped, told) = simulate(only: [], () => {
+      tasks.all(
+        () => market.cy.drop(first, "home_sale"),
+        () => {
+          _ = tasks.sleep(1ms)
+          market.di.read(second)
+        },
+      )
+    })
+
+    expect told.text_at("stage") == if dropped.status() == 200 { "backup" } else { "primary" }
   })
 }
 
