@@ -1,0 +1,56 @@
+import server/scenarios { Reply, anonymous, move_clock }
+import ./scene { Market, in_days, new_market, plain, with_kick_out, with_server }
+import ./terms { Condition, Terms }
+
+with scenarios
+
+type Deadline = sign_by | backup_until | condition | notice
+
+// Returns the id of an offer of Cy's, which this deadline ends in three days.
+fn offer_with(market: Market, deadline: Deadline) -> Text {
+  Market { listing, ann, bo, cy, di } = market
+  match deadline {
+    :sign_by => cy.submit(listing, Terms { ..plain(100), sign_by: in_days(3) }).text_at("id")
+    :backup_until => {
+      _ = market.accept(di, plain(100))
+      market.accept(cy, Terms { ..plain(100), backup_until: in_days(3) })
+    }
+    :condition =>
+      market.accept(cy, Terms { ..plain(100), conditions: [Condition { kind: :title, days: 3 }] })
+    :notice => {
+      (id, backup) = (market.accept(cy, with_kick_out(plain(100))), market.accept(di, plain(200)))
+      for owner in [ann, bo] { expect owner.give_notice(id, backup).status() == 200 }
+      id
+    }
+  }
+}
+
+type Route = listing | listings | offer | offers | comparison
+
+fn get(market: Market, route: Route, id: Str) -> Reply {
+  match route {
+    :listing => anonymous().get("/listings/{market.listing}")
+    :listings => anonymous().get("/listings")
+    :offer => market.cy.read(id)
+    :offers => market.cy.client.get("/offers")
+    :comparison => market.ann.client.get("/listings/{market.listing}/offers")
+  }
+}
+
+// Setting the clock back at once undoes whatever wasn't saved.
+test "what any read has shown of any deadline is never taken back" {
+  (deadline, route) = (each(Deadline.all), each(Route.all))
+  with_server(() => {
+    market = new_market()
+    id = offer_with(market, deadline)
+    earlier = get(market, route, id)
+
+    move_clock(72h)
+    shown = get(market, route, id)
+    is_hidden = route is :listing | :listings and deadline is :sign_by | :backup_until
+    expect shown.status() == 200 and (shown.body == earlier.body) == is_hidden
+
+    move_clock(-12h)
+    expect get(market, route, id).body == shown.body
+  })
+}
