@@ -27,11 +27,14 @@
 8. My deal only ends if I withdraw or miss a deadline, if every owner cancels it once it's overdue, or
    if we all confirm the closing. Nobody can consent for me.
 9. My backup keeps its place in line. One that's accepted later goes behind it.
+10. Once I've been told that an offer has ended or been promoted, that's never taken back.
 
 ## Other rules
 - A deadline has passed at its very moment. A backup that lapses just as a deal fails isn't promoted.
 - A deadline takes effect at its own time even if the server was down, so a promoted backup's days
   count from then. A day is 24 hours.
+- A read whose answer a deadline has changed waits until that's saved. It gets 503 after 5 seconds, as
+  when the disk has failed. Other reads go on.
 - A notice never extends a condition. If both run out at once, the ending is `condition_not_met`.
 - A buyer on notice is told when it runs out, and nothing about the backup. A backup is told its rank.
 - A primary buyer who withdraws with no condition left has `defaulted`. Deposits aren't handled.

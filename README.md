@@ -101,7 +101,9 @@ the store's word for what it saves. They trust sign-in to say who is calling.
 
 **Proved of the functions that the routes call.** That each route sends what they return is only tested.
 - The public status, for one listing or a page of them, has had every deadline applied up to the time
-  that the request read from the clock, whether or not that has been saved yet.
+  that the request read from the clock.
+- A read's answer is also what the saved data gives with no deadline applied, so it shows no effect of
+  a deadline that isn't on the disk. That it waits for the save, and then answers, is only tested.
 - Terms only change in a new revision, and a counteroffer leaves only its proposer's signature. Signing
   or countering any other revision is refused.
 - A home that's for sale and has room takes an offer with sound terms from anyone but an owner. An open

@@ -8,3 +8,5 @@ limits src/main.stet
   may edit ($DATA or data) including $MORE_DATA
   // The rules about stored data are proved for every change, with no exceptions.
   nobody may use saved_state.Tx.skip_proof
+  // No reply shows a deadline's effect before it has been saved.
+  only src/reads may use saved_state.Database.read, saved_state.Database.state

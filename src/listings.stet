@@ -5,6 +5,7 @@ import server/http { Anyone, Created, Reply, Request, Response, Staff }
 import server/verbs { Verbs }
 import ./money { Price }
 import ./paging { Page, Wanted }
+import ./reads
 import ./state { Address, Home, Parcel, State, database }
 import ./terms { SellerCosts }
 import ./view { ListingView }
@@ -48,15 +49,19 @@ fn delist(caller: Staff<Text>, request: Request, id: Str) -> Response {
 }
 
 fn list(_: Anyone, request: Request, wanted: Wanted) -> Page<ListingView> {
-  claim before State.listing_page(_, _, _, at) { last Clock.now returned read and read == at }
+  claim if succeeds {
+    last Clock.now returned read and State.listing_page(now: read) called
+  }
 
-  now = Clock.now()
-  paging.reply(database.read(request, state => state.listing_page(wanted.from, wanted.limit, now)))
+  paging.reply(
+    reads.settled(request, (state, now) => state.listing_page(wanted.from, wanted.limit, now))
+  )
 }
 
 fn show(_: Anyone, request: Request, id: Str) -> ListingView {
-  claim before State.listing(_, _, at) { last Clock.now returned read and read == at }
+  claim if succeeds {
+    last Clock.now returned read and State.listing(now: read) called
+  }
 
-  now = Clock.now()
-  database.read(request, state => state.listing(id, now))
+  reads.settled(request, (state, now) => state.listing(id, now))
 }

@@ -3,6 +3,7 @@ import json { Json }
 import server/http { Created, Reply, Request, Response, SignedIn }
 import server/verbs { Verbs }
 import ./paging { Page, Wanted }
+import ./reads
 import ./sale { Action }
 import ./state { database, keep_deadlines }
 import ./terms { ConditionKind, Terms }
@@ -35,20 +36,17 @@ fn submit(caller: SignedIn<Text>, request: Request, id: Str, new: NewOffer) -> R
 }
 
 fn compare(caller: SignedIn<Text>, request: Request, id: Str) -> Comparison {
-  now = Clock.now()
-  database.read(request, state => state.comparison(caller, id, now))
+  reads.settled(request, (state, now) => state.comparison(caller, id, now))
 }
 
 fn list(caller: SignedIn<Text>, request: Request, wanted: Wanted) -> Page<OfferView> {
-  now = Clock.now()
   paging.reply(
-    database.read(request, state => state.offer_page(caller, wanted.from, wanted.limit, now))
+    reads.settled(request, (state, now) => state.offer_page(caller, wanted.from, wanted.limit, now))
   )
 }
 
 fn show(caller: SignedIn<Text>, request: Request, id: Str) -> OfferView {
-  now = Clock.now()
-  database.read(request, state => state.offer(caller, id, now))
+  reads.settled(request, (state, now) => state.offer(caller, id, now))
 }
 
 fn act(caller: SignedIn<Text>, request: Request, id: Str, action: Action) -> Response {

@@ -1,4 +1,4 @@
-import server/scenarios { Reply, anonymous, move_clock }
+import server/scenarios { Reply, anonymous, move_clock, set_disk_fault, wait }
 import ./scene { Market, in_days, new_market, plain, with_kick_out, with_server }
 import ./terms { Condition, Terms }
 
@@ -52,5 +52,23 @@ test "what any read has shown of any deadline is never taken back" {
 
     move_clock(-12h)
     expect get(market, route, id).body == shown.body
+  })
+}
+
+test "while the disk takes no writes, only a reply that a deadline has changed is withheld" {
+  with_server(() => {
+    market = new_market()
+    id = offer_with(market, :sign_by)
+    rival = market.di.submit(market.listing, plain(100)).text_at("id")
+
+    set_disk_fault(:full)
+    move_clock(72h)
+    expect market.cy.read(id).status() == 503
+    expect market.di.read(id).status() == 404
+    expect market.di.read(rival).text_at("stage") == "open" and market.status() == "active"
+
+    set_disk_fault(:ok)
+    wait(1m)
+    expect market.cy.read(id).text_at("ending") == "expired"
   })
 }

@@ -226,6 +226,7 @@ pub fn keep_deadlines() {
 }
 
 fn pass_deadline(edit state: State, edit tx: Tx, listing_id: Str) {
+  tx.allow_when_full()  // Reads wait for this change.
   state.change_sale(listing_id, sale => sale.advance(tx.now))
 }
 
