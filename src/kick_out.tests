@@ -91,3 +91,15 @@ test "a backup that wouldn't get the home can't force the buyer out" {
   expect sale.act(day(1), "ann", "cy", :give_notice("ed")) fails Refusal.not_next_in_line
   sale.act(day(4), "ann", "cy", :give_notice("ed"))
 }
+
+test "a stronger backup isn't held up by another stronger one that's about to lapse" {
+  var sale = sale_with_clause()
+  accept(edit sale, "di", backup(101, until: day(2)))
+  accept(edit sale, "ed", backup(900))
+  for owner in ["ann", "bo"] { sale.act(day(1), owner, "cy", :give_notice("ed")) }
+  sale.advance(day(3))
+  expect sale.primary?.notice?.due == day(4)
+
+  sale.advance(day(4))
+  expect standing(sale, "cy") == :past(:kicked_out, day(4)) and standing(sale, "ed") is :primary(_)
+}
