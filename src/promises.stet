@@ -1,7 +1,7 @@
 // The words in which the claims about a sale are written. Nothing here is built into the server.
 //
 // These come from README.md and NOTES.md. A slip in code that they called would change them too, so
-// the only code that they call is `Deal.new` and `Deal.failure`, whose own claims are exact.
+// they call only `Deal.new`, `Deal.failure` and `Terms.net_cents`, whose own claims are exact.
 import ./deal { Deal, Motion }
 import ./offer { Offer }
 import ./sale { Outcome, PastOffer, Sale, Status }
@@ -113,6 +113,20 @@ pub spec fn may_cancel(deal: Deal, owners: [Text], member: Str, now: Moment) -> 
 
 pub spec fn may_close(deal: Deal, owners: [Text], member: Str) -> Bool {
   deal.conditions.is_empty() and all_agree(owners + [deal.offer.agent], :close, deal, member)
+}
+
+// Whether this backup can force the buyer to choose. It has to outlast the notice, and whoever took
+// over before then would have to leave the sellers more.
+pub spec fn can_force_choice(sale: Sale, backup: Str, now: Moment) -> Bool {
+  deal = sale.primary else return false
+  clause = deal.offer.terms.kick_out else return false
+  at = sale.backups.find_where(it => it.id == backup) else return false
+  can_be_kicked_out(deal)
+    and deal.notice is none
+    and is_in_force(sale.backups[at], now + 1h * clause.hours)
+    and every heir in sale.backups[..at + 1] {
+      heir.terms.net_cents(sale.costs) > deal.offer.terms.net_cents(sale.costs)
+    }
 }
 
 // The deadlines are applied, and then the member makes at most one move.

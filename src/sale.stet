@@ -5,8 +5,8 @@ import server/store
 import ./deal { Deal, Ending, Motion, Notice }
 import ./offer { Offer }
 import ./promises {
-  all_agree, copies, copies_in, is_allowed_move, is_in_force, is_primary_or_past, is_up_to_date,
-  keeps_line, line_at, line_of, may_cancel, may_close, promoted,
+  all_agree, can_force_choice, copies, copies_in, is_allowed_move, is_in_force, is_primary_or_past,
+  is_up_to_date, keeps_line, line_at, line_of, may_cancel, may_close, promoted,
 }
 import ./refusal { Refusal }
 import ./terms { ConditionKind, SellerCosts, Terms }
@@ -361,6 +361,8 @@ fn Sale.give_notice(edit self, now: Moment, owner: Str, id: Str, backup: Str) {
 // The backup has to be the one that would get the home, or the sellers could lose a buyer for a
 // worse offer or none.
 fn Sale.notice_for(self, now: Moment, id: Str, backup: Str) -> Notice {
+  claim succeeds == (@primary?.offer.id == id and can_force_choice(self, backup, now))
+
   deal = @primary_deal(id)
   clause = deal.kick_out() else fail Refusal.no_kick_out_clause
   if deal.notice is not none { fail Refusal.notice_running }
