@@ -2,8 +2,8 @@
 
 ## Open questions
 - **May a stronger backup force the first buyer out when a weaker one ranks ahead of it?** The weaker
-  one would then get the home, and the sellers could end up with less than they had. So only the
-  backup that's next in line can support a notice.
+  one would then get the home, and the sellers could end up with less than they had. So a notice
+  is refused until the weaker one has left the line. The brief's words would allow it.
 - **What makes a backup "stronger"?** Here it's strictly higher net proceeds. A tie isn't stronger,
   and its own conditions don't count.
 - **Is the public status itself a term?** It has to follow the deal, so it shows everyone whether the

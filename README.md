@@ -70,8 +70,8 @@ Bodies are JSON. Amounts are whole cents, and `bps` are hundredths of a percent.
 | `backup_until` | How long the buyer will wait as a backup. Without it, the offer can't be accepted while another is primary |
 
 Net proceeds are the price, less the credits, both commissions and the listing's `fixed_cents`. Backups
-rank in the order that they were accepted. A notice needs the backup that's next in line to net more
-than the primary offer and to outlast the notice, and is lifted if that backup withdraws.
+rank in the order that they were accepted. A notice names a backup that will outlast it. That backup,
+and each one ahead of it, has to net more than the primary offer. It's lifted if that backup withdraws.
 
 The status is `active` with no primary offer, `active_kick_out` while the primary's kick-out condition
 is left, `contingent` while any other is, `pending` with none, and finally `sold` or `delisted`.
@@ -92,7 +92,8 @@ the store's word for what it saves. They trust sign-in to say who is calling.
 - Nobody gives, changes or takes back another's consent to a notice, a cancellation or a closing. Only
   the buyer's agent drops a condition.
 - A notice needs every owner's consent, and gives the agreed hours. A buyer is on notice only while they
-  have a kick-out clause and its condition, and the next backup nets more and outlasts the notice.
+  have a kick-out clause and its condition, and a backup outlasts the notice and nets more, as does each
+  one ahead of it.
 - Every accepted offer has the signatures of its agent and of every owner.
 - Only staff list a home, and a listing keeps its home and its owners.
 - A primary offer stays as it was signed until it ends, an ended offer never changes, and a parcel has

@@ -83,9 +83,10 @@ test "a backup that nets no more isn't stronger, whatever its price" {
   expect sale.act(day(1), "ann", "cy", :give_notice("di")) fails Refusal.not_stronger
 }
 
-test "a backup that wouldn't get the home can't force the buyer out" {
+test "a backup that would lapse, or is behind a weaker one, can't force the buyer out" {
   var sale = sale_with_clause()
   accept(edit sale, "di", backup(101, until: day(4)))
+  accept(edit sale, "flo", backup(each(99, 100), until: day(each(2, 4))))
   accept(edit sale, "ed", backup(900))
   expect sale.act(day(1), "ann", "cy", :give_notice("di")) fails Refusal.backup_lapses_first
   expect sale.act(day(1), "ann", "cy", :give_notice("ed")) fails Refusal.not_next_in_line

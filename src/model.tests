@@ -117,12 +117,11 @@ fn Model.act(edit self, member: Str, at: Int, action: Action) -> Bool {
     }
     (:give_notice(backup), :primary)
         if is_owner and entry.can_be_kicked() and entry.notice is none => {
-      next = @next_in_line() else return false
+      rival = @entries[backup.to_int() else panic("an id is a position")]
       last = @today + (entry.terms.kick_out?.hours else panic("it has a clause")) / 24
-      rival = @entries[next]
-      if backup != "{next}" or rival.net() <= entry.net() or not rival.lasts_past(last) {
-        return false
-      }
+      if rival.stage is not :backup or not rival.lasts_past(last) { return false }
+      heirs = @entries.filter(it => it.stage is :backup and it.accepted_turn <= rival.accepted_turn)
+      if heirs.any(heir => heir.net() <= entry.net()) { return false }
 
       if @entries[at].all_wish(member, action, owners) { @entries[at].notice = (backup, last) }
     }
@@ -202,7 +201,7 @@ fn random_action(edit rng: random.Rng, model: Model) -> (Int, Action) {
   revision = model.entries[recent].revision - (if rng.below(8) == 0 { 1 } else { 0 })
   is_wild = rng.below(6) == 0
   first = if is_wild { recent } else { model.primary() else recent }
-  next = if rng.below(6) == 0 { recent } else { model.next_in_line() else recent }
+  next = if rng.below(3) == 0 { recent } else { model.next_in_line() else recent }
   match rng.below(20) {
     0..=7 => (recent, :sign(revision))
     8 | 9 => (recent, :counter(revision, random_terms(edit rng, model.today)))

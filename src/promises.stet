@@ -5,6 +5,7 @@
 import ./deal { Deal, Motion }
 import ./offer { Offer }
 import ./sale { Outcome, PastOffer, Sale, Status }
+import ./terms { SellerCosts }
 
 // ## Deadlines
 
@@ -115,6 +116,10 @@ pub spec fn may_close(deal: Deal, owners: [Text], member: Str) -> Bool {
   deal.conditions.is_empty() and all_agree(owners + [deal.offer.agent], :close, deal, member)
 }
 
+pub spec fn is_stronger(backup: Offer, primary: Offer, costs: SellerCosts) -> Bool {
+  backup.terms.net_cents(costs) > primary.terms.net_cents(costs)
+}
+
 // Whether this backup can force the buyer to choose. It has to outlast the notice, and whoever took
 // over before then would have to leave the sellers more.
 pub spec fn can_force_choice(sale: Sale, backup: Str, now: Moment) -> Bool {
@@ -124,9 +129,7 @@ pub spec fn can_force_choice(sale: Sale, backup: Str, now: Moment) -> Bool {
   can_be_kicked_out(deal)
     and deal.notice is none
     and is_in_force(sale.backups[at], now + 1h * clause.hours)
-    and every heir in sale.backups[..at + 1] {
-      heir.terms.net_cents(sale.costs) > deal.offer.terms.net_cents(sale.costs)
-    }
+    and every heir in sale.backups[..at + 1] { is_stronger(heir, deal.offer, sale.costs) }
 }
 
 // The deadlines are applied, and then the member makes at most one move.

@@ -19,7 +19,7 @@ pub table Refusal            | status: u16 | message: error.Sentence {
   no_such_condition          | 409         | "The deal has no such condition left."
   no_kick_out_clause         | 409         | "The deal has no kick-out clause on a condition that's left."
   notice_running             | 409         | "The buyer has already been given notice."
-  not_next_in_line           | 409         | "Only the backup that's next in line can support a notice."
+  not_next_in_line           | 409         | "A notice needs a backup that's next in line, or behind only stronger offers than the primary."
   not_stronger               | 409         | "The backup doesn't net the sellers more than the primary offer."
   backup_lapses_first        | 409         | "The backup would lapse before the notice ran out."
   conditions_left            | 409         | "The buyer still has conditions."

@@ -6,7 +6,7 @@ import ./deal { Deal, Ending, Motion, Notice }
 import ./offer { Offer }
 import ./promises {
   all_agree, can_force_choice, copies, copies_in, is_allowed_move, is_in_force, is_primary_or_past,
-  is_up_to_date, keeps_line, line_at, line_of, may_cancel, may_close, promoted,
+  is_stronger, is_up_to_date, keeps_line, line_at, line_of, may_cancel, may_close, promoted,
 }
 import ./refusal { Refusal }
 import ./terms { ConditionKind, SellerCosts, Terms }
@@ -34,12 +34,13 @@ pub type Sale {
   claim if @primary is none { @backups.is_empty() }
   claim if @outcome is not none { @primary is none and @open.is_empty() }
 
-  // If a notice runs out, there's a backup to take over, and it leaves the sellers more.
+  // If a notice runs out, there's a backup to take over. It leaves the sellers more, and so does
+  // each one ahead of it.
   claim if @primary is some(deal) and deal.notice is some(notice) {
-    @backups.first() is some(next)
-      and next.id == notice.backup
-      and next.can_be_backup(notice.due)
-      and next.terms.net_cents(@costs) > deal.offer.terms.net_cents(@costs)
+    @backups.first_where(it => it.id == notice.backup or not is_stronger(it, deal.offer, @costs))
+        is some(next)
+      and is_stronger(next, deal.offer, @costs)
+      and is_in_force(next, notice.due)
   }
 
   claim every method { @owners == old @owners and @costs == old @costs }
@@ -358,8 +359,8 @@ fn Sale.give_notice(edit self, now: Moment, owner: Str, id: Str, backup: Str) {
   deal.serve(notice)
 }
 
-// The backup has to be the one that would get the home, or the sellers could lose a buyer for a
-// worse offer or none.
+// The backup has to outlast the notice, and those ahead of it have to be stronger too, or the
+// sellers could lose a buyer for a worse offer or none.
 fn Sale.notice_for(self, now: Moment, id: Str, backup: Str) -> Notice {
   claim succeeds == (@primary?.offer.id == id and can_force_choice(self, backup, now))
 
@@ -367,11 +368,11 @@ fn Sale.notice_for(self, now: Moment, id: Str, backup: Str) -> Notice {
   clause = deal.kick_out() else fail Refusal.no_kick_out_clause
   if deal.notice is not none { fail Refusal.notice_running }
 
-  next = @backups.first() else fail Refusal.not_next_in_line
+  to_beat = deal.offer.terms.net_cents(@costs)
+  next = @backups.first_where(it => it.id == backup or it.terms.net_cents(@costs) <= to_beat)
+    else fail Refusal.not_next_in_line
   if next.id != backup { fail Refusal.not_next_in_line }
-  if next.terms.net_cents(@costs) <= deal.offer.terms.net_cents(@costs) {
-    fail Refusal.not_stronger
-  }
+  if next.terms.net_cents(@costs) <= to_beat { fail Refusal.not_stronger }
 
   due = now + 1h * clause.hours
   if not next.can_be_backup(due) { fail Refusal.backup_lapses_first }
