@@ -137,3 +137,22 @@ test "owners compare the live offers by net proceeds, and an agent lists only th
     expect own.int_at("items.size") == 2 and own.text_at("items.1.id") == ended
   })
 }
+
+test "one member can't keep the store busy, and holds up nobody else by trying" {
+  with_server(() => {
+    Market { listing, ann, cy, .. } = new_market()
+    id = cy.submit(listing, plain(100)).text_at("id")
+
+    // That's twice what an owner needs to answer every offer on the largest listing.
+    for _ in 1..1_000 { expect cy.sign(id).status() == 200 }
+
+    // A little of the allowance has come back meanwhile.
+    for _ in 0..5 { _ = cy.sign(id) }
+    expect cy.sign(id).status() == 429 and cy.counter(id, 1, plain(1)).status() == 429
+    expect cy.submit(listing, plain(100)).status() == 429
+    expect cy.read(id).status() == 200 and ann.sign(id).status() == 200
+
+    wait(4s)
+    expect cy.post(id, "withdraw").status() == 200
+  })
+}
