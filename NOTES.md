@@ -52,3 +52,4 @@
 - An account can't be deleted, and its password can't be changed.
 - A listing has up to 20 owners and 500 live offers, and one agent may make 20 offers on it in all.
   Terms have up to 10 credits, 730 days, 720 hours of notice, $10 billion and 50% for each commission.
+- A member may make 1,000 writes on offers at once, and gets one back every 3.6 seconds. More get 429.

@@ -1,6 +1,7 @@
 // The routes for offers. Each write answers with the offer as its caller now sees it.
 import json { Json }
 import server/http { Created, Reply, Request, Response, SignedIn }
+import server/rate
 import server/verbs { Verbs }
 import ./paging { Page, Wanted }
 import ./reads
@@ -25,10 +26,14 @@ pub fn add_routes(edit router: http.Router<Text>) {
   router.background(() => keep_deadlines())
 }
 
+// Each write saves its whole listing, which can be large, so one member may make only so many.
+const writes = rate.Rate { name: "offer_writes", n: 1_000, per: 1h, burst: 1_000 }
+
 type BuyerName = Text where not it.is_blank() and it.char_count() <= 100
 data NewOffer is Json { buyer: BuyerName, terms: Terms }
 
 fn submit(caller: SignedIn<Text>, request: Request, id: Str, new: NewOffer) -> Response {
+  rate.enforce(writes, caller.id)
   database.write(request, caller, (state, tx) => {
     offer_id = state.submit(edit tx, id, new.buyer, new.terms)
     Created(state.offer(caller, offer_id, tx.now)).respond()
@@ -50,6 +55,7 @@ fn show(caller: SignedIn<Text>, request: Request, id: Str) -> OfferView {
 }
 
 fn act(caller: SignedIn<Text>, request: Request, id: Str, action: Action) -> Response {
+  rate.enforce(writes, caller.id)
   database.write(request, caller, (state, tx) => {
     state.act(tx, id, action)
     http.json_of(200, state.offer(caller, id, tx.now))
