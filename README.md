@@ -94,7 +94,8 @@ the store's word for what it saves. They trust sign-in to say who is calling.
 - A notice needs every owner's consent, and gives the agreed hours. A buyer is on notice only while they
   have a kick-out clause and its condition, and a backup outlasts the notice and nets more, as does each
   one ahead of it.
-- Every accepted offer has the signatures of its agent and of every owner.
+- Every accepted offer has the signatures of its agent and of every owner. Nobody's signature is put on
+  a live offer by someone else, or carried over to another revision or to other terms.
 - Only staff list a home, and a listing keeps its home and its owners.
 - A primary offer stays as it was signed until it ends, an ended offer never changes, and a parcel has
   one live listing. These three take it that only this service has written the data. Which spellings
@@ -116,9 +117,9 @@ the store's word for what it saves. They trust sign-in to say who is calling.
   offer and its standing alone, without net proceeds or the lists of owners' requests. Every refusal to
   show one is the same. Owners get the comparison, and nobody else does.
 
-**Checked on every write, and not proved:** nobody's signature is added by someone else, and no offer is
-filed as canceled or closed without everyone's consent. The proved rules on staff, owners, parcels,
-consents, and primary and ended offers are checked on every write as well.
+**Checked on every write, and not proved:** no offer is filed as canceled or closed without everyone's
+consent. The proved rules on staff, owners, parcels, signatures, consents, and primary and ended offers
+are checked on every write as well.
 
 **Only tested:**
 - That nothing else leaks, through a write's refusal, a standing, or a page's size and order. The whole

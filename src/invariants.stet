@@ -17,6 +17,16 @@ spec fn State.keeps_lines(self, before: State, member: Str, now: Moment) -> Bool
   }
 }
 
+spec fn State.keeps_signatures(self, before: State, member: Str) -> Bool {
+  every id: Text {
+    match (before.listings.row(id)?.sale, @listings.row(id)?.sale) {
+      (none, some(sale)) => sale.primary is none and sale.open.is_empty()
+      (some(was), some(sale)) => signs_only_for(member, was, sale)
+      (_, none) => true
+    }
+  }
+}
+
 // The parcel that this listing offers, for as long as it's on the market.
 spec fn State.parcel_for_sale(self, id: Str) -> [u8]? {
   listing = try @listings.row(id)

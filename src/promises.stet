@@ -5,7 +5,7 @@
 import ./deal { Deal, Motion }
 import ./offer { Offer }
 import ./sale { Outcome, PastOffer, Sale, Status }
-import ./terms { SellerCosts }
+import ./terms { SellerCosts, Terms }
 
 // ## Deadlines
 
@@ -200,6 +200,39 @@ spec fn keeps_ranks(was: [Offer], backups: [Offer], member: Str) -> Bool {
   backups == was
     or (backups.size == was.size + 1 and was.is_prefix_of(backups))
     or any at, backup in was { backup.agent == member and backups == was.without(at) }
+}
+
+// ## Signatures
+
+spec data Signature { party: Text, offer: Text, revision: Int, terms: Terms }
+
+spec fn bears(offer: Offer, signature: Signature) -> Bool {
+  offer.id == signature.offer
+    and offer.revision == signature.revision
+    and offer.terms == signature.terms
+    and offer.signers.has(signature.party)
+}
+
+// Whether it's on an offer that's still live.
+spec fn has_signature(sale: Sale, signature: Signature) -> Bool {
+  (sale.primary is some(deal) and bears(deal.offer, signature))
+    or (any backup in sale.backups { bears(backup, signature) })
+    or (any offer in sale.open { bears(offer, signature) })
+}
+
+pub spec fn adds_no_signature(before: Sale, after: Sale) -> Bool {
+  every signature: Signature {
+    if has_signature(after, signature) { has_signature(before, signature) }
+  }
+}
+
+// Anyone else's signature was already on the very same revision and terms.
+pub spec fn signs_only_for(member: Str, before: Sale, after: Sale) -> Bool {
+  every signature: Signature {
+    if has_signature(after, signature) {
+      signature.party == member or has_signature(before, signature)
+    }
+  }
 }
 
 // ## Keeping track of offers

@@ -5,8 +5,9 @@ import server/store
 import ./deal { Deal, Ending, Motion, Notice }
 import ./offer { Offer }
 import ./promises {
-  all_agree, can_force_choice, copies, copies_in, is_allowed_move, is_in_force, is_primary_or_past,
-  is_stronger, is_up_to_date, keeps_line, line_at, line_of, may_cancel, may_close, promoted,
+  adds_no_signature, all_agree, can_force_choice, copies, copies_in, is_allowed_move, is_in_force,
+  is_primary_or_past, is_stronger, is_up_to_date, keeps_line, line_at, line_of, may_cancel,
+  may_close, promoted, signs_only_for,
 }
 import ./refusal { Refusal }
 import ./terms { ConditionKind, SellerCosts, Terms }
@@ -139,6 +140,7 @@ pub fn Sale.submit(edit self, now: Moment, id: Str, agent: Str, buyer: Str, take
   }
 
   claim identical(line_of(self), line_at(line_of(old self), now))
+  claim signs_only_for(agent, old self, self)
   claim every other: Text {
     copies(self, other) == copies(old self, other) + (if succeeds and other == id { 1 } else { 0 })
   }
@@ -172,6 +174,7 @@ spec fn Action.asks_for(self, motion: Motion) -> Bool {
 // Everything that a member does to an existing offer comes through here.
 pub fn Sale.act(edit self, now: Moment, member: Str, id: Str, action: Action) {
   claim keeps_line(old self, self, member, now)
+  claim signs_only_for(member, old self, self)
 
   // Each other owner had already asked for a new notice, and on this very deal.
   claim if succeeds and @primary is some(deal) and deal.notice is some(notice) {
@@ -189,6 +192,7 @@ pub fn Sale.act(edit self, now: Moment, member: Str, id: Str, action: Action) {
 fn Sale.apply(edit self, now: Moment, member: Str, id: Str, action: Action) {
   spec was = line_of(old self)
   claim is_allowed_move(was, old @outcome, self, member, now) by { cases action }
+  claim signs_only_for(member, old self, self)
   claim if fails { identical(self, old self) }
 
   // Only these three actions end a deal, and its record says which one did.
@@ -280,6 +284,8 @@ fn Sale.open_position(self, id: Str) -> Size {
 
 // The last signature accepts the offer.
 fn Sale.sign(edit self, now: Moment, signer: Str, id: Str, revision: Int) {
+  claim signs_only_for(signer, old self, self)
+
   // The latest terms can always be signed, unless that would make a backup of an unwilling buyer.
   claim if (old @open).first_where(offer => offer.id == id) is some(offer)
       and offer.revision == revision {
@@ -319,6 +325,7 @@ fn Sale.sign(edit self, now: Moment, signer: Str, id: Str, revision: Int) {
 }
 
 fn Sale.counter(edit self, now: Moment, proposer: Str, id: Str, revision: Int, take terms: Terms) {
+  claim signs_only_for(proposer, old self, self)
   claim succeeds
     == ((old @open).first_where(offer => offer.id == id)?.revision == revision
       and (old terms).flaw(now) is none)
@@ -415,6 +422,7 @@ fn Sale.cancel(edit self, now: Moment, owner: Str, id: Str) {
 fn Sale.end_primary(edit self, ending: Ending, at: Moment) {
   claim @primary?.offer == (old @backups).first_where(backup => backup.can_be_backup(at))
   claim identical(line_of(self), promoted(line_of(old self), at))
+  claim adds_no_signature(old self, self)
 
   expire_backups(edit @backups, edit @past, at)
   deal = @primary else panic("there's a primary offer to end")
@@ -475,10 +483,12 @@ pub fn Sale.advance(edit self, now: Moment) {
   claim identical(line_of(self), line_at(line_of(old self), now))
   claim @open == (old @open).filter(offer => now < offer.terms.sign_by)
   claim @outcome == old @outcome
+  claim adds_no_signature(old self, self)
   claim terminates
 
   while @primary?.failure() is some(failure) and failure.at <= now {
     decreases @backups.size + (if @primary is none { 0 } else { 1 })
+    invariant adds_no_signature(old self, self)
     invariant identical(line_at(line_of(self), now), line_at(line_of(old self), now))
 
     @end_primary(failure.ending, failure.at)

@@ -10,7 +10,7 @@ import ./deal { Motion }
 import ./money { Price }
 import ./offer { Offer }
 import ./paging { PageSize }
-import ./promises { copies, is_primary_or_past, keeps_line, line_of, status_at }
+import ./promises { copies, is_primary_or_past, keeps_line, line_of, signs_only_for, status_at }
 import ./refusal { Refusal }
 import ./sale { Action, PastOffer, Placed, Sale }
 import ./terms { SellerCosts, Terms }
@@ -143,6 +143,7 @@ pub State is saved_state.Stored {
     // These are proved for every route and job, and never run. The last two prove rules from above.
     if not tx.skips_proof {
       proved require after.keeps_lines(before, tx.user_id, tx.now)
+      proved require after.keeps_signatures(before, tx.user_id)
       proved require if before.lists_each_parcel_once() { after.lists_each_parcel_once() }
       proved require if before.files_each_offer() { after.files_each_offer() }
       proved require if before.files_each_offer() { primary_is_kept }
