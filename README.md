@@ -101,7 +101,8 @@ the store's word for what it saves. They trust sign-in to say who is calling.
   one live listing. These three take it that only this service has written the data. Which spellings
   are the same parcel is only tested.
 
-**Proved of the functions that the routes call.** That each route sends what they return is only tested.
+**Proved of the functions that the routes call.** That each route hands on what it was asked, and sends
+what they return, is only tested.
 - The public status, for one listing or a page of them, has had every deadline applied up to the time
   that the request read from the clock.
 - A read's answer is also what the saved data gives with no deadline applied, so it shows no effect of
@@ -110,8 +111,11 @@ the store's word for what it saves. They trust sign-in to say who is calling.
   or countering any other revision is refused.
 - A home that's for sale and has room takes an offer with sound terms from anyone but an owner. An open
   offer takes a signature or a sound counteroffer on its latest revision. The last signature accepts it,
-  unless it can't be a backup and would have to be. A withdrawal, cancellation or closing of the deal
-  that's allowed takes effect. Which terms are sound is only tested.
+  unless it can't be a backup and would have to be. A withdrawal, notice, cancellation or closing of the
+  deal that's allowed takes effect. Which terms are sound is only tested, and quotas come first.
+- Only its agent or an owner signs or counters an open offer, only an owner rejects it, and only its
+  agent withdraws it. Anyone else is refused as if it didn't exist.
+- A buyer who drops a condition loses that one alone.
 - Net proceeds are within half a cent of the exact amount, and a higher price never nets less.
 - Anyone but an owner is shown only offers of their own, by `GET /offers` too. Each is made from that
   offer and its standing alone, without net proceeds or the lists of owners' requests. Every refusal to
@@ -125,6 +129,5 @@ are checked on every write as well.
 - That nothing else leaks, through a write's refusal, a standing, or a page's size and order. The whole
   server is run in two worlds that differ in a backup's terms, the primary's, an open offer's, the
   sellers' costs, or one owner's request for a notice. How long a reply takes isn't compared.
-- Who may sign, counter, reject or withdraw an offer that's being negotiated, that an allowed notice is
-  served, and the reason and time that an offer shows when a deadline ended it (against a plain model).
+- The reason and time that an offer shows when a deadline ended it (against a plain model).
 - Sign-in, quotas, races, crashes and the largest listing (on the whole server).

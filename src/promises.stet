@@ -101,6 +101,17 @@ spec fn can_be_kicked_out(deal: Deal) -> Bool {
 
 // ## What a member may do
 
+pub spec fn is_party(member: Str, offer: Offer, sale: Sale) -> Bool {
+  member == offer.agent or sale.owners.has(member)
+}
+
+// A last signature can't make a backup of a buyer who isn't willing to be one.
+pub spec fn can_sign(sale: Sale, offer: Offer, member: Str, now: Moment) -> Bool {
+  sale.primary is none
+    or is_in_force(offer, now)
+    or any party in sale.owners + [offer.agent] { party != member and not offer.signers.has(party) }
+}
+
 // Whether each party has asked for this. The member who's acting is asking for it now.
 pub spec fn all_agree(parties: [Text], motion: Motion, deal: Deal, member: Str) -> Bool {
   parties.has(member)

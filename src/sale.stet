@@ -5,9 +5,9 @@ import server/store
 import ./deal { Deal, Ending, Motion, Notice }
 import ./offer { Offer }
 import ./promises {
-  adds_no_signature, all_agree, can_force_choice, copies, copies_in, is_allowed_move, is_in_force,
-  is_primary_or_past, is_stronger, is_up_to_date, keeps_line, line_at, line_of, may_cancel,
-  may_close, promoted, signs_only_for,
+  adds_no_signature, all_agree, can_force_choice, can_sign, copies, copies_in, is_allowed_move,
+  is_in_force, is_party, is_primary_or_past, is_stronger, is_up_to_date, keeps_line, line_at,
+  line_of, may_cancel, may_close, promoted, signs_only_for,
 }
 import ./refusal { Refusal }
 import ./terms { ConditionKind, SellerCosts, Terms }
@@ -194,6 +194,45 @@ fn Sale.apply(edit self, now: Moment, member: Str, id: Str, action: Action) {
   claim is_allowed_move(was, old @outcome, self, member, now) by { cases action }
   claim signs_only_for(member, old self, self)
   claim if fails { identical(self, old self) }
+
+  // To anyone but its parties, an offer is like one that doesn't exist.
+  spec found = (old self).find(id)
+  claim if not (found is some(placed) and is_party(member, placed.offer, self)) {
+    fails Refusal.no_such_offer
+  }
+
+  // This is all that a party can do to an offer that's being negotiated.
+  claim if found is some(Placed { offer, standing: :open }) and is_party(member, offer, self) {
+    match action {
+      :sign(revision) =>
+        succeeds == (revision == offer.revision and can_sign(old self, offer, member, now))
+      :counter(revision, terms) => succeeds
+          == (revision == offer.revision and terms.flaw(now) is none)
+        and (fails or any next in @open {
+          next.id == id and next.terms == terms and next.signers == [member]
+        })
+      :reject(revision) => succeeds == (revision == offer.revision and @owners.has(member))
+      :withdraw => succeeds == (member == offer.agent)
+      else => fails
+    }
+  }
+
+  // A buyer loses only the condition that they name.
+  claim if was.primary is some(deal) and @primary is some(next) and @past.size == old @past.size {
+    next.conditions == match action {
+      :drop_condition(kind) if id == deal.offer.id and member == deal.offer.agent =>
+        deal.conditions.filter(it => it.kind != kind)
+      else => deal.conditions
+    }
+  }
+
+  // The last owner's request serves a notice that's allowed.
+  claim if was.primary is some(deal) and id == deal.offer.id and action is :give_notice(backup) {
+    if can_force_choice(old self, backup, now)
+        and all_agree(@owners, :give_notice(backup), deal, member) {
+      succeeds and @primary?.notice?.backup == backup
+    }
+  }
 
   // Only these three actions end a deal, and its record says which one did.
   claim if was.primary is some(deal) and @primary?.offer != deal.offer {
