@@ -116,7 +116,8 @@ what they return, is only tested.
 - Only its agent or an owner signs or counters an open offer, only an owner rejects it, and only its
   agent withdraws it. Anyone else is refused as if it didn't exist.
 - A buyer who drops a condition loses that one alone.
-- Net proceeds are within half a cent of the exact amount, and a higher price never nets less.
+- Net proceeds are within half a cent of the exact amount, and a higher price never nets less. The
+  comparison gives each offer's, highest first. That it or a page leaves nothing out is only tested.
 - Anyone but an owner is shown only offers of their own, by `GET /offers` too. Each is made from that
   offer and its standing alone, without net proceeds or the lists of owners' requests. Every refusal to
   show one is the same. Owners get the comparison, and nobody else does.

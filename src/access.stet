@@ -60,6 +60,16 @@ pub fn State.comparison(self, caller: SignedIn<Text>, id: Str, now: Moment) -> C
     )
   }
 
+  // Each figure is that offer's own, after this listing's costs, and none beats the one before it.
+  claim if succeeds and @listings.row(id) is some(listing) {
+    every at, shown in result.offers {
+      shown.net_cents == shown.terms.net_cents(listing.sale.costs)
+        and (at == 0
+          or result.offers[at - 1].terms.net_cents(listing.sale.costs)
+            >= shown.terms.net_cents(listing.sale.costs))
+    }
+  }
+
   sale = error.found(@listings.get(id)).sale_at(now)
   if not sale.owners.has(caller.id) { fail refused(:owners_only) }
   best_first = sale.live().sorted_by(placed => -placed.offer.terms.net_cents(sale.costs))
