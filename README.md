@@ -96,7 +96,7 @@ the store's word for what it saves. They trust sign-in to say who is calling.
   one ahead of it.
 - Every accepted offer has the signatures of its agent and of every owner. Nobody's signature is put on
   a live offer by someone else, or carried over to another revision or to other terms.
-- Only staff list a home, and a listing keeps its home and its owners.
+- Only staff list or delist a home, and a listing keeps its home and its owners.
 - A primary offer stays as it was signed until it ends, an ended offer never changes, and a parcel has
   one live listing. These three take it that only this service has written the data. Which spellings
   are the same parcel is only tested.

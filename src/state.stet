@@ -81,6 +81,13 @@ pub State is saved_state.Stored {
     kept_listed_by_staff = tx.keeps_rule("only staff list a home", listed_by_staff)
     proved require kept_listed_by_staff
 
+    delisted_by_staff = listings.all_changes(before.listings, (_, was, now) => {
+      now?.sale.outcome != :delisted or was?.sale.outcome == :delisted or tx.role >= staff_role
+    })
+
+    kept_delisted_by_staff = tx.keeps_rule("only staff delist a home", delisted_by_staff)
+    proved require kept_delisted_by_staff
+
     same_home = listings.all_changes(before.listings, (_, was, now) => {
       first = was else return true
       now is some(last) and last.home == first.home and last.sale.owners == first.sale.owners

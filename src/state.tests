@@ -29,6 +29,12 @@ test "only staff list a home" {
   expect broken("ann", State {}, state_with(new_sale())).contains("only staff")
 }
 
+test "only staff delist a home" {
+  var sale = new_sale()
+  sale.delist(day(0))
+  expect broken("ann", state_with(new_sale()), state_with(sale)).contains("only staff delist")
+}
+
 test "a listing keeps its home and its owners" {
   before = state_with(new_sale())
   expect broken("ann", before, state_with(Sale(["ann"], SellerCosts {}))).contains("its owners")
