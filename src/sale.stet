@@ -191,7 +191,7 @@ pub fn Sale.act(edit self, now: Moment, member: Str, id: Str, action: Action) {
 
 fn Sale.apply(edit self, now: Moment, member: Str, id: Str, action: Action) {
   spec was = line_of(old self)
-  claim is_allowed_move(was, old @outcome, self, member, now) by { cases action }
+  claim is_allowed_move(was, old @outcome, self, member, now)
   claim signs_only_for(member, old self, self)
   claim if fails { identical(self, old self) }
 
