@@ -1,6 +1,14 @@
 # Notes
 
 ## Open questions
+- **Should staff approve agents?** Any member may be one, and no license is checked. So one person with
+  25 free accounts can fill a home's 500 places in seconds, with offers that never expire, and real
+  buyers are refused until an owner rejects some. Staff may bid too, though they entered the sellers'
+  costs. Approval would stop both, but would hold up a new agent's first offer.
+- **How is a parcel's number written?** Only its letters and digits are compared, in any case. So
+  "012-345" and "12-345" can both be listed, and each get a primary offer, while "1-23" and "12-3"
+  count as one home. Telling which are the same takes the county's format. Until then, staff should
+  give the full, zero-padded number, with its county.
 - **May a stronger backup force the first buyer out when a weaker one ranks ahead of it?** The weaker
   one would then get the home, and the sellers could end up with less than they had. So a notice
   is refused until the weaker one has left the line. The brief's words would allow it.
@@ -10,10 +18,13 @@
   primary offer has any condition left, and whether a kick-out clause still applies. It shows no more.
 - **Who vouches for the owners?** The service can't check a title. So only the website's staff list a
   home, and they name its parcel and its owners.
-- **Do buyers have accounts?** Not here. An agent signs and acts for the buyer. Any member may be an
-  agent, and no license is checked.
+- **Do buyers have accounts?** Not here. An agent signs and acts for the buyer.
 - **May accepted terms be amended,** as for a repair credit or more time? Not here. The buyer can only
   drop a condition or withdraw.
+- **May an owner take back a request for a notice?** There's no route for that, so another owner can
+  complete it weeks later.
+- **Who ends a deal when its parties can't?** Nobody. If an owner loses their password, which can't be
+  reset or changed, the deal can't be closed or canceled, and staff can't delist the home.
 
 ## Rules that must always hold
 1. My home is never promised to two buyers at once: it has at most one primary offer.
@@ -45,8 +56,6 @@
 - The two commissions are added up and rounded once, with half a cent going up. Net proceeds may be
   negative.
 - Credits can't exceed the price, a kind of condition appears once, and none may outlast the closing.
-- Parcels are compared by their letters and digits alone, in any case, so "1-23" and "12-3" are one
-  home. Staff should give a parcel's full, zero-padded number, with its county.
 - A listing can't be edited. It can be delisted and listed again, and so can a home that has sold.
 - Staff see no offers. One agent may act for several buyers on a home, and sees each of their offers.
 - An account can't be deleted, and its password can't be changed.

@@ -131,4 +131,4 @@ are checked on every write as well.
   server is run in two worlds that differ in a backup's terms, the primary's, an open offer's, the
   sellers' costs, or one owner's request for a notice. How long a reply takes isn't compared.
 - The reason and time that an offer shows when a deadline ended it (against a plain model).
-- Sign-in, quotas, races, crashes and the largest listing (on the whole server).
+- Sign-in, quotas, the limit on writes, races, crashes and the largest listing (on the whole server).
