@@ -17,6 +17,9 @@ pub fn settled<T: Copy + Owned + Equal>(
   view: pure fn(State, Moment) -> T fails error.Error,
 ) -> T {
   claim before if_saved(_, at, _) { last Clock.now returned read and read == at }
+  claim if succeeds {
+    any if_saved<T>(_, _, _) returned saved { identical(saved, some(result)) }
+  }
 
   now = Clock.now()
   give_up_at = Clock.monotonic() + max_wait
