@@ -122,6 +122,13 @@ fn set_up_customer(name: Str) -> Customer {
   withdrawn = agent.submit(listing, plain(500)).text_at("id")
   expect agent.post(withdrawn, "withdraw").status() == 200
 
+  // These deals are left ready for a cancellation, a notice or a dropped condition.
+  other = site.post("/listings", listing_body("{name} 2", [owner.id])).text_at("id")
+  third = site.post("/listings", listing_body("{name} 3", [owner.id])).text_at("id")
+  for (home, at) in [(other, 0), (third, 1), (third, 2)] {
+    expect owner.sign(agent.submit(home, terms[at]).text_at("id")).status() == 200
+  }
+
   move_clock(24h)
   expect owner.post(late, "cancel").status() == 200
   expect owner.give_notice(first, stronger).status() == 200
