@@ -1,5 +1,5 @@
 import server/scenarios { day, kill, move_clock, start, wait }
-import ./scene { Market, is_refused, new_market, plain, staff, with_kick_out, with_server }
+import ./scene { Market, is_refused, new_market, plain, sign_up, staff, with_kick_out, with_server }
 import ./terms { Condition, Conditions }
 
 with scenarios
@@ -154,5 +154,23 @@ test "one member can't keep the store busy, and holds up nobody else by trying" 
 
     wait(4s)
     expect cy.post(id, "withdraw").status() == 200
+  })
+}
+
+test "strangers can't take a home's places from a real buyer" {
+  with_server(() => {
+    Market { listing, ann, cy, .. } = new_market()
+    strangers = List.filled_by(25, number => sign_up("stranger{number}"))
+    for stranger in strangers {
+      for _ in 0..20 {
+        expect is_refused(stranger.submit(listing, plain(1)), 403, "not_approved")
+      }
+    }
+
+    real = cy.submit(listing, plain(500_000_00))
+    expect real.status() == 201
+    compared = ann.client.get("/listings/{listing}/offers")
+    expect compared.int_at("offers.size") == 1
+    expect compared.text_at("offers.0.id") == real.text_at("id")
   })
 }
