@@ -43,6 +43,7 @@ Bodies are JSON. Amounts are whole cents, and `bps` are hundredths of a percent.
 | `GET /listings`, `/listings/:id` | anyone | The home and its `status` |
 | `POST /listings` | staff | `parcel`, `address`, `asking_cents`, `owners` (members' ids), and optional `costs` |
 | `POST /listings/:id/delist` | staff | Ends its offers, unless one has been accepted |
+| `POST /agents/:id/approve`, `/agents/:id/suspend` | staff | No body. `:id` is a member's id, and the latest call counts |
 | `POST /listings/:id/offers` | any member but an owner, as the agent | `buyer`, `terms` |
 | `GET /listings/:id/offers` | owners | The live offers, with the highest `net_cents` first |
 | `GET /offers`, `/offers/:id` | the agent, owners | `stage` is `open`, `primary`, `backup` or `ended` |

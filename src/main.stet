@@ -8,12 +8,14 @@ import server/http
 import server/members
 import server/saved_state
 import ./accounts
+import ./agents
 import ./listings
 import ./offers
 import ./state { database, staff_role }
 
 fn add_routes(edit router: http.Router<Text>) {
   accounts.add_routes(edit router)
+  agents.add_routes(edit router)
   listings.add_routes(edit router)
   offers.add_routes(edit router)
   router.health("/healthz", () => true)

@@ -5,8 +5,8 @@ import server/access_test { Customer }
 import server/request_search
 import server/scenarios { move_clock, wait }
 import ./scene {
-  Market, Person, elaborate, listing_body, log_in, new_market, plain, sign_up, staff, with_kick_out,
-  with_server,
+  Market, Person, elaborate, listing_body, log_in, new_agent, new_market, plain, sign_up, staff,
+  with_kick_out, with_server,
 }
 import ./terms { Terms }
 
@@ -104,7 +104,7 @@ test "whatever fails as a notice runs out, the backup is promoted as of that mom
 // A customer is one home's owner, and an agent who makes offers on it. The two tests below find
 // each route by themselves, and copy these requests where they can't make one up.
 fn set_up_customer(name: Str) -> Customer {
-  (owner, agent, site) = (sign_up(name), sign_up("{name}-agent"), staff())
+  (owner, agent, site) = (sign_up(name), new_agent("{name}-agent"), staff())
   listing = site.post("/listings", listing_body(name, [owner.id])).text_at("id")
   terms = [
     Terms { ..plain(90), closing_days: 1 },
@@ -138,7 +138,7 @@ fn set_up_customer(name: Str) -> Customer {
   Customer {
     people: [owner.client, agent.client],
     staff: [site],
-    staff_only: ["POST /listings", "POST /listings/:id/delist"],
+    staff_only: ["POST /listings", "POST /listings/:id/delist", "POST /agents/*"],
     leavers: [(spare, spare.new_request("POST", "/logout", ""))],
   }
 }

@@ -20,6 +20,15 @@ pub fn sign_up(name: Str) -> Person { enter("/join", name) }
 pub fn log_in(name: Str) -> Person { enter("/login", name) }
 pub fn staff() -> TestClient { log_in("site").client }
 
+pub fn approve(member: Person) -> Reply { staff().post("/agents/{member.id}/approve", "") }
+pub fn suspend(member: Person) -> Reply { staff().post("/agents/{member.id}/suspend", "") }
+
+pub fn new_agent(name: Str) -> Person {
+  agent = sign_up(name)
+  expect approve(agent).status() == 204
+  agent
+}
+
 const usual_costs = SellerCosts { commission_bps: 300, fixed_cents: 200_000_00 }
 
 pub fn listing_body(parcel: Str, owners: [Text], costs: SellerCosts = usual_costs) -> Text {
@@ -43,13 +52,13 @@ pub fn plain(price_cents: Price) -> Terms {
   Terms { price_cents, closing_days: 60, sign_by: in_days(10), backup_until: in_days(100) }
 }
 
-// A listing that Ann and Bo own, and two buyers' agents.
+// A listing that Ann and Bo own, and two approved agents.
 pub data Market { listing: Text, ann: Person, bo: Person, cy: Person, di: Person }
 
 pub fn new_market() -> Market {
   (ann, bo) = (sign_up("ann"), sign_up("bo"))
   listing = staff().post("/listings", listing_body("12-345", [ann.id, bo.id])).text_at("id")
-  Market { listing, ann, bo, cy: sign_up("cy"), di: sign_up("di") }
+  Market { listing, ann, bo, cy: new_agent("cy"), di: new_agent("di") }
 }
 
 pub fn Person.submit(self, listing: Str, terms: Terms) -> Reply {

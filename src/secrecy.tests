@@ -6,8 +6,8 @@
 import server/scenarios { Reply, anonymous }
 import server/two_worlds
 import ./scene {
-  Market, Person, elaborate, listing_body, log_in, new_market, plain, sign_up, staff, with_kick_out,
-  with_server,
+  Market, Person, elaborate, listing_body, log_in, new_agent, new_market, plain, sign_up, staff,
+  with_kick_out, with_server,
 }
 import ./terms { SellerCosts, Terms }
 
@@ -89,7 +89,7 @@ test "a backup's agent can't tell what the primary offer is, even once it has en
 
 test "nobody but its parties can tell what an open offer is, or whether it has been countered" {
   two_worlds.run(with_server, worlds => {
-    (market, ed) = (new_market(), sign_up("ed"))
+    (market, ed) = (new_market(), new_agent("ed"))
     made = worlds.secretly_either(
       owner: ed.client,
       outsiders: [market.cy.client, market.di.client, staff(), anonymous()],
@@ -111,7 +111,8 @@ test "nobody but its parties can tell what an open offer is, or whether it has b
 // In one world every offer here would leave the sellers short.
 test "no buyer can tell what the sellers' costs are" {
   two_worlds.run(with_server, worlds => {
-    (site, ann, bo, cy, di) = (staff(), sign_up("ann"), sign_up("bo"), sign_up("cy"), sign_up("di"))
+    (site, ann, bo, cy, di) =
+      (staff(), sign_up("ann"), sign_up("bo"), new_agent("cy"), new_agent("di"))
     heavy = SellerCosts { commission_bps: 700, fixed_cents: 950_000_00 }
     made = worlds.secretly_either(
       owner: ann.client,

@@ -61,9 +61,13 @@ FiledIndexes is store.Indexes<Text, Filed> {
   }
 }
 
+// A member has one of these, under their id, from when staff approve them until they're suspended.
+data Approval {}
+
 pub type State {
   listings: store.Table<Text, Listing, store.InMemory, ListingIndexes> = store.Table(),
   offers: store.Table<Text, Filed, store.InMemory, FiledIndexes> = store.Table(),
+  approved: store.Table<Text, Approval> = store.Table(),
 }
 
 pub State is store.Tables
@@ -74,7 +78,7 @@ pub State is saved_state.Stored {
   keeps_members = true
 
   fn rules(before: State, after: State, edit tx: Tx) {
-    State { listings, offers } = after
+    State { listings, offers, approved } = after
 
     listed_by_staff =
       listings.all_changes(before.listings, (_, was, _) => was is not none or tx.role >= staff_role)
@@ -87,6 +91,17 @@ pub State is saved_state.Stored {
 
     kept_delisted_by_staff = tx.keeps_rule("only staff delist a home", delisted_by_staff)
     proved require kept_delisted_by_staff
+
+    same_agents = approved.all_changes(before.approved, (_, _, _) => false)
+    approved_by_staff = same_agents or tx.role >= staff_role
+    kept_approved_by_staff = tx.keeps_rule("only staff change who is approved", approved_by_staff)
+    proved require kept_approved_by_staff
+
+    offers_stand = same_agents
+      or (listings.all_changes(before.listings, (_, _, _) => false)
+        and offers.all_changes(before.offers, (_, _, _) => false))
+    kept_offers_stand = tx.keeps_rule("approving or suspending changes no offer", offers_stand)
+    proved require kept_offers_stand
 
     same_home = listings.all_changes(before.listings, (_, was, now) => {
       first = was else return true
@@ -202,6 +217,16 @@ pub fn State.list_home(
 
 pub fn State.delist(edit self, tx: Tx, listing_id: Str) {
   @change_sale(listing_id, sale => sale.delist(tx.now))
+}
+
+pub fn State.approve(edit self, tx: Tx, member_id: Str) {
+  if tx.members.get(member_id) is none { fail error.not_found() }
+  @approved.put(member_id, Approval {})
+}
+
+pub fn State.suspend(edit self, tx: Tx, member_id: Str) {
+  if tx.members.get(member_id) is none { fail error.not_found() }
+  @approved.remove(member_id)
 }
 
 // Returns the new offer's id.

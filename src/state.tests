@@ -18,9 +18,9 @@ fn state_with(sale: Sale) -> State {
   state
 }
 
-// Returns the name of the rule that this change breaks, or "".
+// Returns the name of the rule that this change breaks, or "". Only "site" is staff.
 fn broken(member: Str, before: State, after: State) -> Text {
-  var tx = saved_state.fake_tx(member, day(0))
+  var tx = saved_state.fake_tx(member, day(0), role: if member == "site" { staff_role } else { 0 })
   saved_state.run_rules(before, after, edit tx)
   tx.broken_rule?.text() else ""
 }
@@ -33,6 +33,30 @@ test "only staff delist a home" {
   var sale = new_sale()
   sale.delist(day(0))
   expect broken("ann", state_with(new_sale()), state_with(sale)).contains("only staff delist")
+}
+
+fn approving(member: Str, state: State) -> State {
+  var after = copy state
+  after.approved.put(member, Approval {})
+  after
+}
+
+test "only staff change who is approved" {
+  (nobody, cy) = (State {}, approving("cy", State {}))
+  (before, after) = each((nobody, cy), (cy, nobody))
+  expect broken("site", before, after) == ""
+  expect broken(each("cy", "ann", ""), before, after).contains("only staff change")
+}
+
+test "approving or suspending changes no offer" {
+  var sale = new_sale()
+  submit(edit sale, "cy", cash(100))
+  open = state_with(sale)
+  var ended = copy open
+  ended.delist(saved_state.fake_tx("site", day(0)), "home")
+  expect broken("site", open, ended) == ""
+  expect broken("site", open, approving("cy", ended)).contains("changes no offer")
+  expect broken("site", approving("cy", open), ended).contains("changes no offer")
 }
 
 test "a listing keeps its home and its owners" {

@@ -68,6 +68,10 @@ fn main() {
   site = enter("/login", "site")
   owners = List.filled_by(20, number => enter("/join", "owner{number}"))
   agents = List.filled_by(25, number => enter("/join", "agent{number}"))
+  for agent in agents {
+    _ = site.api.request("/agents/{agent.id}/approve", web.Request { method: "POST" })
+  }
+
   home = json.object()
     .put("parcel", "9".repeat(64))
     .put("address", "🏠".repeat(200))
