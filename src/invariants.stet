@@ -27,6 +27,19 @@ spec fn State.keeps_signatures(self, before: State, member: Str) -> Bool {
   }
 }
 
+// No sale has gained an offer, filed or not, so none of a home's places has been taken.
+spec fn State.adds_no_offer(self, before: State) -> Bool {
+  every listing_id: Text {
+    every id: Text {
+      match (before.listings.row(listing_id)?.sale, @listings.row(listing_id)?.sale) {
+        (none, some(sale)) => copies(sale, id) == 0
+        (some(was), some(sale)) => copies(sale, id) <= copies(was, id)
+        (_, none) => true
+      }
+    }
+  }
+}
+
 // The parcel that this listing offers, for as long as it's on the market.
 spec fn State.parcel_for_sale(self, id: Str) -> [u8]? {
   listing = try @listings.row(id)

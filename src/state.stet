@@ -103,6 +103,14 @@ pub State is saved_state.Stored {
     kept_offers_stand = tx.keeps_rule("approving or suspending changes no offer", offers_stand)
     proved require kept_offers_stand
 
+    may_bid = before.approved.has(tx.user_id)
+    bidder_is_approved = offers.all_changes(before.offers, (_, was, now) => {
+      was is not none or (may_bid and now?.agent == tx.user_id)
+    })
+
+    kept_bidder_is_approved = tx.keeps_rule("only an approved agent bids", bidder_is_approved)
+    proved require kept_bidder_is_approved
+
     same_home = listings.all_changes(before.listings, (_, was, now) => {
       first = was else return true
       now is some(last) and last.home == first.home and last.sale.owners == first.sale.owners
@@ -166,6 +174,7 @@ pub State is saved_state.Stored {
     if not tx.skips_proof {
       proved require after.keeps_lines(before, tx.user_id, tx.now)
       proved require after.keeps_signatures(before, tx.user_id)
+      proved require may_bid or after.adds_no_offer(before)
       proved require if before.lists_each_parcel_once() { after.lists_each_parcel_once() }
       proved require if before.files_each_offer() { after.files_each_offer() }
       proved require if before.files_each_offer() { primary_is_kept }
@@ -273,6 +282,7 @@ fn State.change_sale(edit self, listing_id: Str, change: fn(edit Sale) fails Ref
 fn State.file_ended_offers(edit self, edit sale: Sale) {
   claim identical(@listings, old @listings)
   claim @has_filed((old sale).past, old self)
+  claim every id: Text { (@offers.row(id) is none) == ((old @offers).row(id) is none) }
   claim identical(line_of(sale), line_of(old sale)) and sale.outcome == old sale.outcome
   claim every id: Text {
     copies(sale, id) == copies(old sale, id) - (old sale).past.count(past => past.offer.id == id)

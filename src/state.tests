@@ -49,14 +49,27 @@ test "only staff change who is approved" {
 }
 
 test "approving or suspending changes no offer" {
-  var sale = new_sale()
-  submit(edit sale, "cy", cash(100))
-  open = state_with(sale)
+  open = with_offer_from("cy")
   var ended = copy open
   ended.delist(saved_state.fake_tx("site", day(0)), "home")
   expect broken("site", open, ended) == ""
   expect broken("site", open, approving("cy", ended)).contains("changes no offer")
   expect broken("site", approving("cy", open), ended).contains("changes no offer")
+}
+
+fn with_offer_from(agent: Str) -> State {
+  var sale = new_sale()
+  submit(edit sale, agent, cash(100))
+  state_with(sale)
+}
+
+test "only an approved agent bids, and only in their own name" {
+  (before, after) = (state_with(new_sale()), with_offer_from("cy"))
+  expect broken("cy", approving("cy", before), approving("cy", after)) == ""
+  expect broken("cy", before, after).contains("an approved agent")
+  for member in ["cy", "di"] {
+    expect broken(member, approving("di", before), approving("di", after)).contains("an approved")
+  }
 }
 
 test "a listing keeps its home and its owners" {
