@@ -1,10 +1,6 @@
 # Notes
 
 ## Open questions
-- **Should staff approve agents?** Any member may be one, and no license is checked. So one person with
-  25 free accounts can fill a home's 500 places in seconds, with offers that never expire, and real
-  buyers are refused until an owner rejects some. Staff may bid too, though they entered the sellers'
-  costs. Approval would stop both, but would hold up a new agent's first offer.
 - **How is a parcel's number written?** Only its letters and digits are compared, in any case. So
   "012-345" and "12-345" can both be listed, and each get a primary offer, while "1-23" and "12-3"
   count as one home. Telling which are the same takes the county's format. Until then, staff should
@@ -39,6 +35,9 @@
    if we all confirm the closing. Nobody can consent for me.
 9. My backup keeps its place in line. One that's accepted later goes behind it.
 10. Once I've been told that an offer has ended or been promoted, that's never taken back.
+11. Every new offer comes from someone who is approved at that moment, and only staff change who is
+    approved.
+12. Approving or suspending an agent changes no offer.
 
 ## Other rules
 - A deadline has passed at its very moment. A backup that lapses just as a deal fails isn't promoted.
@@ -56,6 +55,11 @@
 - The two commissions are added up and rounded once, with half a cent going up. Net proceeds may be
   negative.
 - Credits can't exceed the price, a kind of condition appears once, and none may outlast the closing.
+- A well-formed offer gets `not_approved` ahead of any refusal for its listing or its terms, and takes
+  none of the home's places or the agent's. It does count as a write on offers.
+- Approving or suspending answers 204, also when it changes nothing, and 404 if the id is no member's.
+- Data from before approvals opens with nobody approved, and its offers go on. Those offers, like a
+  suspended agent's, hold their places until they end, as when an owner rejects them.
 - A listing can't be edited. It can be delisted and listed again, and so can a home that has sold.
 - Staff see no offers. One agent may act for several buyers on a home, and sees each of their offers.
 - An account can't be deleted, and its password can't be changed.

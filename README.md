@@ -11,13 +11,15 @@ buyers' conditions. When a deal fails it promotes a backup, and the home's publi
 It listens on `HOST` and `PORT` (127.0.0.1:8080), and keeps its data in the folder `DATA` (data/).
 `STAFF_NAME` and `STAFF_PASSWORD` make the website's staff account, the first time that they're given.
 
-This lists a home, makes an offer and accepts it:
+This approves an agent, lists a home, makes an offer and accepts it:
 
 ```sh
 field() { python3 -c "import json, sys; print(json.load(sys.stdin)['$1'])"; }
 enter() { curl -s 127.0.0.1:8080/$1 --json '{"name": "'$2'", "password": "a long password"}'; }
 post() { curl -s 127.0.0.1:8080$2 -H "Authorization: Bearer $(echo "$1" | field token)" --json "$3"; }
 site=$(enter login site) owner=$(enter join ann) agent=$(enter join cyrus)
+
+post "$site" /agents/$(echo "$agent" | field id)/approve ''
 
 home=$(post "$site" /listings '{"parcel": "12-345", "address": "1 Elm Street",
   "asking_cents": 50000000, "owners": ["'$(echo "$owner" | field id)'"],
@@ -44,7 +46,7 @@ Bodies are JSON. Amounts are whole cents, and `bps` are hundredths of a percent.
 | `POST /listings` | staff | `parcel`, `address`, `asking_cents`, `owners` (members' ids), and optional `costs` |
 | `POST /listings/:id/delist` | staff | Ends its offers, unless one has been accepted |
 | `POST /agents/:id/approve`, `/agents/:id/suspend` | staff | No body. `:id` is a member's id, and the latest call counts |
-| `POST /listings/:id/offers` | any member but an owner, as the agent | `buyer`, `terms` |
+| `POST /listings/:id/offers` | an approved member but not an owner, as the agent | `buyer`, `terms` |
 | `GET /listings/:id/offers` | owners | The live offers, with the highest `net_cents` first |
 | `GET /offers`, `/offers/:id` | the agent, owners | `stage` is `open`, `primary`, `backup` or `ended` |
 | `POST /offers/:id/sign` | the agent, owners | The `revision` that they read. The last signature accepts the offer |
@@ -55,6 +57,9 @@ Bodies are JSON. Amounts are whole cents, and `bps` are hundredths of a percent.
 | `POST /offers/:id/notice` | every owner | `backup`, the stronger offer's id |
 | `POST /offers/:id/cancel` | every owner | Once the closing is overdue |
 | `POST /offers/:id/close` | the agent and every owner | Once no condition is left |
+
+Nobody is approved until staff say so, and anyone else's offer gets 403 `not_approved`. Approval governs
+new offers alone: a suspended agent reads and acts on their offers as before, and owners need none.
 
 `GET /listings` and `GET /offers` give `items`, newest first, and `next`. They take `?limit=` (up to
 100), and `?from=` with the last page's `next`.

@@ -1,5 +1,7 @@
-import server/scenarios { anonymous }
-import ./scene { sign_up, staff, with_server }
+import tasks
+import server/scenarios { anonymous, kill, power_loss, start }
+import ./scene { Market, is_refused, new_market, plain, sign_up, staff, with_kick_out, with_server }
+import ./terms { Terms }
 
 with scenarios
 
@@ -18,5 +20,97 @@ test "only staff approve or suspend, and they have to name a member" {
     for id in ["nobody", "cy", "m".repeat(4_000)] {
       expect site.post("/agents/{id}/{verb}", "").status() == 404
     }
+  })
+}
+
+test "a new member can bid once staff approve them, and the latest word outlasts a restart" {
+  with_server(() => {
+    (market, ed) = (new_market(), sign_up("ed"))
+    Market { listing, ann, .. } = market
+    expect is_refused(ed.submit(listing, plain(100)), 403, "not_approved")
+    expect ann.client.get("/listings/{listing}/offers").int_at("offers.size") == 0
+
+    for _ in 0..2 { expect scene.approve(ed).status() == 204 }
+    kill()
+    start([])
+    expect ed.submit(listing, plain(100)).status() == 201
+
+    expect scene.suspend(ed).status() == 204
+    power_loss()
+    start([])
+    expect is_refused(ed.submit(listing, plain(100)), 403, "not_approved")
+    expect market.cy.submit(listing, plain(100)).status() == 201
+    expect scene.approve(ed).status() == 204 and ed.submit(listing, plain(100)).status() == 201
+  })
+}
+
+test "not_approved comes before any refusal for the listing or the terms" {
+  with_server(() => {
+    Market { listing, ann, cy, .. } = new_market()
+    for _ in 0..20 { expect cy.submit(listing, plain(100)).status() == 201 }
+    expect scene.suspend(cy).status() == 204
+    if each(false, true) {
+      expect staff().post("/listings/{listing}/delist", "").status() == 204
+    }
+
+    late = Terms { ..plain(100), sign_by: Moment.epoch() }
+    for member in [sign_up("ed"), ann, cy] {
+      expect is_refused(member.submit(listing, plain(100)), 403, "not_approved")
+      expect is_refused(member.submit(listing, late), 403, "not_approved")
+      expect is_refused(member.submit("nothing", plain(100)), 403, "not_approved")
+    }
+  })
+}
+
+test "a suspended agent's backup keeps its place, is promoted, and closes" {
+  with_server(() => {
+    market = new_market()
+    Market { listing, ann, bo, cy, di } = market
+    (first, second) = (market.accept(cy, plain(500_000_00)), market.accept(di, plain(490_000_00)))
+    earlier = di.read(second)
+    expect scene.suspend(di).status() == 204
+    expect di.read(second).body == earlier.body and earlier.int_at("backup_rank") == 1
+    expect is_refused(di.submit(listing, plain(100)), 403, "not_approved")
+
+    expect cy.post(first, "withdraw").status() == 200
+    expect di.read(second).text_at("stage") == "primary"
+    for party in [di, ann, bo] { expect party.post(second, "close").status() == 200 }
+    expect market.status() == "sold"
+  })
+}
+
+test "a suspended agent still counters, signs, drops a condition and withdraws" {
+  with_server(() => {
+    Market { listing, ann, bo, cy, .. } = new_market()
+    id = cy.submit(listing, plain(100)).text_at("id")
+    expect scene.suspend(cy).status() == 204
+    expect cy.client.get("/offers").text_at("items.0.id") == id
+    expect cy.counter(id, 1, plain(110)).status() == 200
+    expect ann.counter(id, 2, with_kick_out(plain(120))).status() == 200
+    expect bo.sign(id, 3).status() == 200 and cy.sign(id, 3).text_at("stage") == "primary"
+    expect cy.drop(id, "home_sale").status() == 200 and cy.post(id, "withdraw").status() == 200
+  })
+}
+
+test "an offer that races its agent's suspension is either made or refused outright" {
+  with_server(() => {
+    Market { listing, ann, cy, .. } = new_market()
+    site = staff()
+    (offered, suspended) = simulate(only: [], () => {
+      tasks.all(
+        () => cy.submit(listing, plain(100)),
+        () => site.post("/agents/{cy.id}/suspend", ""),
+      )
+    })
+
+    expect suspended.status() == 204
+    made = ann.client.get("/offers").int_at("items.size")
+    expect if made == 0 {
+      is_refused(offered, 403, "not_approved")
+    } else {
+      offered.status() == 201
+    }
+
+    expect is_refused(cy.submit(listing, plain(100)), 403, "not_approved")
   })
 }

@@ -1,5 +1,7 @@
 import server/scenarios { day, kill, move_clock, start, wait }
-import ./scene { Market, is_refused, new_market, plain, sign_up, staff, with_kick_out, with_server }
+import ./scene {
+  Market, approve, is_refused, new_market, plain, sign_up, staff, with_kick_out, with_server,
+}
 import ./terms { Condition, Conditions }
 
 with scenarios
@@ -172,5 +174,9 @@ test "strangers can't take a home's places from a real buyer" {
     compared = ann.client.get("/listings/{listing}/offers")
     expect compared.int_at("offers.size") == 1
     expect compared.text_at("offers.0.id") == real.text_at("id")
+
+    // The refused offers took none of this one's 20.
+    expect approve(strangers[0]).status() == 204
+    expect strangers[0].submit(listing, plain(1)).status() == 201
   })
 }

@@ -10,6 +10,7 @@ pub table Refusal            | status: u16 | message: error.Sentence {
   no_such_offer              | 404         | "There's no such offer."
   owners_only                | 403         | "Only an owner can do that."
   agent_only                 | 403         | "Only the buyer's agent can do that."
+  not_approved               | 403         | "Only an agent whom staff have approved can make an offer."
   own_home                   | 403         | "An owner can't make an offer on their own home."
   stale_revision             | 409         | "The terms have changed. Read the offer again."
   not_open                   | 409         | "The offer is no longer being negotiated."

@@ -240,6 +240,11 @@ pub fn State.suspend(edit self, tx: Tx, member_id: Str) {
 
 // Returns the new offer's id.
 pub fn State.submit(edit self, edit tx: Tx, listing_id: Str, buyer: Str, terms: Terms) -> Text {
+  // Whoever isn't approved is told just that, whatever the listing and the terms.
+  spec may_bid = (old @approved).row((old tx).user_id) is not none
+  claim if not may_bid { fails refusal and identical(refusal, refused(:not_approved)) }
+
+  if not @approved.has(tx.user_id) { fail refused(:not_approved) }
   if @offers.count_by(it => it.listing_and_agent, (listing_id, tx.user_id))
       >= max_offers_per_agent {
     fail error.conflict("You've made too many offers on this home.", code: "offer_quota")
