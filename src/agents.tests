@@ -1,6 +1,8 @@
 import tasks
 import server/scenarios { anonymous, kill, power_loss, start }
-import ./scene { Market, is_refused, new_market, plain, sign_up, staff, with_kick_out, with_server }
+import ./scene {
+  Market, is_refused, log_in, new_market, plain, sign_up, staff, with_kick_out, with_server,
+}
 import ./terms { Terms }
 
 with scenarios
@@ -112,5 +114,16 @@ test "an offer that races its agent's suspension is either made or refused outri
     }
 
     expect is_refused(cy.submit(listing, plain(100)), 403, "not_approved")
+  })
+}
+
+test "staff can't bid, even by approving themselves" {
+  with_server(() => {
+    (market, site) = (new_market(), log_in("site"))
+    expect is_refused(site.submit(market.listing, plain(100)), 403, "not_approved")
+    approval = scene.approve(site)
+    expect is_refused(site.submit(market.listing, plain(100)), 403, "not_approved")
+    expect is_refused(approval, 409, "staff_cannot_bid")
+    expect scene.suspend(site).status() == 204
   })
 }
