@@ -103,7 +103,8 @@ pub State is saved_state.Stored {
     kept_offers_stand = tx.keeps_rule("approving or suspending changes no offer", offers_stand)
     proved require kept_offers_stand
 
-    may_bid = before.approved.has(tx.user_id)
+    // Staff know the sellers' costs, so no approval makes an agent of them.
+    may_bid = before.approved.has(tx.user_id) and tx.role < staff_role
     bidder_is_approved = offers.all_changes(before.offers, (_, was, now) => {
       was is not none or (may_bid and now?.agent == tx.user_id)
     })
@@ -240,8 +241,8 @@ pub fn State.suspend(edit self, tx: Tx, member_id: Str) {
 
 // Returns the new offer's id.
 pub fn State.submit(edit self, edit tx: Tx, listing_id: Str, buyer: Str, terms: Terms) -> Text {
-  // Whoever isn't approved is told just that, whatever the listing and the terms.
-  spec may_bid = (old @approved).row((old tx).user_id) is not none
+  // Staff, and whoever isn't approved, get the same refusal whatever the listing and the terms.
+  spec may_bid = (old @approved).row((old tx).user_id) is not none and (old tx).role < staff_role
   claim if not may_bid { fails refusal and identical(refusal, refused(:not_approved)) }
 
   if not @approved.has(tx.user_id) { fail refused(:not_approved) }

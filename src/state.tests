@@ -72,6 +72,11 @@ test "only an approved agent bids, and only in their own name" {
   }
 }
 
+test "staff don't bid, even with an approval" {
+  (before, after) = (state_with(new_sale()), with_offer_from("site"))
+  expect broken("site", approving("site", before), approving("site", after)).contains("an approved")
+}
+
 test "a listing keeps its home and its owners" {
   before = state_with(new_sale())
   expect broken("ann", before, state_with(Sale(["ann"], SellerCosts {}))).contains("its owners")
