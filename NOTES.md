@@ -35,8 +35,8 @@
    if we all confirm the closing. Nobody can consent for me.
 9. My backup keeps its place in line. One that's accepted later goes behind it.
 10. Once I've been told that an offer has ended or been promoted, that's never taken back.
-11. Every new offer comes from someone who is approved at that moment, and only staff change who is
-    approved.
+11. Every new offer comes from someone who is approved at that moment and isn't staff, and only staff
+    change who is approved.
 12. Approving or suspending an agent changes no offer.
 
 ## Other rules
@@ -58,10 +58,12 @@
 - A well-formed offer gets `not_approved` ahead of any refusal for its listing or its terms, and takes
   none of the home's places or the agent's. It does count as a write on offers.
 - Approving or suspending answers 204, also when it changes nothing, and 404 if the id is no member's.
+  Suspending a staff member is one that changes nothing.
 - Data from before approvals opens with nobody approved, and its offers go on. Those offers, like a
   suspended agent's, hold their places until they end, as when an owner rejects them.
 - A listing can't be edited. It can be delisted and listed again, and so can a home that has sold.
-- Staff see no offers. One agent may act for several buyers on a home, and sees each of their offers.
+- Staff see only the offers that they're a party to, as an owner or by a bid from before approvals.
+- One agent may act for several buyers on a home, and sees each of their offers.
 - An account can't be deleted, and its password can't be changed.
 - A listing has up to 20 owners and 500 live offers, and one agent may make 20 offers on it in all.
   Terms have up to 10 credits, 730 days, 720 hours of notice, $10 billion and 50% for each commission.

@@ -60,6 +60,7 @@ Bodies are JSON. Amounts are whole cents, and `bps` are hundredths of a percent.
 
 Nobody is approved until staff say so, and anyone else's offer gets 403 `not_approved`. Approval governs
 new offers alone: a suspended agent reads and acts on their offers as before, and owners need none.
+Staff know the sellers' costs, so they can't bid, and approving one of them gets 409 `staff_cannot_bid`.
 
 `GET /listings` and `GET /offers` give `items`, newest first, and `next`. They take `?limit=` (up to
 100), and `?from=` with the last page's `next`.

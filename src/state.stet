@@ -230,11 +230,20 @@ pub fn State.delist(edit self, tx: Tx, listing_id: Str) {
 }
 
 pub fn State.approve(edit self, tx: Tx, member_id: Str) {
-  if tx.members.get(member_id) is none { fail error.not_found() }
+  claim @approved.differs_only_at(old @approved, member_id)
+  claim if succeeds { @approved.row(member_id) is not none }
+
+  if error.found(tx.members.get(member_id)).role >= staff_role {
+    fail error.conflict("Staff can't be approved to make offers.", code: "staff_cannot_bid")
+  }
+
   @approved.put(member_id, Approval {})
 }
 
 pub fn State.suspend(edit self, tx: Tx, member_id: Str) {
+  claim @approved.differs_only_at(old @approved, member_id)
+  claim if succeeds { @approved.row(member_id) is none }
+
   if tx.members.get(member_id) is none { fail error.not_found() }
   @approved.remove(member_id)
 }
@@ -245,7 +254,7 @@ pub fn State.submit(edit self, edit tx: Tx, listing_id: Str, buyer: Str, terms: 
   spec may_bid = (old @approved).row((old tx).user_id) is not none and (old tx).role < staff_role
   claim if not may_bid { fails refusal and identical(refusal, refused(:not_approved)) }
 
-  if not @approved.has(tx.user_id) { fail refused(:not_approved) }
+  if tx.role >= staff_role or not @approved.has(tx.user_id) { fail refused(:not_approved) }
   if @offers.count_by(it => it.listing_and_agent, (listing_id, tx.user_id))
       >= max_offers_per_agent {
     fail error.conflict("You've made too many offers on this home.", code: "offer_quota")
