@@ -1,26 +1,7 @@
 # Notes
 
 ## Open questions
-- **How is a parcel's number written?** Only its letters and digits are compared, in any case. So
-  "012-345" and "12-345" can both be listed, and each get a primary offer, while "1-23" and "12-3"
-  count as one home. Telling which are the same takes the county's format. Until then, staff should
-  give the full, zero-padded number, with its county.
-- **May a stronger backup force the first buyer out when a weaker one ranks ahead of it?** The weaker
-  one would then get the home, and the sellers could end up with less than they had. So a notice
-  is refused until the weaker one has left the line. The brief's words would allow it.
-- **What makes a backup "stronger"?** Here it's strictly higher net proceeds. A tie isn't stronger,
-  and its own conditions don't count.
-- **Is the public status itself a term?** It has to follow the deal, so it shows everyone whether the
-  primary offer has any condition left, and whether a kick-out clause still applies. It shows no more.
-- **Who vouches for the owners?** The service can't check a title. So only the website's staff list a
-  home, and they name its parcel and its owners.
-- **Do buyers have accounts?** Not here. An agent signs and acts for the buyer.
-- **May accepted terms be amended,** as for a repair credit or more time? Not here. The buyer can only
-  drop a condition or withdraw.
-- **May an owner take back a request for a notice?** There's no route for that, so another owner can
-  complete it weeks later.
-- **Who ends a deal when its parties can't?** Nobody. If an owner loses their password, which can't be
-  reset or changed, the deal can't be closed or canceled, and staff can't delist the home.
+None.
 
 ## Rules that must always hold
 1. My home is never promised to two buyers at once: it has at most one primary offer.
@@ -40,6 +21,13 @@
 12. Approving or suspending an agent changes no offer.
 
 ## Other rules
+- Staff vouch for a home's owners when they list it, since the service can't check a title.
+- Buyers have no accounts. An agent signs and acts for the buyer.
+- Accepted terms can't be amended. The buyer can only drop a condition or withdraw.
+- A backup is stronger only if its net proceeds are strictly higher. Its own conditions don't count.
+- A backup that isn't stronger stops a notice from any that rank behind it, until it has left the line.
+- The public status shows everyone whether the primary offer has any condition left, and whether a
+  kick-out clause still applies. It shows no more of the terms.
 - A deadline has passed at its very moment. A backup that lapses just as a deal fails isn't promoted.
 - A deadline takes effect at its own time even if the server was down, so a promoted backup's days
   count from then. A day is 24 hours.

@@ -83,6 +83,15 @@ and each one ahead of it, has to net more than the primary offer. It's lifted if
 The status is `active` with no primary offer, `active_kick_out` while the primary's kick-out condition
 is left, `contingent` while any other is, `pending` with none, and finally `sold` or `delisted`.
 
+## Limits
+
+- Parcels are compared by their letters and digits alone, in any case. So "012-345" and "12-345" are two
+  homes, and "1-23" and "12-3" are one. Staff must give the full, zero-padded number with its county.
+- A lost password can't be recovered, and staff never act for a party. A deal whose owner is locked out
+  can't be closed or canceled here.
+- The service checks no license, and can't tell when two accounts are one person. Staff vouch for those
+  they approve.
+
 ## What's proved, and what isn't
 
 A listing has room for only one primary offer, by its type. The proofs cover calls that return, and take
