@@ -19,6 +19,7 @@ None.
 11. Every new offer comes from someone who is approved at that moment and isn't staff, and only staff
     change who is approved.
 12. Approving or suspending an agent changes no offer.
+13. A request that I took back never counts as my consent, and nobody else can take mine back.
 
 ## Other rules
 - Staff vouch for a home's owners when they list it, since the service can't check a title.
@@ -36,8 +37,12 @@ None.
 - A notice never extends a condition. If both run out at once, the ending is `condition_not_met`.
 - A buyer on notice is told when it runs out, and nothing about the backup. A backup is told its rank.
 - A primary buyer who withdraws with no condition left has `defaulted`. Deposits aren't handled.
-- A party's request for a notice, a cancellation or a closing stands until they make a different one.
-  The agent sees only who has confirmed the closing, in the order of their ids.
+- A party's request for a notice, a cancellation or a closing stands until they take it back or make a
+  different one. The agent sees only who has confirmed the closing, in the order of their ids. So an
+  owner who goes from confirming to asking to cancel looks like one who took their confirmation back.
+- A take-back with no request standing gets 200 and changes nothing. So does the agent's while a notice
+  runs. The requests behind a notice stand once it has been lifted, and can then be taken back.
+- A take-back is refused like a closing: `no_such_offer` for a stranger, then `ended`, then `not_primary`.
 - Offers that are still being negotiated stay open when another is accepted, and keep their signatures.
 - Only an offer's latest terms are kept.
 - The two commissions are added up and rounded once, with half a cent going up. Net proceeds may be
