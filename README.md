@@ -57,6 +57,7 @@ Bodies are JSON. Amounts are whole cents, and `bps` are hundredths of a percent.
 | `POST /offers/:id/notice` | every owner | `backup`, the stronger offer's id |
 | `POST /offers/:id/cancel` | every owner | Once the closing is overdue |
 | `POST /offers/:id/close` | the agent and every owner | Once no condition is left |
+| `POST /offers/:id/take-back` | the primary's agent, owners | Removes the caller's own request for a notice, a cancellation or a closing. While a notice runs, an owner gets 409 `notice_running` |
 
 Nobody is approved until staff say so, and anyone else's offer gets 403 `not_approved`. Approval governs
 new offers alone: a suspended agent reads and acts on their offers as before, and owners need none.

@@ -108,6 +108,9 @@ pub fn Deal.consenting(self, motion: Motion) -> List<Text> {
 
 pub fn Deal.consent(edit self, member: Str, take motion: Motion) { @consents[member] = motion }
 
+// The other requests keep their order, which the owners can see.
+pub fn Deal.take_back(edit self, member: Str) { @consents.retain((party, _) => party != member) }
+
 pub fn Deal.serve(edit self, take notice: Notice) {
   proved require @kick_out() is not none
 

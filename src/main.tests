@@ -130,6 +130,7 @@ fn set_up_customer(name: Str) -> Customer {
   }
 
   move_clock(24h)
+  for action in ["close", "take-back"] { expect owner.post(late, action).status() == 200 }
   expect owner.post(late, "cancel").status() == 200
   expect owner.give_notice(first, stronger).status() == 200
   expect agent.drop(first, "home_sale").status() == 200

@@ -137,6 +137,9 @@ fn Model.act(edit self, member: Str, at: Int, action: Action) -> Bool {
       @entries[at].stage = :ended(:closed, @today)
       @is_sold = true
     }
+    (:take_back, :primary) if is_agent or entry.notice is none => {
+      _ = @entries[at].wishes.swap_remove(member)
+    }
     else => return false
   }
 
@@ -165,6 +168,7 @@ fn expect_same(model: Model, sale: Sale) {
       :backup => expect found.standing == :backup(model.rank(at))
       :primary => expect found.standing is :primary(deal)
         and deal.conditions == entry.left()
+        and deal.consents.keys().sorted() == entry.wishes.keys().sorted()
         and deal.notice?.due == entry.notice.map(((_, last)) => day(last))
       :ended(ending, number) => expect found.standing == :past(ending, day(number))
     }
@@ -202,7 +206,7 @@ fn random_action(edit rng: random.Rng, model: Model) -> (Int, Action) {
   is_wild = rng.below(6) == 0
   first = if is_wild { recent } else { model.primary() else recent }
   next = if rng.below(3) == 0 { recent } else { model.next_in_line() else recent }
-  match rng.below(20) {
+  match rng.below(22) {
     0..=7 => (recent, :sign(revision))
     8 | 9 => (recent, :counter(revision, random_terms(edit rng, model.today)))
     10 => (recent, :reject(revision))
@@ -210,6 +214,7 @@ fn random_action(edit rng: random.Rng, model: Model) -> (Int, Action) {
     12 | 13 => (first, :drop_condition(if rng.below(2) == 0 { :title } else { :home_sale }))
     14..=16 => (first, :give_notice("{next}"))
     17 | 18 => (first, :cancel)
+    19 | 20 => (first, :take_back)
     else => (first, :close)
   }
 }

@@ -23,6 +23,7 @@ pub fn add_routes(edit router: http.Router<Text>) {
   router.write("POST /offers/:id/notice", give_notice)
   router.write("POST /offers/:id/cancel", cancel)
   router.write("POST /offers/:id/close", close)
+  router.write("POST /offers/:id/take-back", take_back)
   router.background(() => keep_deadlines())
 }
 
@@ -99,4 +100,8 @@ fn cancel(caller: SignedIn<Text>, request: Request, id: Str) -> Response {
 
 fn close(caller: SignedIn<Text>, request: Request, id: Str) -> Response {
   act(caller, request, id, :close)
+}
+
+fn take_back(caller: SignedIn<Text>, request: Request, id: Str) -> Response {
+  act(caller, request, id, :take_back)
 }

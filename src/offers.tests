@@ -152,6 +152,7 @@ test "one member can't keep the store busy, and holds up nobody else by trying" 
     for _ in 0..5 { _ = cy.sign(id) }
     expect cy.sign(id).status() == 429 and cy.counter(id, 1, plain(1)).status() == 429
     expect cy.submit(listing, plain(100)).status() == 429
+    expect cy.post(id, "take-back").status() == 429
     expect cy.read(id).status() == 200 and ann.sign(id).status() == 200
 
     wait(4s)

@@ -162,6 +162,7 @@ pub type Action =
   | give_notice(backup: Text)
   | cancel
   | close
+  | take_back
 
 spec fn Action.asks_for(self, motion: Motion) -> Bool {
   match motion {
@@ -296,6 +297,7 @@ fn Sale.apply(edit self, now: Moment, member: Str, id: Str, action: Action) {
       @cancel(now, member, id)
     }
     :close => @close(now, member, id)
+    :take_back => @take_back(member, id)
   }
 }
 
@@ -313,6 +315,13 @@ fn Sale.agree(edit self, member: Str, motion: Motion, needed: [Text]) -> Bool {
   edit deal = @primary else panic("a motion is about the primary offer")
   deal.consent(member, motion)
   deal.has_consent(needed, motion)
+}
+
+// A notice that has been served stands, and so do the owners' requests for it.
+fn Sale.take_back(edit self, party: Str, id: Str) {
+  if @primary_deal(id).notice is not none and @owners.has(party) { fail Refusal.notice_running }
+  edit deal = @primary else panic("a motion is about the primary offer")
+  deal.take_back(party)
 }
 
 // ## Negotiating

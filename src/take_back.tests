@@ -1,0 +1,79 @@
+import json
+import server/scenarios { day, move_clock }
+import ./scene { Market, in_days, is_refused, new_market, plain, with_kick_out, with_server }
+import ./terms { Terms }
+
+with scenarios
+
+test "a request for a notice can be taken back until the notice is served" {
+  with_server(() => {
+    market = new_market()
+    Market { ann, bo, cy, di, .. } = market
+    first = market.accept(cy, with_kick_out(plain(500_000_00)))
+    second = market.accept(di, Terms { ..plain(510_000_00), backup_until: in_days(90) })
+    unasked = cy.read(first).body
+
+    expect ann.give_notice(first, second).status() == 200 and cy.read(first).body == unasked
+    expect ann.post(first, "take-back").int_at("notice_requests.size") == 0
+    expect cy.read(first).body == unasked
+    alone = bo.give_notice(first, second)
+    expect alone.int_at("notice_requests.size") == 1
+    expect alone.text_at("notice_requests.0.owner") == bo.id and not alone.contains("notice_due")
+    expect cy.read(first).body == unasked
+
+    move_clock(day)
+    earliest = Clock.now() + 72h - 1ms  // A change's time is in whole milliseconds.
+    due = ann.give_notice(first, second).json_at("deal.notice_due")
+    expect earliest < json.decode<Moment>(due) <= Clock.now() + 72h
+
+    served = ann.read(first).body
+    expect is_refused(ann.post(first, "take-back"), 409, "notice_running")
+    expect cy.post(first, "take-back").json_at("deal.notice_due") == due
+    expect ann.read(first).body == served
+
+    // This lifts the notice.
+    expect di.post(second, "withdraw").status() == 200
+    expect ann.post(first, "take-back").body == alone.body
+  })
+}
+
+test "a home isn't sold on a confirmation that was taken back" {
+  with_server(() => {
+    market = new_market()
+    Market { ann, bo, cy, .. } = market
+    id = market.accept(cy, plain(500_000_00))
+    (early, last) = each((ann, cy), (cy, ann))
+    for party in [early, bo] { expect party.post(id, "close").status() == 200 }
+    for _ in 0..2 { expect early.post(id, "take-back").status() == 200 }
+
+    confirmed = last.post(id, "close").json_at("deal.closing_confirmed_by")
+    expect confirmed == json.encode([bo.id, last.id].sorted()) and market.status() == "pending"
+    expect early.post(id, "close").status() == 200 and market.status() == "sold"
+    expect is_refused(early.post(id, "take-back"), 409, "ended")
+    expect is_refused(market.di.post(id, "take-back"), 404, "no_such_offer")
+  })
+}
+
+test "only the owner who asked to cancel can take that back" {
+  with_server(() => {
+    market = new_market()
+    Market { listing, ann, bo, cy, di } = market
+    first = market.accept(cy, Terms { ..plain(500_000_00), closing_days: 1 })
+    second = market.accept(di, plain(490_000_00))
+    move_clock(day)
+    expect ann.post(first, "cancel").status() == 200
+    for other in [cy, bo] { expect other.post(first, "take-back").status() == 200 }
+    expect ann.read(first).json_at("cancel_requests") == json.encode([ann.id])
+
+    expect ann.post(first, "take-back").status() == 200
+    alone = bo.post(first, "cancel")
+    expect alone.text_at("stage") == "primary"
+    expect alone.json_at("cancel_requests") == json.encode([bo.id])
+
+    expect is_refused(di.post(first, "take-back"), 404, "no_such_offer")
+    open = di.submit(listing, plain(100)).text_at("id")
+    for id in [second, open] {
+      expect is_refused(di.post(id, "take-back"), 409, "not_primary")
+    }
+  })
+}
