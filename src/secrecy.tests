@@ -3,7 +3,7 @@
 //
 // Where two sets of terms may become primary, both have a kick-out clause, since the public status
 // says whether there's one.
-import server/scenarios { Reply, anonymous }
+import server/scenarios { Reply, anonymous, day, move_clock }
 import server/two_worlds
 import ./scene {
   Market, Person, elaborate, listing_body, log_in, new_agent, new_market, plain, sign_up, staff,
@@ -23,8 +23,11 @@ fn pry(rival: Person, id: Str) {
       expect outsider.reject(id, revision).status() == status
     }
 
+    expect outsider.give_notice(id, id).status() == status
     for kind in ["home_sale", "financing"] { expect outsider.drop(id, kind).status() == status }
-    for action in ["cancel", "close"] { expect outsider.post(id, action).status() == status }
+    for action in ["cancel", "close", "take-back"] {
+      expect outsider.post(id, action).status() == status
+    }
   }
 }
 
@@ -38,6 +41,7 @@ fn bid(market: Market, agent: Person) -> Text {
 }
 
 test "nobody but its parties can tell what a backup offers" {
+  set_time_limit(120s)
   two_worlds.run(with_server, worlds => {
     market = new_market()
     first = market.accept(market.cy, with_kick_out(plain(500_000_00)))
@@ -69,6 +73,7 @@ fn accept_ahead_of(backup: Str, market: Market, terms: Terms, notice_status: Int
 }
 
 test "a backup's agent can't tell what the primary offer is, even once it has ended" {
+  set_time_limit(120s)
   has_ended = each(false, true)
   two_worlds.run(with_server, worlds => {
     market = new_market()
@@ -88,6 +93,7 @@ test "a backup's agent can't tell what the primary offer is, even once it has en
 }
 
 test "nobody but its parties can tell what an open offer is, or whether it has been countered" {
+  set_time_limit(120s)
   two_worlds.run(with_server, worlds => {
     (market, ed) = (new_market(), new_agent("ed"))
     made = worlds.secretly_either(
@@ -110,6 +116,7 @@ test "nobody but its parties can tell what an open offer is, or whether it has b
 
 // In one world every offer here would leave the sellers short.
 test "no buyer can tell what the sellers' costs are" {
+  set_time_limit(120s)
   two_worlds.run(with_server, worlds => {
     (site, ann, bo, cy, di) =
       (staff(), sign_up("ann"), sign_up("bo"), new_agent("cy"), new_agent("di"))
@@ -132,6 +139,7 @@ test "no buyer can tell what the sellers' costs are" {
 }
 
 test "a buyer can't tell that one owner had asked for a notice" {
+  set_time_limit(120s)
   two_worlds.run(with_server, worlds => {
     market = new_market()
     first = market.accept(market.cy, with_kick_out(plain(500_000_00)))
@@ -147,5 +155,34 @@ test "a buyer can't tell that one owner had asked for a notice" {
     for party in [market.cy, market.bo] { expect party.post(first, "close").status() == 200 }
     pry(market.cy, second)
     pry(market.di, first)
+  })
+}
+
+test "a buyer can't tell whether an owner's request for a notice or to cancel was taken back" {
+  set_time_limit(120s)
+  is_notice = each(false, true)
+  two_worlds.run(with_server, worlds => {
+    market = new_market()
+    Market { ann, bo, cy, di, .. } = market
+    terms = if is_notice {
+      with_kick_out(plain(100))
+    } else {
+      Terms { ..plain(100), closing_days: 1 }
+    }
+
+    (first, second) = (market.accept(cy, terms), bid(market, di))
+    move_clock(day)
+    asked = if is_notice { bo.give_notice(first, second) } else { bo.post(first, "cancel") }
+    expect asked.status() == 200
+    _ = worlds.secretly(
+      owner: ann.client,
+      outsiders: [cy.client, di.client, anonymous()],
+      () => bo.post(first, "take-back"),
+    )
+
+    expect ann.read(first).status() == 200
+    for action in ["take-back", "close", "take-back"] { _ = cy.post(first, action) }
+    pry(cy, second)
+    pry(di, first)
   })
 }

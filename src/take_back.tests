@@ -1,6 +1,9 @@
 import json
+import tasks
 import server/scenarios { day, move_clock }
-import ./scene { Market, in_days, is_refused, new_market, plain, with_kick_out, with_server }
+import ./scene {
+  Market, Person, in_days, is_refused, new_market, plain, with_kick_out, with_server,
+}
 import ./terms { Terms }
 
 with scenarios
@@ -75,5 +78,42 @@ test "only the owner who asked to cancel can take that back" {
     for id in [second, open] {
       expect is_refused(di.post(id, "take-back"), 409, "not_primary")
     }
+  })
+}
+
+test "when a take-back races the last confirmation, only one of them counts" {
+  with_server(() => {
+    market = new_market()
+    Market { ann, bo, cy, .. } = market
+    id = market.accept(cy, plain(500_000_00))
+    for owner in [ann, bo] { expect owner.post(id, "close").status() == 200 }
+
+    (taken, closed) = simulate(only: [], () => {
+      tasks.all(() => ann.post(id, "take-back"), () => cy.post(id, "close"))
+    })
+
+    expect closed.status() == 200
+    if taken.status() == 200 {
+      expect market.status() == "pending"
+    } else {
+      expect is_refused(taken, 409, "ended") and market.status() == "sold"
+    }
+  })
+}
+
+test "whatever fails, a take-back can be retried, and a late retry leaves a newer request alone" {
+  has_asked = each(true, false)
+  with_server(() => {
+    market = new_market()
+    (ann, id) = (market.ann, market.accept(market.cy, plain(500_000_00)))
+    if has_asked { expect ann.post(id, "close").status() == 200 }
+    retrying = Person { ..ann, client: ann.client.with_header("idempotency-key", "undo") }
+
+    reply = simulate(() => retrying.post(id, "take-back"))
+    if reply.end is not :status(200) { expect retrying.post(id, "take-back").status() == 200 }
+    expect ann.read(id).int_at("deal.closing_confirmed_by.size") == 0
+
+    expect ann.post(id, "close").status() == 200 and retrying.post(id, "take-back").status() == 200
+    expect ann.read(id).int_at("deal.closing_confirmed_by.size") == 1
   })
 }

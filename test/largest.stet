@@ -123,7 +123,11 @@ fn main() {
     _ = owner.api.post_json<Offer>("/offers/{ids[1]}/close", `{}`)
   }
 
-  _ = agents[1].api.post_json<Offer>("/offers/{ids[1]}/close", `{}`)
+  _ = owners[0].api.post_json<Offer>("/offers/{ids[1]}/take-back", `{}`)
+  confirmed = agents[1].api.post_json<Offer>("/offers/{ids[1]}/close", `{}`)
+  check(confirmed.stage == "primary", "a confirmation that was taken back doesn't count")
+
+  _ = owners[0].api.post_json<Offer>("/offers/{ids[1]}/close", `{}`)
   check(site.api.get_json<Listing>("/listings/{listing}").status == "sold", "the home is sold")
   check(owners[0].api.get_json<Offer>("/offers/{ids[499]}").stage == "ended", "other offers end")
   check(exec.stop(server, :term, 10s) is :exited(0), "the server stops cleanly")
