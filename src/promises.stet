@@ -127,6 +127,18 @@ pub spec fn may_close(deal: Deal, owners: [Text], member: Str) -> Bool {
   deal.conditions.is_empty() and all_agree(owners + [deal.offer.agent], :close, deal, member)
 }
 
+// The member is left with no request, and the rest of the sale is as it was.
+pub spec fn takes_back(member: Str, before: Sale, after: Sale) -> Bool {
+  deal = before.primary else return false
+  next = after.primary else return false
+  (every party: Text {
+    next.consents.get(party) == if party == member { none } else { deal.consents.get(party) }
+  })
+    and (next.offer, next.since, next.conditions, next.notice)
+      == (deal.offer, deal.since, deal.conditions, deal.notice)
+    and (after.open, after.backups, after.past) == (before.open, before.backups, before.past)
+}
+
 pub spec fn is_stronger(backup: Offer, primary: Offer, costs: SellerCosts) -> Bool {
   backup.terms.net_cents(costs) > primary.terms.net_cents(costs)
 }

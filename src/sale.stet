@@ -7,7 +7,7 @@ import ./offer { Offer }
 import ./promises {
   adds_no_signature, all_agree, can_force_choice, can_sign, copies, copies_in, is_allowed_move,
   is_in_force, is_party, is_primary_or_past, is_stronger, is_up_to_date, keeps_line, line_at,
-  line_of, may_cancel, may_close, promoted, signs_only_for,
+  line_of, may_cancel, may_close, promoted, signs_only_for, takes_back,
 }
 import ./refusal { Refusal }
 import ./terms { ConditionKind, SellerCosts, Terms }
@@ -266,6 +266,21 @@ fn Sale.apply(edit self, now: Moment, member: Str, id: Str, action: Action) {
   claim if @primary is some(deal) and deal.consents.get(member) is some(motion) {
     was.primary?.consents.get(member) == motion or (id == deal.offer.id and action.asks_for(motion))
   }
+
+  // An owner who does anything else doesn't count as asking for a notice.
+  claim if was.primary?.notice is none and @primary?.notice is some(served) {
+    action.asks_for(:give_notice(served.backup))
+  }
+
+  // A deal's agent can always take a request back, and so can an owner unless a notice is running.
+  claim if action is :take_back {
+    succeeds
+      == (was.primary is some(deal)
+        and id == deal.offer.id
+        and if @owners.has(member) { deal.notice is none } else { member == deal.offer.agent })
+  }
+
+  claim if action is :take_back and succeeds { takes_back(member, old self, self) }
 
   Placed { offer, standing } = @find(id) else fail Refusal.no_such_offer
   (is_agent, is_owner) = (member == offer.agent, @owners.has(member))

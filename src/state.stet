@@ -168,6 +168,15 @@ pub State is saved_state.Stored {
     kept_own_consents = tx.keeps_rule("nobody's consent is given by someone else", own_consents)
     proved require kept_own_consents
 
+    requests_stand = listings.all_changes(before.listings, (_, was, now) => {
+      deal = was?.sale.primary else return true
+      next = now?.sale.primary else return true
+      next.offer != deal.offer
+        or deal.consents.all((party, _) => party == tx.user_id or next.consents.has(party))
+    })
+
+    tx.guard_rule("nobody's request is taken back by someone else", requests_stand)
+
     past_is_fixed = offers.all_old_rows(before.offers, filed => filed.past is none)
     tx.guard_rule("an offer that has ended never changes", past_is_fixed)
 

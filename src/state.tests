@@ -157,6 +157,13 @@ test "nobody's consent is turned into another by someone else" {
   expect broken("bo", before, changed).contains("by someone else")
 }
 
+test "nobody's request is taken back by someone else" {
+  before = after_asking(under_contract(cash(100)), ["ann"], each(Action.cancel, Action.close))
+  taken = after_asking(before, ["ann"], :take_back)
+  expect broken("ann", before, taken) == ""
+  expect broken(each("bo", "cy", "site", ""), before, taken).contains("taken back by someone else")
+}
+
 test "a notice, a cancellation and a closing each have everyone's consent" {
   (terms, action, parties) = each(
     (with_clause(), Action.give_notice("di"), owners),
