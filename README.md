@@ -113,6 +113,8 @@ the store's word for what it saves. They trust sign-in to say who is calling.
   one ahead of it.
 - Every accepted offer has the signatures of its agent and of every owner. Nobody's signature is put on
   a live offer by someone else, or carried over to another revision or to other terms.
+- A new offer comes only from a member who is approved at that moment and isn't staff. Only staff change
+  who is approved, and a write that does so changes no offer or listing.
 - Only staff list or delist a home, and a listing keeps its home and its owners.
 - A primary offer stays as it was signed until it ends, an ended offer never changes, and a parcel has
   one live listing. These three take it that only this service has written the data. Which spellings
@@ -124,14 +126,19 @@ what they return, is only tested.
   that the request read from the clock.
 - A read's answer is also what the saved data gives with no deadline applied, so it shows no effect of
   a deadline that isn't on the disk. That it waits for the save, and then answers, is only tested.
+- Approving or suspending a member sets their approval, and nobody else's. Staff, and anyone who isn't
+  approved, get `not_approved` whatever the listing and the terms.
 - Terms only change in a new revision, and a counteroffer leaves only its proposer's signature. Signing
   or countering any other revision is refused.
 - A home that's for sale and has room takes an offer with sound terms from anyone but an owner. An open
   offer takes a signature or a sound counteroffer on its latest revision. The last signature accepts it,
   unless it can't be a backup and would have to be. A withdrawal, notice, cancellation or closing of the
-  deal that's allowed takes effect. Which terms are sound is only tested, and quotas come first.
+  deal that's allowed takes effect. Which terms are sound is only tested. A new offer has to get past
+  its agent's approval and quota first.
 - Only its agent or an owner signs or counters an open offer, only an owner rejects it, and only its
   agent withdraws it. Anyone else is refused as if it didn't exist.
+- A deal's agent can always take a request back, and so can an owner unless a notice is running. That
+  leaves them with no request, and changes nothing else. Only asking again gives their consent again.
 - A buyer who drops a condition loses that one alone.
 - Net proceeds are within half a cent of the exact amount, and a higher price never nets less. The
   comparison gives each offer's, highest first. That it or a page leaves nothing out is only tested.
@@ -140,12 +147,16 @@ what they return, is only tested.
   show one is the same. Owners get the comparison, and nobody else does.
 
 **Checked on every write, and not proved:** no offer is filed as canceled or closed without everyone's
-consent. The proved rules on staff, owners, parcels, signatures, consents, and primary and ended offers
-are checked on every write as well.
+consent. The proved rules on staff, approvals, owners, parcels, signatures, consents, and primary and
+ended offers are checked on every write as well.
 
 **Only tested:**
 - That nothing else leaks, through a write's refusal, a standing, or a page's size and order. The whole
   server is run in two worlds that differ in a backup's terms, the primary's, an open offer's, the
-  sellers' costs, or one owner's request for a notice. How long a reply takes isn't compared.
+  sellers' costs, one owner's request for a notice, or whether a request for a notice or a cancellation
+  was taken back. How long a reply takes isn't compared.
+- That staff can approve any member but staff, that an approved agent's offer is let through, and that
+  a suspended agent can still act on their offers.
+- Which refusal a party's take-back gets.
 - The reason and time that an offer shows when a deadline ended it (against a plain model).
 - Sign-in, quotas, the limit on writes, races, crashes and the largest listing (on the whole server).
