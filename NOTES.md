@@ -51,7 +51,8 @@ None.
 - A well-formed offer gets `not_approved` ahead of any refusal for its listing or its terms, and takes
   none of the home's places or the agent's. It does count as a write on offers.
 - Approving or suspending answers 204, also when it changes nothing, and 404 if the id is no member's.
-  Suspending a staff member is one that changes nothing.
+  Suspending a staff member answers 204.
+- A retry of an offer that was made before its agent was suspended gets the first reply, and adds nothing.
 - Data from before approvals opens with nobody approved, and its offers go on. Those offers, like a
   suspended agent's, hold their places until they end, as when an owner rejects them.
 - A listing can't be edited. It can be delisted and listed again, and so can a home that has sold.
