@@ -54,11 +54,13 @@ test "a backup isn't told that it's primary while the first buyer's answer is be
     due = json.decode<Moment>(market.bo.give_notice(first, second).json_at("deal.notice_due"))
 
     move_clock(due - Clock.now() - 1ms)
+    _ = tasks.sleep(due - Clock.now() - 1ms)  // The clock is only moved by whole milliseconds.
     (dropped, told) = simulate(only: [], () => {
       tasks.all(
         () => market.cy.drop(first, "home_sale"),
         () => {
           _ = tasks.sleep(1ms)
+          expect Clock.now() >= due
           market.di.read(second)
         },
       )
