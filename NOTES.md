@@ -19,12 +19,34 @@ None.
 11. Every new offer comes from someone who is approved at that moment and isn't staff, and only staff
     change who is approved.
 12. Approving or suspending an agent changes no offer.
-13. A request that I took back never counts as my consent, and nobody else can take mine back.
+13. A request that I took back never counts as my consent, and nobody else can take mine back. I give
+    it up if an amendment of the deal that I signed takes effect.
+14. Accepted terms change only when the agent and every owner have signed the very same amendment. My
+    signature on one that was replaced, declined or has lapsed never counts.
+15. An amendment never reorders the backups, brings back a dropped condition, or ends an offer as it
+    takes effect.
+16. Amending shows no buyer another's terms, or the sellers' costs or net proceeds.
 
 ## Other rules
 - Staff vouch for a home's owners when they list it, since the service can't check a title.
 - Buyers have no accounts. An agent signs and acts for the buyer.
-- Accepted terms can't be amended. The buyer can only drop a condition or withdraw.
+- The agent or any owner may propose an amendment to a primary offer or a backup, with complete terms.
+  It replaces any pending one, and gets a revision number that the offer has never used. Any party may
+  decline it. A suspended agent may amend, and it takes none of an agent's 20 offers.
+- A pending amendment changes nothing else, and stops no clock. It lapses at its own `sign_by`, or when
+  the offer is promoted or ends. A take-back doesn't touch it.
+- An amended deal's days still count from when it became primary. It keeps the conditions that the new
+  terms list and the buyer hasn't dropped. Its notice is lifted and every request is cleared, even if
+  the terms are the same, or the request was made after its party signed.
+- An amended backup keeps its rank. A notice is lifted if the backup that it names no longer outlasts
+  it, or if that one or one ahead of it is no longer stronger. The owners' requests stand, but the
+  notice doesn't come back by itself: one of them has to ask again.
+- An amendment's refusals come in this order: `no_such_offer`, `ended`, `not_accepted`, a 400 for its
+  terms or `no_amendment`, `stale_revision`, `new_condition`, and `already_due` or `no_backup_clause`.
+  A signature or a decline whose body can't be read gets 400 first, as on other routes.
+- An amendment that can no longer be signed stays pending until it's replaced, declined or lapses.
+- A `backup_until` that has passed gets `deadline_passed` in a primary offer's amendment too, so leave
+  it out.
 - A backup is stronger only if its net proceeds are strictly higher. Its own conditions don't count.
 - A backup that isn't stronger stops a notice from any that rank behind it, until it has left the line.
 - The public status shows everyone whether the primary offer has any condition left, and whether a
@@ -44,7 +66,7 @@ None.
   runs. The requests behind a notice stand once it has been lifted, and can then be taken back.
 - A take-back is refused like a closing: `no_such_offer` for a stranger, then `ended`, then `not_primary`.
 - Offers that are still being negotiated stay open when another is accepted, and keep their signatures.
-- Only an offer's latest terms are kept.
+- Only an offer's latest terms are kept, and those that were first accepted if it has been amended.
 - The two commissions are added up and rounded once, with half a cent going up. Net proceeds may be
   negative.
 - Credits can't exceed the price, a kind of condition appears once, and none may outlast the closing.
