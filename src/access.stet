@@ -46,6 +46,7 @@ spec fn State.may_see(self, member: Str, shown: OfferView) -> Bool {
   @is_owner(member, shown.listing)
     or (shown.agent == member
       and shown.net_cents is none
+      and shown.amendment?.net_cents is none
       and shown.notice_requests is none
       and shown.cancel_requests is none)
 }

@@ -3,7 +3,7 @@ import server/store
 import ./offer { Offer }
 import ./promises { has_failed, missed_condition, missed_notice }
 import ./refusal { Refusal }
-import ./terms { Condition, ConditionKind, KickOut }
+import ./terms { Condition, ConditionKind, KickOut, Terms }
 
 // Why an offer is over. `defaulted` is a withdrawal by a primary buyer who had no condition left.
 pub type Ending =
@@ -86,6 +86,14 @@ pub fn Deal.drop_condition(edit self, kind: ConditionKind) {
   @conditions.retain(it => it.kind != kind)
   if @offer.terms.kick_out?.condition == kind { @notice = none }
 }
+
+// The conditions that the deal would have left on these terms. One that's dropped stays dropped.
+pub fn Deal.conditions_under(self, terms: Terms) -> List<Condition> {
+  terms.conditions.filter(it => @has_condition(it.kind))
+}
+
+// Takes the same offer, after a party has acted on its amendment.
+pub fn Deal.update(edit self, take offer: Offer) { @offer = offer }
 
 // Returns the kick-out clause, for as long as its condition is left.
 pub fn Deal.kick_out(self) -> KickOut? {

@@ -121,6 +121,9 @@ fn set_up_customer(name: Str) -> Customer {
   expect owner.counter(countered, 1, elaborate(350)).status() == 200
   expect owner.client.post("/offers/{rejected}/reject", `{"revision":1}`).status() == 200
 
+  expect agent.amend(stronger, 1, elaborate(210)).status() == 200
+  expect owner.decline(stronger, 2).status() == 200
+
   withdrawn = agent.submit(listing, plain(500)).text_at("id")
   expect agent.post(withdrawn, "withdraw").status() == 200
 

@@ -3,6 +3,9 @@ import server/store
 import ./refusal { Refusal }
 import ./terms { Terms }
 
+// New terms for an accepted offer, which not every party has signed yet.
+pub data Amendment { revision: Int, terms: Terms, signers: List<Text> }
+
 // `agent` and `signers` are members' ids. `revision` counts the terms that have been proposed.
 pub type Offer {
   pub readonly id: Text,
@@ -11,6 +14,8 @@ pub type Offer {
   pub readonly terms: Terms,
   pub readonly revision: Int,
   pub readonly signers: List<Text>,
+  pub readonly amendment: Amendment? = none,
+  pub readonly last_amendment: Int = 0,  // its revision, which is kept so that it's never reused
 }
   // Whatever changes the terms starts a new revision, and no signature outlives its revision.
   claim every method {
@@ -64,3 +69,22 @@ pub fn Offer.can_be_backup(self, now: Moment) -> Bool {
 
   @terms.backup_until is some(until) and now < until
 }
+
+// ## Amendments
+
+// Replaces any amendment that's pending. `revision` is that amendment's, or else the offer's.
+pub fn Offer.amend(edit self, proposer: Str, revision: Int, take terms: Terms) {
+  if revision != (@amendment?.revision else @revision) { fail Refusal.stale_revision }
+  if terms.conditions.any(it => not @terms.lists(it.kind)) { fail Refusal.new_condition }
+  @last_amendment = max(@last_amendment, @revision) + 1
+  @amendment = Amendment { revision: @last_amendment, terms, signers: [proposer] }
+}
+
+// Returns the pending amendment, if it's the one that the party read.
+pub fn Offer.pending(self, revision: Int) -> Amendment {
+  amendment = @amendment else fail Refusal.no_amendment
+  if revision != amendment.revision { fail Refusal.stale_revision }
+  amendment
+}
+
+pub fn Offer.discard_amendment(edit self) { @amendment = none }

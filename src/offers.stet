@@ -6,7 +6,7 @@ import server/verbs { Verbs }
 import ./paging { Page, Wanted }
 import ./reads
 import ./sale { Action }
-import ./state { database, keep_deadlines }
+import ./state { database, keep_deadlines, refused }
 import ./terms { ConditionKind, Terms }
 import ./view { Comparison, OfferView }
 
@@ -24,6 +24,8 @@ pub fn add_routes(edit router: http.Router<Text>) {
   router.write("POST /offers/:id/cancel", cancel)
   router.write("POST /offers/:id/close", close)
   router.write("POST /offers/:id/take-back", take_back)
+  router.write("POST /offers/:id/amend", amend)
+  router.write("POST /offers/:id/decline-amendment", decline_amendment)
   router.background(() => keep_deadlines())
 }
 
@@ -64,13 +66,13 @@ fn act(caller: SignedIn<Text>, request: Request, id: Str, action: Action) -> Res
 }
 
 data Seen is Json { revision: Int }
-data Counteroffer is Json { revision: Int, terms: Terms }
+data Proposal is Json { revision: Int, terms: Terms }
 
 fn sign(caller: SignedIn<Text>, request: Request, id: Str, seen: Seen) -> Response {
   act(caller, request, id, :sign(seen.revision))
 }
 
-fn counter(caller: SignedIn<Text>, request: Request, id: Str, new: Counteroffer) -> Response {
+fn counter(caller: SignedIn<Text>, request: Request, id: Str, new: Proposal) -> Response {
   act(caller, request, id, :counter(new.revision, new.terms))
 }
 
@@ -104,4 +106,26 @@ fn close(caller: SignedIn<Text>, request: Request, id: Str) -> Response {
 
 fn take_back(caller: SignedIn<Text>, request: Request, id: Str) -> Response {
   act(caller, request, id, :take_back)
+}
+
+fn amend(
+  caller: SignedIn<Text>,
+  request: Request,
+  id: Str,
+  body: http.Later<Proposal>,
+) -> Response {
+  // A stranger, and an offer that can't be amended, are refused ahead of any fault in the terms.
+  new = body.read() catch fault {
+    match show(caller, request, id).stage {
+      :ended => fail refused(:ended)
+      :open => fail refused(:not_accepted)
+      :primary | :backup => fail fault
+    }
+  }
+
+  act(caller, request, id, :amend(new.revision, new.terms))
+}
+
+fn decline_amendment(caller: SignedIn<Text>, request: Request, id: Str, seen: Seen) -> Response {
+  act(caller, request, id, :decline_amendment(seen.revision))
 }

@@ -25,6 +25,10 @@ pub table Refusal            | status: u16 | message: error.Sentence {
   backup_lapses_first        | 409         | "The backup would lapse before the notice ran out."
   conditions_left            | 409         | "The buyer still has conditions."
   not_overdue                | 409         | "The closing date hasn't come."
+  not_accepted               | 409         | "The offer hasn't been accepted. Make a counteroffer instead."
+  no_amendment               | 409         | "The offer has no pending amendment."
+  new_condition              | 409         | "An amendment can't add a kind of condition."
+  already_due                | 409         | "A condition that would be left would already be due."
   not_for_sale               | 409         | "The home is no longer for sale."
   under_contract             | 409         | "The home has an accepted offer."
   too_many_offers            | 409         | "The home has too many offers."

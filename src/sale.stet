@@ -163,6 +163,8 @@ pub type Action =
   | cancel
   | close
   | take_back
+  | amend(revision: Int, terms: Terms)
+  | decline_amendment(revision: Int)
 
 spec fn Action.asks_for(self, motion: Motion) -> Bool {
   match motion {
@@ -313,6 +315,8 @@ fn Sale.apply(edit self, now: Moment, member: Str, id: Str, action: Action) {
     }
     :close => @close(now, member, id)
     :take_back => @take_back(member, id)
+    :amend(revision, terms) => @amend(now, member, id, revision, terms)
+    :decline_amendment(revision) => @decline_amendment(id, revision)
   }
 }
 
@@ -402,6 +406,46 @@ fn Sale.reject(edit self, now: Moment, id: Str, revision: Int) {
   at = @open_position(id)
   @open[at].check_revision(revision)
   @past.push(PastOffer { offer: @open.remove(at), ending: :rejected, at: now })
+}
+
+// ## Amending
+
+fn Sale.amend(edit self, now: Moment, proposer: Str, id: Str, revision: Int, terms: Terms) {
+  var offer = @accepted(id)
+  if terms.flaw(now) is some(flaw) { fail flaw }
+  offer.amend(proposer, revision, terms)
+  @check_deadlines(now, id, terms)
+  @update_accepted(offer)
+}
+
+fn Sale.decline_amendment(edit self, id: Str, revision: Int) {
+  var offer = @accepted(id)
+  _ = offer.pending(revision)
+  offer.discard_amendment()
+  @update_accepted(offer)
+}
+
+fn Sale.accepted(self, id: Str) -> Offer {
+  if @primary is some(deal) and deal.offer.id == id { return deal.offer }
+  @backups.first_where(backup => backup.id == id) else fail Refusal.not_accepted
+}
+
+// Refuses terms that would end the offer as they took effect.
+fn Sale.check_deadlines(self, now: Moment, id: Str, terms: Terms) {
+  if @primary is some(deal) and deal.offer.id == id {
+    if deal.conditions_under(terms).any(it => deal.due(it) <= now) { fail Refusal.already_due }
+  } else if not (terms.backup_until is some(until) and now < until) {
+    fail Refusal.no_backup_clause
+  }
+}
+
+// Puts the offer back in its own place in the line.
+fn Sale.update_accepted(edit self, take offer: Offer) {
+  edit deal = @primary else panic("an accepted offer is primary, or is behind one")
+  if deal.offer.id == offer.id { return deal.update(offer) }
+
+  at = @backups.find_where(backup => backup.id == offer.id) else panic("it has been accepted")
+  @backups[at] = offer
 }
 
 // ## Conditions and notices

@@ -85,6 +85,15 @@ pub fn Person.reject(self, id: Str, revision: Int) -> Reply {
   @client.post("/offers/{id}/reject", json.object().put("revision", revision).finish())
 }
 
+pub fn Person.amend(self, id: Str, revision: Int, terms: Terms) -> Reply {
+  body = json.object().put("revision", revision).put("terms", terms).finish()
+  @client.post("/offers/{id}/amend", body)
+}
+
+pub fn Person.decline(self, id: Str, revision: Int) -> Reply {
+  @client.post("/offers/{id}/decline-amendment", json.object().put("revision", revision).finish())
+}
+
 // Has both owners sign a new offer, and returns its id.
 pub fn Market.accept(self, agent: Person, terms: Terms) -> Text {
   id = agent.submit(@listing, terms).text_at("id")

@@ -122,7 +122,8 @@ pub State is saved_state.Stored {
 
     primary_is_kept = listings.all_changes(before.listings, (_, was, now) => {
       deal = was?.sale.primary else return true
-      now?.sale.primary?.offer == deal.offer or offers.get(deal.offer.id)?.past?.offer == deal.offer
+      (now?.sale.primary is some(next) and is_as_agreed(deal.offer, next.offer))
+        or (offers.get(deal.offer.id)?.past is some(past) and is_as_agreed(deal.offer, past.offer))
     })
 
     tx.guard_rule("a primary offer stays as it was signed until it ends", primary_is_kept)
@@ -138,7 +139,9 @@ pub State is saved_state.Stored {
       sale = now?.sale else return true
       deal = sale.primary else return true
       notice = deal.notice else return true
-      (was?.sale.primary?.offer == deal.offer and was?.sale.primary?.notice == notice)
+      (was?.sale.primary is some(earlier)
+          and is_as_agreed(earlier.offer, deal.offer)
+          and earlier.notice == notice)
         or sale.owners.all(
           owner => consents(owner, :give_notice(notice.backup), deal.offer, was, tx.user_id)
         )
@@ -171,7 +174,7 @@ pub State is saved_state.Stored {
     requests_stand = listings.all_changes(before.listings, (_, was, now) => {
       deal = was?.sale.primary else return true
       next = now?.sale.primary else return true
-      next.offer != deal.offer
+      not is_as_agreed(deal.offer, next.offer)
         or deal.consents.all((party, _) => party == tx.user_id or next.consents.has(party))
     })
 
@@ -193,6 +196,16 @@ pub State is saved_state.Stored {
   }
 }
 
+// Whether it's the same offer on the same signed terms, whatever amendments have been proposed.
+fn is_as_agreed(was: Offer, now: Offer) -> Bool {
+  now.id == was.id
+    and now.agent == was.agent
+    and now.buyer == was.buyer
+    and now.revision == was.revision
+    and now.terms == was.terms
+    and now.signers == was.signers
+}
+
 // Whether each signature in `after` is the member's own, or was already on the very same terms.
 fn only_signs_for(member: Str, before: [Placed], after: [Placed]) -> Bool {
   var positions = Map<Str, Int>()
@@ -209,11 +222,11 @@ fn only_signs_for(member: Str, before: [Placed], after: [Placed]) -> Bool {
 }
 
 // Whether the party is the member who makes this change, or had already asked for this motion on
-// the very same offer.
+// the very same agreement.
 fn consents(party: Str, motion: Motion, offer: Offer, was: Listing?, member: Str) -> Bool {
   party == member
     or (was?.sale.primary is some(deal)
-      and deal.offer == offer
+      and is_as_agreed(deal.offer, offer)
       and deal.consents.get(party) == motion)
 }
 
@@ -329,6 +342,6 @@ fn State.listing_of(self, filed: Filed) -> Listing {
   @listings.get(filed.listing) else panic("a listing is never removed")
 }
 
-fn refused(refusal: Refusal) -> error.Error {
+pub fn refused(refusal: Refusal) -> error.Error {
   error.new(refusal.status, refusal.message, code: "{refusal}")
 }

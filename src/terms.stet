@@ -51,6 +51,8 @@ pub fn Terms.flaw(self, now: Moment) -> Refusal? {
   none
 }
 
+pub fn Terms.lists(self, kind: ConditionKind) -> Bool { @conditions.any(it => it.kind == kind) }
+
 fn Terms.credit_cents(self) -> Int { @credits.sum(credit => credit.cents) }
 
 // What the sellers pay out of any sale. `fixed_cents` is their mortgage, their fees and the like.

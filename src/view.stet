@@ -27,6 +27,14 @@ pub data DealView {
 // An owner who has asked for a notice, and the backup that they named.
 pub data NoticeRequest { owner: Text, backup: Text }
 
+// Only owners get `net_cents`.
+pub data AmendmentView {
+  revision: Int,
+  terms: Terms,
+  signed_by: List<Text>,
+  net_cents: Int? = none,
+}
+
 pub data OfferView is Json {
   id: Text,
   listing: Text,
@@ -36,6 +44,7 @@ pub data OfferView is Json {
   revision: Int,
   terms: Terms,
   signed_by: List<Text>,
+  amendment: AmendmentView?,
   deal: DealView? = none,
   backup_rank: Int? = none,
   ending: Ending? = none,
@@ -62,6 +71,11 @@ pub fn for_agent(listing: Str, placed: Placed) -> OfferView {
     revision: offer.revision,
     terms: offer.terms,
     signed_by: offer.signers,
+    amendment: offer.amendment.map(it => AmendmentView {
+      revision: it.revision,
+      terms: it.terms,
+      signed_by: it.signers,
+    }),
   }
 
   match placed.standing {
@@ -75,6 +89,7 @@ pub fn for_agent(listing: Str, placed: Placed) -> OfferView {
 pub fn for_owner(listing: Str, placed: Placed, costs: SellerCosts) -> OfferView {
   var shown = for_agent(listing, placed)
   shown.net_cents = placed.offer.terms.net_cents(costs)
+  if edit shown.amendment is some(pending) { pending.net_cents = pending.terms.net_cents(costs) }
   if placed.standing is :primary(deal) {
     shown.cancel_requests = deal.consenting(:cancel)
     shown.notice_requests = deal.consents.filter_map((owner, motion) => {
