@@ -110,3 +110,35 @@ test "a pending amendment and the other actions on a deal leave each other alone
     expect cy.post(id, "take-back").body == proposed.body
   })
 }
+
+test "an amendment lapses at its own sign_by, and the offer goes on" {
+  with_server(() => {
+    (market, first, second) = under_contract(inspected(), waiting())
+    (ann, id) = (market.ann, each(first, second))
+    move_clock(day)
+    agreed = ann.read(id).body
+    expect ann.amend(id, 1, waiting(490_000_00)).int_at("amendment.revision") == 2
+
+    move_clock(day * 5 - 1m)
+    expect ann.read(id).int_at("amendment.revision") == 2
+    move_clock(1m)
+    expect is_refused(ann.decline(id, 2), 409, "no_amendment") and ann.read(id).body == agreed
+    expect ann.amend(id, 1, waiting(490_000_00)).int_at("amendment.revision") == 3
+  })
+}
+
+test "an amendment lapses when its offer ends or is promoted" {
+  with_server(() => {
+    (market, first, second) = under_contract(inspected(), waiting())
+    Market { cy, di, .. } = market
+    move_clock(day * 9)
+    expect cy.amend(first, 1, cash()).status() == 200
+    expect di.amend(second, 1, waiting(520_000_00)).status() == 200
+
+    if each(true, false) { move_clock(day) } else { _ = cy.post(first, "withdraw") }
+    (ended, promoted) = (cy.read(first), di.read(second))
+    expect ended.text_at("stage") == "ended" and not ended.contains("amendment")
+    expect promoted.text_at("stage") == "primary" and not promoted.contains("amendment")
+    expect di.amend(second, 1, cash()).int_at("amendment.revision") == 3
+  })
+}

@@ -45,6 +45,7 @@ pub fn Deal.new(take offer: Offer, since: Moment) -> Deal {
   claim result.conditions == result.offer.terms.conditions
   claim result.notice is none and result.consents.is_empty()
 
+  offer.discard_amendment()
   Deal { conditions: offer.terms.conditions, offer, since }
 }
 
@@ -94,6 +95,8 @@ pub fn Deal.conditions_under(self, terms: Terms) -> List<Condition> {
 
 // Takes the same offer, after a party has acted on its amendment.
 pub fn Deal.update(edit self, take offer: Offer) { @offer = offer }
+
+pub fn Deal.expire_amendment(edit self, now: Moment) { @offer.expire_amendment(now) }
 
 // Returns the kick-out clause, for as long as its condition is left.
 pub fn Deal.kick_out(self) -> KickOut? {

@@ -88,3 +88,7 @@ pub fn Offer.pending(self, revision: Int) -> Amendment {
 }
 
 pub fn Offer.discard_amendment(edit self) { @amendment = none }
+
+pub fn Offer.expire_amendment(edit self, now: Moment) {
+  if @amendment is some(pending) and pending.terms.sign_by <= now { @amendment = none }
+}

@@ -4,9 +4,9 @@ import ./terms { Condition, Terms }
 
 with scenarios
 
-type Deadline = sign_by | backup_until | condition | notice
+type Deadline = sign_by | backup_until | condition | notice | amendment | backup_amendment
 
-// Returns the id of an offer of Cy's, which this deadline ends in three days.
+// Returns the id of an offer of Cy's, which this deadline ends or changes in three days.
 fn offer_with(market: Market, deadline: Deadline) -> Text {
   Market { listing, ann, bo, cy, di } = market
   match deadline {
@@ -20,6 +20,12 @@ fn offer_with(market: Market, deadline: Deadline) -> Text {
     :notice => {
       (id, backup) = (market.accept(cy, with_kick_out(plain(100))), market.accept(di, plain(200)))
       for owner in [ann, bo] { expect owner.give_notice(id, backup).status() == 200 }
+      id
+    }
+    :amendment | :backup_amendment => {
+      if deadline is :backup_amendment { _ = market.accept(di, plain(100)) }
+      id = market.accept(cy, plain(100))
+      expect ann.amend(id, 1, Terms { ..plain(200), sign_by: in_days(3) }).status() == 200
       id
     }
   }
@@ -47,7 +53,7 @@ test "what any read has shown of any deadline is never taken back" {
 
     move_clock(72h)
     shown = get(market, route, id)
-    is_hidden = route is :listing | :listings and deadline is :sign_by | :backup_until
+    is_hidden = route is :listing | :listings and deadline is not :condition | :notice
     expect shown.status() == 200 and (shown.body == earlier.body) == is_hidden
 
     move_clock(-12h)

@@ -16,6 +16,11 @@ pub const max_live_offers = 500
 
 pub data PastOffer { offer: Offer, ending: Ending, at: Moment }
 
+fn PastOffer.new(take offer: Offer, ending: Ending, at: Moment) -> PastOffer {
+  offer.discard_amendment()
+  PastOffer { offer, ending, at }
+}
+
 pub type Outcome = sold | delisted
 
 pub type Sale {
@@ -405,7 +410,7 @@ fn Sale.counter(edit self, now: Moment, proposer: Str, id: Str, revision: Int, t
 fn Sale.reject(edit self, now: Moment, id: Str, revision: Int) {
   at = @open_position(id)
   @open[at].check_revision(revision)
-  @past.push(PastOffer { offer: @open.remove(at), ending: :rejected, at: now })
+  @past.push(PastOffer(@open.remove(at), :rejected, now))
 }
 
 // ## Amending
@@ -517,7 +522,7 @@ fn Sale.withdraw(edit self, now: Moment, id: Str) {
   }
 
   if edit @primary is some(deal) { deal.lift_notice_from(id) }
-  @past.push(PastOffer { offer, ending: :withdrawn, at: now })
+  @past.push(PastOffer(offer, :withdrawn, now))
 }
 
 // A late closing doesn't end the deal by itself, since it may only not have been recorded yet.
@@ -533,7 +538,7 @@ fn Sale.end_primary(edit self, ending: Ending, at: Moment) {
 
   expire_backups(edit @backups, edit @past, at)
   deal = @primary else panic("there's a primary offer to end")
-  @past.push(PastOffer { offer: deal.offer, ending, at })
+  @past.push(PastOffer(deal.offer, ending, at))
   @primary = if @backups.is_empty() { none } else { Deal(@backups.remove(0), at) }
 }
 
@@ -566,15 +571,11 @@ pub fn Sale.delist(edit self, now: Moment) {
 // Closes the deal, if there is one, and ends every other offer.
 fn Sale.finish(edit self, outcome: Outcome, others: Ending, at: Moment) {
   claim @outcome == outcome
-  claim if old @primary is some(deal) {
-    @past.has(PastOffer { offer: deal.offer, ending: :closed, at })
-  }
+  claim if old @primary is some(deal) { @past.has(PastOffer(deal.offer, :closed, at)) }
 
-  if @primary is some(deal) {
-    @past.push(PastOffer { offer: deal.offer, ending: :closed, at })
-  }
+  if @primary is some(deal) { @past.push(PastOffer(deal.offer, :closed, at)) }
 
-  @past.append((@backups + @open).map(offer => PastOffer { offer, ending: others, at }))
+  @past.append((@backups + @open).map(offer => PastOffer(offer, others, at)))
   @open = []
   @backups = []
   @primary = none
@@ -603,6 +604,8 @@ pub fn Sale.advance(edit self, now: Moment) {
 
   expire_backups(edit @backups, edit @past, now)
   expire_unsigned(edit @open, edit @past, now)
+  if edit @primary is some(deal) { deal.expire_amendment(now) }
+  for edit backup in @backups { backup.expire_amendment(now) }
 }
 
 fn expire_unsigned(edit open: List<Offer>, edit past: List<PastOffer>, now: Moment) {
@@ -619,7 +622,7 @@ fn expire_unsigned(edit open: List<Offer>, edit past: List<PastOffer>, now: Mome
     }
 
     at = offer.terms.sign_by
-    if at <= now { past.push(PastOffer { offer, ending: :expired, at }) }
+    if at <= now { past.push(PastOffer(offer, :expired, at)) }
   }
 
   open.retain(offer => now < offer.terms.sign_by)
@@ -639,7 +642,7 @@ fn expire_backups(edit backups: List<Offer>, edit past: List<PastOffer>, now: Mo
     }
 
     at = offer.terms.backup_until else panic("a backup's terms say how long it will wait")
-    if at <= now { past.push(PastOffer { offer, ending: :expired, at }) }
+    if at <= now { past.push(PastOffer(offer, :expired, at)) }
   }
 
   backups.retain(offer => offer.can_be_backup(now))
@@ -653,6 +656,8 @@ pub fn Sale.next_deadline(self) -> Moment? {
 
   var deadlines = @open.map(offer => offer.terms.sign_by)
   deadlines.append(@backups.filter_map(offer => offer.terms.backup_until))
+  deadlines.append(@backups.filter_map(offer => offer.amendment?.terms.sign_by))
+  if @primary?.offer.amendment is some(pending) { deadlines.push(pending.terms.sign_by) }
   if @primary?.failure() is some(failure) { deadlines.push(failure.at) }
   deadlines.min()
 }
