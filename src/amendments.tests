@@ -1,6 +1,9 @@
-import server/scenarios { Reply, day, move_clock }
+import json
+import server/scenarios { Reply, day, kill, move_clock, start }
 import ./money { Cents, Price }
-import ./scene { Market, Person, in_days, is_refused, new_market, with_server }
+import ./scene {
+  Market, Person, in_days, is_refused, new_agent, new_market, suspend, with_kick_out, with_server,
+}
 import ./terms { Condition, Credit, Days, Terms }
 
 with scenarios
@@ -43,10 +46,12 @@ test "a declined amendment leaves the offer as it was, and its number isn't used
     expect agent.amend(id, 1, waiting(470_000_00)).int_at("amendment.revision") == 2
     expect each(bo, agent).decline(id, 2).status() == 200 and ann.read(id).body == agreed
     expect is_refused(ann.decline(id, 2), 409, "no_amendment")
+    expect is_refused(ann.sign_amendment(id, 2), 409, "no_amendment")
     expect is_refused(agent.amend(id, 2, waiting(470_000_00)), 409, "stale_revision")
 
     expect agent.amend(id, 1, waiting(470_000_00)).int_at("amendment.revision") == 3
     for revision in [1, 2, 4] {
+      expect is_refused(ann.sign_amendment(id, revision), 409, "stale_revision")
       expect is_refused(ann.decline(id, revision), 409, "stale_revision")
       expect is_refused(ann.amend(id, revision, waiting()), 409, "stale_revision")
     }
@@ -79,6 +84,7 @@ test "refusals come in order, and change nothing" {
     ] {
       expect is_refused(amend_for_nothing(caller, id), status, code)
       expect is_refused(caller.amend(id, 9, unsound), status, code)
+      expect is_refused(caller.sign_amendment(id, 9), status, code)
       expect is_refused(caller.decline(id, 9), status, code)
     }
 
@@ -122,6 +128,7 @@ test "an amendment lapses at its own sign_by, and the offer goes on" {
     move_clock(day * 5 - 1m)
     expect ann.read(id).int_at("amendment.revision") == 2
     move_clock(1m)
+    expect is_refused(market.bo.sign_amendment(id, 2), 409, "no_amendment")
     expect is_refused(ann.decline(id, 2), 409, "no_amendment") and ann.read(id).body == agreed
     expect ann.amend(id, 1, waiting(490_000_00)).int_at("amendment.revision") == 3
   })
@@ -140,5 +147,231 @@ test "an amendment lapses when its offer ends or is promoted" {
     expect ended.text_at("stage") == "ended" and not ended.contains("amendment")
     expect promoted.text_at("stage") == "primary" and not promoted.contains("amendment")
     expect di.amend(second, 1, cash()).int_at("amendment.revision") == 3
+  })
+}
+
+// How long after the deal became primary this field's time is.
+fn time_to(offer: Reply, path: Str) -> Duration {
+  json.decode<Moment>(offer.json_at(path)) - json.decode<Moment>(offer.json_at("deal.since"))
+}
+
+// Has the agent propose these terms, and both owners sign. Returns the offer as Bo then sees it.
+fn agree(market: Market, agent: Person, id: Str, terms: Terms) -> Reply {
+  revision = agent.amend(id, agent.read(id).int_at("revision"), terms).int_at("amendment.revision")
+  expect market.ann.sign_amendment(id, revision).int_at("revision") < revision
+  amended = market.bo.sign_amendment(id, revision)
+  expect amended.int_at("revision") == revision
+  amended
+}
+
+test "a repair credit takes effect once everyone has signed the very same amendment" {
+  with_server(() => {
+    (market, id, backup) = under_contract(inspected(), waiting())
+    Market { ann, bo, cy, di, .. } = market
+    (agreed, unaware) = (ann.read(id), di.read(backup).body)
+    move_clock(day * 8)
+
+    proposed = cy.amend(id, 1, repaired(6_000_00))
+    expect proposed.int_at("amendment.revision") == 2 and not proposed.contains("net_cents")
+    expect proposed.json_at("amendment.signed_by") == json.encode([cy.id])
+    signed = ann.sign_amendment(id, 2)
+    expect signed.int_at("net_cents") == 285_000_00 and not signed.contains("original_terms")
+    expect signed.int_at("amendment.net_cents") == 279_000_00
+    expect ann.sign_amendment(id, 2).body == signed.body
+    expect market.status() == "contingent" and di.read(backup).body == unaware
+
+    replaced = bo.amend(id, 2, repaired(4_000_00))
+    expect replaced.int_at("amendment.revision") == 3
+    expect replaced.json_at("amendment.signed_by") == json.encode([bo.id])
+    expect is_refused(cy.sign_amendment(id, 2), 409, "stale_revision")
+    expect cy.sign_amendment(id, 3).json_at("terms") == agreed.json_at("terms")
+
+    amended = ann.sign_amendment(id, 3)
+    expect amended.int_at("revision") == 3 and amended.int_at("net_cents") == 281_000_00
+    expect amended.json_at("terms") == replaced.json_at("amendment.terms")
+    expect amended.json_at("original_terms") == agreed.json_at("terms")
+    for path in ["deal.since", "deal.closing_due"] {
+      expect amended.text_at(path) == agreed.text_at(path)
+    }
+
+    expect not amended.contains("amendment")
+    expect market.status() == "pending" and di.read(backup).body == unaware
+  })
+}
+
+test "an extension survives a restart, but stops no clock until it's signed" {
+  with_server(() => {
+    (market, id, backup) = under_contract(inspected(), waiting())
+    Market { ann, bo, cy, di, .. } = market
+    agreed = cy.read(id)
+    move_clock(day * 9)
+    longer = Terms {
+      ..cash(),
+      conditions: [Condition { ..inspection, days: 20 }],
+      closing_days: 55,
+    }
+
+    expect cy.amend(id, 1, longer).status() == 200 and ann.sign_amendment(id, 2).status() == 200
+    kill()
+    start([])
+
+    if each(true, false) {
+      expect bo.sign_amendment(id, 2).status() == 200
+      move_clock(day * 2)
+      extended = cy.read(id)
+      expect time_to(extended, "deal.open_conditions.0.due") == day * 20
+      expect time_to(extended, "deal.closing_due") == day * 55
+    } else {
+      move_clock(day * 2)
+      expect is_refused(bo.sign_amendment(id, 2), 409, "ended")
+      (ended, due) = (cy.read(id), agreed.text_at("deal.open_conditions.0.due"))
+      expect ended.text_at("ending") == "condition_not_met" and ended.text_at("ended_at") == due
+      expect ended.json_at("terms") == agreed.json_at("terms") and not ended.contains("amendment")
+      expect di.read(backup).text_at("deal.since") == due
+    }
+  })
+}
+
+test "an amendment can't bring a condition back, or leave one that's already due" {
+  with_server(() => {
+    (market, id, _) = under_contract(financed(30), waiting())
+    Market { ann, bo, cy, .. } = market
+    move_clock(day * 5)
+    expect is_refused(ann.amend(id, 1, financed(4)), 409, "already_due")
+    expect ann.amend(id, 1, financed(40)).status() == 200
+    expect cy.drop(id, "inspection").status() == 200
+    for party in [cy, bo] { expect party.sign_amendment(id, 2).status() == 200 }
+    amended = cy.read(id)
+    expect amended.int_at("deal.open_conditions.size") == 1
+    expect amended.text_at("deal.open_conditions.0.kind") == "financing"
+    expect time_to(amended, "deal.open_conditions.0.due") == day * 40
+
+    expect ann.amend(id, 2, financed(6)).status() == 200
+      and bo.sign_amendment(id, 3).status() == 200
+    move_clock(day * 2)
+    expect is_refused(cy.sign_amendment(id, 3), 409, "already_due")
+    expect cy.read(id).json_at("deal") == amended.json_at("deal")
+
+    // The inspection's day has passed, but it was dropped. Once it's left out, it can't be listed.
+    move_clock(day * 5)
+    expect agree(market, cy, id, financed(40)).json_at("deal") == amended.json_at("deal")
+    expect agree(market, cy, id, cash()).int_at("deal.open_conditions.size") == 0
+    expect is_refused(cy.amend(id, 5, inspected()), 409, "new_condition")
+  })
+}
+
+test "amending a deal lifts its notice, and a new one needs every owner again" {
+  with_server(() => {
+    (market, id, backup) = under_contract(with_kick_out(cash()), waiting(520_000_00))
+    Market { ann, bo, cy, .. } = market
+    move_clock(day)
+    for owner in [ann, bo] { expect owner.give_notice(id, backup).status() == 200 }
+    due = cy.read(id).text_at("deal.notice_due")
+    expect cy.amend(id, 1, with_kick_out(cash(505_000_00))).text_at("deal.notice_due") == due
+
+    move_clock(day)
+    expect ann.sign_amendment(id, 2).text_at("deal.notice_due") == due
+    amended = bo.sign_amendment(id, 2)
+    expect not amended.contains("notice_due") and amended.int_at("notice_requests.size") == 0
+
+    move_clock(day * 3)
+    alone = ann.give_notice(id, backup)
+    expect alone.text_at("stage") == "primary" and not alone.contains("notice_due")
+    expect day * 8 <= time_to(bo.give_notice(id, backup), "deal.notice_due") < day * 8 + 1m
+  })
+}
+
+test "a kick-out clause can be removed and added" {
+  with_server(() => {
+    (market, id, backup) = under_contract(with_kick_out(cash()), waiting(520_000_00))
+    Market { ann, cy, .. } = market
+    _ = agree(market, cy, id, Terms { ..with_kick_out(cash()), kick_out: none })
+    expect is_refused(ann.give_notice(id, backup), 409, "no_kick_out_clause")
+    expect market.status() == "contingent"
+    _ = agree(market, cy, id, with_kick_out(cash()))
+    expect ann.give_notice(id, backup).status() == 200 and market.status() == "active_kick_out"
+  })
+}
+
+test "a closing that was confirmed on other terms has to be confirmed again" {
+  with_server(() => {
+    (market, id, _) = under_contract(cash(), waiting())
+    Market { ann, bo, cy, .. } = market
+    for owner in [ann, bo] { expect owner.post(id, "close").status() == 200 }
+    expect agree(market, cy, id, cash(490_000_00)).int_at("deal.closing_confirmed_by.size") == 0
+    expect cy.post(id, "close").status() == 200 and market.status() == "pending"
+
+    expect cy.amend(id, 2, cash(485_000_00)).status() == 200
+    for owner in [ann, bo] { expect owner.post(id, "close").status() == 200 }
+    sold = cy.read(id)
+    expect market.status() == "sold" and not sold.contains("amendment")
+    expect sold.int_at("terms.price_cents") == 490_000_00
+    expect sold.int_at("original_terms.price_cents") == 500_000_00
+  })
+}
+
+test "an amendment may set a closing date that has passed" {
+  with_server(() => {
+    (market, id, _) = under_contract(cash(), waiting())
+    move_clock(day * 5)
+    amended = agree(market, market.cy, id, Terms { ..cash(), closing_days: 1 })
+    expect time_to(amended, "deal.closing_due") == day
+  })
+}
+
+test "an amended backup keeps its rank, and a notice stands only while it's stronger" {
+  with_server(() => {
+    (market, id, second) = under_contract(with_kick_out(cash()), waiting())
+    Market { listing, ann, bo, di, .. } = market
+    third = market.accept(new_agent("ed"), waiting(560_000_00))
+    expect is_refused(ann.give_notice(id, third), 409, "not_next_in_line")
+
+    expect agree(market, di, second, waiting(510_000_00)).int_at("backup_rank") == 1
+    compared = ann.client.get("/listings/{listing}/offers")
+    for at, offer in [third, second, id] { expect compared.text_at("offers.{at}.id") == offer }
+
+    named = each(third, second)
+    for owner in [ann, bo] { expect owner.give_notice(id, named).status() == 200 }
+    served = ann.read(id)
+    _ = agree(market, di, second, waiting(505_000_00))
+    expect served.contains("notice_due") and ann.read(id).body == served.body
+
+    weaker = agree(market, di, second, waiting(500_000_00))
+    expect weaker.int_at("original_terms.price_cents") == 480_000_00
+    lifted = ann.read(id)
+    expect not lifted.contains("notice_due")
+    expect lifted.json_at("notice_requests") == served.json_at("notice_requests")
+    _ = agree(market, di, second, waiting(510_000_00))
+    expect ann.read(id).body == lifted.body
+  })
+}
+
+test "a suspended agent can extend a backup, which is promoted on its agreed terms" {
+  with_server(() => {
+    (market, first, id) = under_contract(inspected(), waiting(days: 5))
+    Market { ann, bo, cy, di, .. } = market
+    expect suspend(di).status() == 204
+    move_clock(day * 4)
+    expect is_refused(di.amend(id, 1, cash(480_000_00)), 409, "no_backup_clause")
+    _ = agree(market, di, id, waiting(days: 56))
+    move_clock(day * 2)
+    expect di.read(id).int_at("backup_rank") == 1
+
+    expect di.amend(id, 2, waiting(520_000_00, 54)).status() == 200
+    expect ann.sign_amendment(id, 3).status() == 200 and cy.post(first, "withdraw").status() == 200
+    promoted = di.read(id)
+    expect promoted.text_at("stage") == "primary"
+    expect promoted.int_at("terms.price_cents") == 480_000_00
+    expect is_refused(bo.sign_amendment(id, 3), 409, "no_amendment")
+  })
+}
+
+test "a backup's amendment can't be signed once its backup_until has come" {
+  with_server(() => {
+    (market, _, id) = under_contract(inspected(), waiting())
+    expect market.di.amend(id, 1, waiting(days: 1)).status() == 200
+    move_clock(day)
+    expect is_refused(market.ann.sign_amendment(id, 2), 409, "no_backup_clause")
+    expect market.ann.decline(id, 2).int_at("backup_rank") == 1
   })
 }

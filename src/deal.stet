@@ -93,8 +93,17 @@ pub fn Deal.conditions_under(self, terms: Terms) -> List<Condition> {
   terms.conditions.filter(it => @has_condition(it.kind))
 }
 
-// Takes the same offer, after a party has acted on its amendment.
-pub fn Deal.update(edit self, take offer: Offer) { @offer = offer }
+// Takes the same offer, after a party has acted on its amendment. If that has taken effect, the
+// notice and the requests go, since they were made on other terms.
+pub fn Deal.update(edit self, take offer: Offer) {
+  if offer.revision != @offer.revision {
+    @conditions = @conditions_under(offer.terms)
+    @notice = none
+    @consents = Map()
+  }
+
+  @offer = offer
+}
 
 pub fn Deal.expire_amendment(edit self, now: Moment) { @offer.expire_amendment(now) }
 

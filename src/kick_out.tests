@@ -104,3 +104,21 @@ test "a stronger backup isn't held up by another stronger one that's about to la
   sale.advance(day(4))
   expect standing(sale, "cy") == :past(:kicked_out, day(4)) and standing(sale, "ed") is :primary(_)
 }
+
+test "a notice is lifted if the backup that it names is amended to lapse as it runs out" {
+  var sale = sale_with_clause()
+  for agent in ["di", "ed", "flo"] { accept(edit sale, agent, backup(101)) }
+  for owner in ["ann", "bo"] { sale.act(day(1), owner, "cy", :give_notice("ed")) }
+  served = sale.primary?.notice
+
+  (id, terms, stands) = each(
+    ("ed", backup(101, until: day(4)), false),
+    ("ed", backup(101, until: day(4) + 1ms), true),
+    ("di", backup(101, until: day(3)), true),
+    ("flo", backup(1, until: day(3)), true),
+  )
+
+  sale.act(day(2), id, id, :amend(1, terms))
+  for owner in ["ann", "bo"] { sale.act(day(2), owner, id, :sign_amendment(2)) }
+  expect sale.primary?.notice == if stands { served } else { none }
+}

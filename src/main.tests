@@ -123,6 +123,8 @@ fn set_up_customer(name: Str) -> Customer {
 
   expect agent.amend(stronger, 1, elaborate(210)).status() == 200
   expect owner.decline(stronger, 2).status() == 200
+  expect owner.amend(first, 1, with_kick_out(plain(110))).status() == 200
+  expect agent.sign_amendment(first, 2).status() == 200
 
   withdrawn = agent.submit(listing, plain(500)).text_at("id")
   expect agent.post(withdrawn, "withdraw").status() == 200

@@ -16,6 +16,7 @@ pub type Offer {
   pub readonly signers: List<Text>,
   pub readonly amendment: Amendment? = none,
   pub readonly last_amendment: Int = 0,  // its revision, which is kept so that it's never reused
+  pub readonly original_terms: Terms? = none,  // as first accepted, once they've been amended
 }
   // Whatever changes the terms starts a new revision, and no signature outlives its revision.
   claim every method {
@@ -85,6 +86,22 @@ pub fn Offer.pending(self, revision: Int) -> Amendment {
   amendment = @amendment else fail Refusal.no_amendment
   if revision != amendment.revision { fail Refusal.stale_revision }
   amendment
+}
+
+// The last signature puts the amendment into effect.
+pub fn Offer.sign_amendment(edit self, signer: Str, revision: Int, owners: [Text]) {
+  var amendment = @pending(revision)
+  amendment.signers.push_unique(signer)
+  if not (amendment.signers.has(@agent) and owners.all(owner => amendment.signers.has(owner))) {
+    @amendment = amendment
+    return
+  }
+
+  if @original_terms is none { @original_terms = @terms }
+  @terms = amendment.terms
+  @revision = amendment.revision
+  @signers = amendment.signers
+  @amendment = none
 }
 
 pub fn Offer.discard_amendment(edit self) { @amendment = none }

@@ -25,6 +25,7 @@ pub fn add_routes(edit router: http.Router<Text>) {
   router.write("POST /offers/:id/close", close)
   router.write("POST /offers/:id/take-back", take_back)
   router.write("POST /offers/:id/amend", amend)
+  router.write("POST /offers/:id/sign-amendment", sign_amendment)
   router.write("POST /offers/:id/decline-amendment", decline_amendment)
   router.background(() => keep_deadlines())
 }
@@ -124,6 +125,10 @@ fn amend(
   }
 
   act(caller, request, id, :amend(new.revision, new.terms))
+}
+
+fn sign_amendment(caller: SignedIn<Text>, request: Request, id: Str, seen: Seen) -> Response {
+  act(caller, request, id, :sign_amendment(seen.revision))
 }
 
 fn decline_amendment(caller: SignedIn<Text>, request: Request, id: Str, seen: Seen) -> Response {

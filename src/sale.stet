@@ -169,6 +169,7 @@ pub type Action =
   | close
   | take_back
   | amend(revision: Int, terms: Terms)
+  | sign_amendment(revision: Int)
   | decline_amendment(revision: Int)
 
 spec fn Action.asks_for(self, motion: Motion) -> Bool {
@@ -321,6 +322,7 @@ fn Sale.apply(edit self, now: Moment, member: Str, id: Str, action: Action) {
     :close => @close(now, member, id)
     :take_back => @take_back(member, id)
     :amend(revision, terms) => @amend(now, member, id, revision, terms)
+    :sign_amendment(revision) => @sign_amendment(now, member, id, revision)
     :decline_amendment(revision) => @decline_amendment(id, revision)
   }
 }
@@ -423,6 +425,13 @@ fn Sale.amend(edit self, now: Moment, proposer: Str, id: Str, revision: Int, ter
   @update_accepted(offer)
 }
 
+fn Sale.sign_amendment(edit self, now: Moment, signer: Str, id: Str, revision: Int) {
+  var offer = @accepted(id)
+  @check_deadlines(now, id, offer.pending(revision).terms)
+  offer.sign_amendment(signer, revision, @owners)
+  @update_accepted(offer)
+}
+
 fn Sale.decline_amendment(edit self, id: Str, revision: Int) {
   var offer = @accepted(id)
   _ = offer.pending(revision)
@@ -451,6 +460,17 @@ fn Sale.update_accepted(edit self, take offer: Offer) {
 
   at = @backups.find_where(backup => backup.id == offer.id) else panic("it has been accepted")
   @backups[at] = offer
+  if deal.notice is some(notice) and not has_grounds(notice, deal.offer, @backups, @costs) {
+    deal.lift_notice_from(notice.backup)
+  }
+}
+
+// Whether the notice's backup outlasts it and nets more, as each one ahead of it has to.
+fn has_grounds(notice: Notice, primary: Offer, backups: [Offer], costs: SellerCosts) -> Bool {
+  to_beat = primary.terms.net_cents(costs)
+  next = backups.first_where(it => it.id == notice.backup or it.terms.net_cents(costs) <= to_beat)
+    else return false
+  next.terms.net_cents(costs) > to_beat and next.can_be_backup(notice.due)
 }
 
 // ## Conditions and notices

@@ -90,6 +90,10 @@ pub fn Person.amend(self, id: Str, revision: Int, terms: Terms) -> Reply {
   @client.post("/offers/{id}/amend", body)
 }
 
+pub fn Person.sign_amendment(self, id: Str, revision: Int) -> Reply {
+  @client.post("/offers/{id}/sign-amendment", json.object().put("revision", revision).finish())
+}
+
 pub fn Person.decline(self, id: Str, revision: Int) -> Reply {
   @client.post("/offers/{id}/decline-amendment", json.object().put("revision", revision).finish())
 }

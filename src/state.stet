@@ -121,12 +121,18 @@ pub State is saved_state.Stored {
     proved require kept_same_home
 
     primary_is_kept = listings.all_changes(before.listings, (_, was, now) => {
-      deal = was?.sale.primary else return true
-      (now?.sale.primary is some(next) and is_as_agreed(deal.offer, next.offer))
+      sale = was?.sale else return true
+      deal = sale.primary else return true
+      (now?.sale.primary is some(next)
+          and (is_as_agreed(deal.offer, next.offer)
+            or is_amended(deal.offer, next.offer, sale.owners, tx.user_id, tx.now)))
         or (offers.get(deal.offer.id)?.past is some(past) and is_as_agreed(deal.offer, past.offer))
     })
 
-    tx.guard_rule("a primary offer stays as it was signed until it ends", primary_is_kept)
+    tx.guard_rule(
+      "a primary offer stays as it was signed until it's amended or ends",
+      primary_is_kept,
+    )
 
     own_signatures = listings.all_changes(before.listings, (_, was, now) => {
       last = now else return true
@@ -206,6 +212,19 @@ fn is_as_agreed(was: Offer, now: Offer) -> Bool {
     and now.signers == was.signers
 }
 
+// Whether the pending amendment has taken effect, in time, and with every other party's signature.
+fn is_amended(was: Offer, now: Offer, owners: [Text], member: Str, at: Moment) -> Bool {
+  pending = was.amendment else return false
+  now.id == was.id
+    and now.agent == was.agent
+    and now.buyer == was.buyer
+    and now.revision == pending.revision
+    and now.terms == pending.terms
+    and at < pending.terms.sign_by
+    and (was.agent == member or pending.signers.has(was.agent))
+    and owners.all(owner => owner == member or pending.signers.has(owner))
+}
+
 // Whether each signature in `after` is the member's own, or was already on the very same terms.
 fn only_signs_for(member: Str, before: [Placed], after: [Placed]) -> Bool {
   var positions = Map<Str, Int>()
@@ -213,12 +232,35 @@ fn only_signs_for(member: Str, before: [Placed], after: [Placed]) -> Bool {
 
   after.all(placed => {
     offer = placed.offer
-    if positions.get(offer.id) is some(at) and before[at].offer.terms == offer.terms {
-      offer.signers.all(signer => signer == member or before[at].offer.signers.has(signer))
-    } else {
-      offer.signers == [member]
+    at = positions.get(offer.id) else return offer.signers == [member] and offer.amendment is none
+    was = before[at].offer
+    if not others_had_signed(member, offer.signers, offer.revision, offer.terms, was) {
+      return false
     }
+
+    pending = offer.amendment else return true
+    others_had_signed(member, pending.signers, pending.revision, pending.terms, was)
   })
+}
+
+// Whether each signer but the member had signed this very revision, as the offer's own or as its
+// pending amendment.
+fn others_had_signed(
+  member: Str,
+  signers: [Text],
+  revision: Int,
+  terms: Terms,
+  was: Offer,
+) -> Bool {
+  if was.revision == revision and was.terms == terms {
+    signers.all(signer => signer == member or was.signers.has(signer))
+  } else if was.amendment is some(pending)
+      and pending.revision == revision
+      and pending.terms == terms {
+    signers.all(signer => signer == member or pending.signers.has(signer))
+  } else {
+    signers == [member]
+  }
 }
 
 // Whether the party is the member who makes this change, or had already asked for this motion on

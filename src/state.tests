@@ -19,8 +19,8 @@ fn state_with(sale: Sale) -> State {
 }
 
 // Returns the name of the rule that this change breaks, or "". Only "site" is staff.
-fn broken(member: Str, before: State, after: State) -> Text {
-  var tx = saved_state.fake_tx(member, day(0), role: if member == "site" { staff_role } else { 0 })
+fn broken(member: Str, before: State, after: State, now: Moment = day(0)) -> Text {
+  var tx = saved_state.fake_tx(member, now, role: if member == "site" { staff_role } else { 0 })
   saved_state.run_rules(before, after, edit tx)
   tx.broken_rule?.text() else ""
 }
@@ -181,6 +181,43 @@ test "a notice, a cancellation and a closing each have everyone's consent" {
     expect broken(last, unasked, agreed).contains(rule)
     for other in others + [""] { expect broken(other, before, agreed).contains(rule) }
   }
+}
+
+fn cut_to(price_cents: Price, revision: Int = 1) -> Action {
+  :amend(revision, Terms { ..cash(price_cents), sign_by: day(61) })
+}
+
+test "a deal is amended only by what everyone has signed, before it lapses" {
+  agreed = under_contract(cash(100))
+  proposed = after_asking(agreed, ["cy"], cut_to(90))
+  signed = after_asking(proposed, ["ann"], :sign_amendment(2))
+  amended = after_asking(signed, ["bo"], :sign_amendment(2))
+  expect broken("bo", signed, amended) == ""
+  expect broken("bo", signed, amended, day(61)).contains("a primary offer")
+  expect broken("ann", signed, amended).contains("a primary offer")
+
+  other = after_asking(after_asking(agreed, ["cy"], cut_to(80)), ["ann"], :sign_amendment(2))
+  unseen = after_asking(agreed, ["ann"], cut_to(90))
+  for before in [agreed, proposed, other, unseen] {
+    expect broken("bo", before, amended).contains("a primary offer")
+  }
+}
+
+test "nobody's signature is put on an amendment by someone else" {
+  agreed = under_contract(cash(100))
+  proposed = after_asking(agreed, ["cy"], cut_to(90))
+  signed = after_asking(proposed, ["ann"], :sign_amendment(2))
+  repeated = after_asking(proposed, ["cy"], cut_to(90, revision: 2))
+  (signer, before, after) =
+    each(("cy", agreed, proposed), ("ann", proposed, signed), ("cy", proposed, repeated))
+  expect broken(signer, before, after) == "" and broken("bo", before, after).contains("signature")
+}
+
+test "proposing an amendment takes back nobody's request" {
+  agreed = under_contract(cash(100))
+  (asked, proposed) =
+    (after_asking(agreed, ["ann"], :close), after_asking(agreed, ["cy"], cut_to(90)))
+  expect broken("cy", asked, proposed).contains("taken back by someone else")
 }
 
 // No job runs here, so only the read itself can apply the deadlines.

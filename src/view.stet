@@ -45,6 +45,7 @@ pub data OfferView is Json {
   terms: Terms,
   signed_by: List<Text>,
   amendment: AmendmentView?,
+  original_terms: Terms?,
   deal: DealView? = none,
   backup_rank: Int? = none,
   ending: Ending? = none,
@@ -76,6 +77,7 @@ pub fn for_agent(listing: Str, placed: Placed) -> OfferView {
       terms: it.terms,
       signed_by: it.signers,
     }),
+    original_terms: offer.original_terms,
   }
 
   match placed.standing {
