@@ -5,12 +5,14 @@
 import random
 import ./deal { Ending }
 import ./sale { Action, Sale, Status }
-import ./samples { day, new_sale }
-import ./terms { Condition, ConditionKind, Credit, KickOut, Terms }
+import ./samples { cash, day, new_sale }
+import ./terms { Condition, ConditionKind, Conditions, Credit, KickOut, Terms }
 
 const owners: List<Text> = ["ann", "bo"]
 
 type Stage = open | backup | primary | ended(Ending, day: Int)
+
+data Draft { revision: Int, terms: Terms, signed: Set<Text> }
 
 // An offer's id and its agent's are both its position in the list.
 data Entry {
@@ -23,9 +25,21 @@ data Entry {
   dropped: List<ConditionKind> = [],
   notice: (Text, Int)? = none,  // the backup's id, and the day that it runs out
   wishes: Map<Text, Action> = Map(),
+  draft: Draft? = none,  // the pending amendment
+  numbers_used: Int = 1,
+  earlier_terms: List<Terms> = [],  // those that amendments have replaced
 }
 
-data Model { entries: List<Entry> = [], today: Int = 0, turn: Int = 0, is_sold: Bool = false }
+// What an amendment did to a running notice as it took effect.
+type Effect = lifted_by_primary | lifted_by_backup | notice_stood
+
+data Model {
+  entries: List<Entry> = [],
+  today: Int = 0,
+  turn: Int = 0,
+  is_sold: Bool = false,
+  effects: List<Effect> = [],
+}
 
 fn Entry.left(self) -> List<Condition> { @terms.conditions.filter(it => not @dropped.has(it.kind)) }
 fn Entry.net(self) -> Int { @terms.price_cents - @terms.credits.sum(it => it.cents) }
@@ -36,6 +50,13 @@ fn Entry.lasts_past(self, number: Int) -> Bool {
 
 fn Entry.can_be_kicked(self) -> Bool {
   @terms.kick_out is some(clause) and not @dropped.has(clause.condition)
+}
+
+// Whether the offer would still be live on this day, if it had these terms.
+fn Entry.survives(self, terms: Terms, today: Int) -> Bool {
+  amended = Entry { ..self, terms }
+  if @stage is :backup { return amended.lasts_past(today) }
+  amended.left().all(it => @primary_day + it.days > today)
 }
 
 fn Entry.all_wish(edit self, member: Str, action: Action, needed: [Text]) -> Bool {
@@ -59,6 +80,7 @@ fn Model.next_in_line(self) -> Int? {
 
 fn Model.end(edit self, at: Int, ending: Ending) {
   @entries[at].stage = :ended(ending, @today)
+  @entries[at].draft = none
   for edit entry in @entries {
     if entry.notice is some((backup, _)) and backup == "{at}" { entry.notice = none }
   }
@@ -66,13 +88,42 @@ fn Model.end(edit self, at: Int, ending: Ending) {
   if @primary() is none and @next_in_line() is some(next) {
     @entries[next].stage = :primary
     @entries[next].primary_day = @today
+    @entries[next].draft = none
   }
+}
+
+fn Model.put_into_effect(edit self, at: Int, draft: Draft) {
+  edit entry = @entries[at]
+  entry.earlier_terms.push(entry.terms)
+  entry = Entry {
+    ..entry,
+    terms: draft.terms,
+    revision: draft.revision,
+    signed: draft.signed,
+    draft: none,
+  }
+
+  if entry.notice is not none { @effects.push(:lifted_by_primary) }
+  if entry.stage is :primary { entry = Entry { ..entry, notice: none, wishes: Map() } }
+
+  first = @primary() else panic("an accepted offer is primary, or is behind one")
+  (backup, last) = @entries[first].notice else return
+  if not @can_force_out(@entries[first], backup, last) { @entries[first].notice = none }
+  @effects.push(if @entries[first].notice is none { :lifted_by_backup } else { :notice_stood })
+}
+
+fn Model.can_force_out(self, entry: Entry, backup: Str, last_day: Int) -> Bool {
+  rival = @entries[backup.to_int() else panic("an id is a position")]
+  if rival.stage is not :backup or not rival.lasts_past(last_day) { return false }
+  heirs = @entries.filter(it => it.stage is :backup and it.accepted_turn <= rival.accepted_turn)
+  heirs.all(heir => heir.net() > entry.net())
 }
 
 fn Model.next_day(edit self) {
   @today += 1
   for at in 0..@entries.size {
     entry = @entries[at]
+    if entry.draft?.terms.sign_by == day(@today) { @entries[at].draft = none }
     if entry.stage is :open and entry.terms.sign_by == day(@today) { @end(at, :expired) }
     if entry.stage is :backup and not entry.lasts_past(@today) { @end(at, :expired) }
   }
@@ -106,6 +157,7 @@ fn Model.act(edit self, member: Str, at: Int, action: Action) -> Bool {
     }
     (:counter(revision, terms), :open) if revision == entry.revision => {
       @entries[at] = Entry { terms, signed: Set.of([Text(member)]), revision: revision + 1 }
+      @entries[at].numbers_used = revision + 1
     }
     (:reject(revision), :open) if revision == entry.revision and is_owner => @end(at, :rejected)
     (:withdraw, stage) if is_agent => {
@@ -117,12 +169,8 @@ fn Model.act(edit self, member: Str, at: Int, action: Action) -> Bool {
     }
     (:give_notice(backup), :primary)
         if is_owner and entry.can_be_kicked() and entry.notice is none => {
-      rival = @entries[backup.to_int() else panic("an id is a position")]
       last = @today + (entry.terms.kick_out?.hours else panic("it has a clause")) / 24
-      if rival.stage is not :backup or not rival.lasts_past(last) { return false }
-      heirs = @entries.filter(it => it.stage is :backup and it.accepted_turn <= rival.accepted_turn)
-      if heirs.any(heir => heir.net() <= entry.net()) { return false }
-
+      if not @can_force_out(entry, backup, last) { return false }
       if @entries[at].all_wish(member, action, owners) { @entries[at].notice = (backup, last) }
     }
     (:cancel, :primary) if is_owner and @today >= entry.primary_day + entry.terms.closing_days => {
@@ -132,6 +180,7 @@ fn Model.act(edit self, member: Str, at: Int, action: Action) -> Bool {
       if not @entries[at].all_wish(member, action, parties) { return true }
       for edit other in @entries {
         if other.stage is not :ended(_, _) { other.stage = :ended(:sold_to_another, @today) }
+        other.draft = none
       }
 
       @entries[at].stage = :ended(:closed, @today)
@@ -139,6 +188,26 @@ fn Model.act(edit self, member: Str, at: Int, action: Action) -> Bool {
     }
     (:take_back, :primary) if is_agent or entry.notice is none => {
       _ = @entries[at].wishes.swap_remove(member)
+    }
+    (:amend(revision, terms), :primary | :backup) => {
+      kinds = entry.terms.conditions.map(it => it.kind)
+      if revision != (entry.draft?.revision else entry.revision) { return false }
+      if not terms.conditions.all(it => kinds.has(it.kind)) { return false }
+      if not entry.survives(terms, @today) { return false }
+
+      number = entry.numbers_used + 1
+      @entries[at].numbers_used = number
+      @entries[at].draft = Draft { revision: number, terms, signed: Set.of([Text(member)]) }
+    }
+    (:sign_amendment(revision), _) => {
+      var draft = entry.draft else return false
+      if revision != draft.revision or not entry.survives(draft.terms, @today) { return false }
+      draft.signed.add(member)
+      @entries[at].draft = draft
+      if draft.signed == Set.of(parties) { @put_into_effect(at, draft) }
+    }
+    (:decline_amendment(revision), _) if revision == entry.draft?.revision => {
+      @entries[at].draft = none
     }
     else => return false
   }
@@ -163,6 +232,14 @@ fn expect_same(model: Model, sale: Sale) {
   for at, entry in model.entries {
     found = current.find("{at}") else panic("an offer was lost")
     expect found.offer.terms == entry.terms and Set.of(found.offer.signers) == entry.signed
+    expect found.offer.revision == entry.revision
+    expect found.offer.original_terms == entry.earlier_terms.first()
+    expect entry.draft == found.offer.amendment.map(it => Draft {
+      revision: it.revision,
+      terms: it.terms,
+      signed: Set.of(it.signers),
+    })
+
     match entry.stage {
       :open => expect found.standing is :open
       :backup => expect found.standing == :backup(model.rank(at))
@@ -198,6 +275,21 @@ fn random_terms(edit rng: random.Rng, today: Int) -> Terms {
   terms
 }
 
+// Mostly lists only the kinds of condition that the offer already does.
+fn random_amendment(edit rng: random.Rng, entry: Entry, today: Int) -> Action {
+  revision = (entry.draft?.revision else entry.revision) - (if rng.below(8) == 0 { 1 } else { 0 })
+  if rng.below(8) == 0 { return :decline_amendment(revision) }
+  if rng.below(8) < (if entry.draft is none { 1 } else { 7 }) { return :sign_amendment(revision) }
+
+  var terms = random_terms(edit rng, today)
+  if rng.below(5) > 0 {
+    terms.conditions.retain(it => entry.terms.lists(it.kind))
+    if not terms.lists(:home_sale) { terms.kick_out = none }
+  }
+
+  :amend(revision, terms)
+}
+
 // Mostly chooses an action that could work, so that a run gets far.
 fn random_action(edit rng: random.Rng, model: Model) -> (Int, Action) {
   count = model.entries.size
@@ -206,7 +298,8 @@ fn random_action(edit rng: random.Rng, model: Model) -> (Int, Action) {
   is_wild = rng.below(6) == 0
   first = if is_wild { recent } else { model.primary() else recent }
   next = if rng.below(3) == 0 { recent } else { model.next_in_line() else recent }
-  match rng.below(22) {
+  amended = if rng.below(2) == 0 { first } else { next }
+  match rng.below(34) {
     0..=7 => (recent, :sign(revision))
     8 | 9 => (recent, :counter(revision, random_terms(edit rng, model.today)))
     10 => (recent, :reject(revision))
@@ -215,40 +308,80 @@ fn random_action(edit rng: random.Rng, model: Model) -> (Int, Action) {
     14..=16 => (first, :give_notice("{next}"))
     17 | 18 => (first, :cancel)
     19 | 20 => (first, :take_back)
-    else => (first, :close)
+    21 => (first, :close)
+    else => (amended, random_amendment(edit rng, model.entries[amended], model.today))
   }
 }
 
-// Returns the ways in which its offers ended.
-fn negotiate(seed: u64) -> List<Ending> {
+fn submit(edit model: Model, edit sale: Sale, terms: Terms) {
+  id = "{model.entries.size}"
+  sale.submit(day(model.today), id, id, "a buyer", terms)
+  model.entries.push(Entry { terms, signed: Set.of([id]) })
+}
+
+fn act(edit model: Model, edit sale: Sale, member: Str, at: Int, action: Action) {
+  var is_allowed = true
+  sale.act(day(model.today), member, "{at}", action) catch _ { is_allowed = false }
+  expect is_allowed == model.act(member, at, action)
+}
+
+// A run from nothing seldom amends an offer while a notice is running, so some start with one.
+fn serve_notice(edit model: Model, edit sale: Sale) {
+  conditions: Conditions = [Condition { kind: :home_sale, days: 4 }]
+  kick_out = KickOut { condition: :home_sale, hours: 72 }
+  for at, terms in [
+    Terms { ..cash(100), conditions, kick_out },
+    samples.backup(101),
+    samples.backup(101),
+  ] {
+    submit(edit model, edit sale, terms)
+    for owner in owners { act(edit model, edit sale, owner, at, :sign(1)) }
+  }
+
+  for owner in owners { act(edit model, edit sale, owner, 0, :give_notice("2")) }
+}
+
+// Returns the model as it was left.
+fn negotiate(seed: u64, starts_on_notice: Bool) -> Model {
   var rng = random.new(seed), model = Model {}, sale = new_sale()
-  for _ in 0..80 {
+  if starts_on_notice { serve_notice(edit model, edit sale) }
+  for _ in 0..120 {
     if model.entries.is_empty() or (rng.below(5) == 0 and not model.is_sold) {
-      (id, terms) = ("{model.entries.size}", random_terms(edit rng, model.today))
-      sale.submit(day(model.today), id, id, "a buyer", terms)
-      model.entries.push(Entry { terms, signed: Set.of([id]) })
+      terms = random_terms(edit rng, model.today)
+      submit(edit model, edit sale, terms)
     } else if rng.below(7) == 0 {
       for _ in 0..=rng.below(3) { model.next_day() }
     } else {
       (at, action) = random_action(edit rng, model)
       for member in owners + ["{at}", "{at + 1}"] {
-        if rng.below(5) == 0 { continue }
-        var is_allowed = true
-        sale.act(day(model.today), member, "{at}", action) catch _ { is_allowed = false }
-        expect is_allowed == model.act(member, at, action)
+        if rng.below(5) > 0 { act(edit model, edit sale, member, at, action) }
       }
     }
 
     expect_same(model, sale)
   }
 
-  sale.past.map(past => past.ending)
+  model
 }
 
-test "a sale agrees with the model" (seed: u64) { _ = negotiate(seed) }
+test "a sale agrees with the model" (seed: u64) { _ = negotiate(seed, each(false, true)) }
 
 test "the random negotiations reach every ending that a party can bring about" {
   var endings = Set<Ending>()
-  for seed in 0..200 { endings.extend(negotiate(u64(seed))) }
+  for seed in 0..200 {
+    for entry in negotiate(u64(seed), starts_on_notice: false).entries {
+      if entry.stage is :ended(ending, _) { endings.add(ending) }
+    }
+  }
+
   expect Ending.all.filter(ending => not endings.has(ending)) == [:delisted]
+}
+
+test "the random negotiations reach all that an amendment can do to a notice" {
+  var effects = Set<Effect>()
+  for seed in 0..200 {
+    effects.extend(negotiate(u64(seed), starts_on_notice: true).effects)
+  }
+
+  expect effects == Set.of(Effect.all)
 }
