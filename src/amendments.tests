@@ -1,4 +1,5 @@
 import json
+import tasks
 import server/scenarios { Reply, day, kill, move_clock, start }
 import ./money { Cents, Price }
 import ./scene {
@@ -373,5 +374,49 @@ test "a backup's amendment can't be signed once its backup_until has come" {
     move_clock(day)
     expect is_refused(market.ann.sign_amendment(id, 2), 409, "no_backup_clause")
     expect market.ann.decline(id, 2).int_at("backup_rank") == 1
+  })
+}
+
+test "when the last signature races a new proposal or a decline, it counts only if it came first" {
+  is_declined = each(true, false)
+  with_server(() => {
+    (market, id, _) = under_contract(inspected(), waiting())
+    Market { ann, bo, cy, .. } = market
+    expect cy.amend(id, 1, cash(490_000_00)).status() == 200
+    expect ann.sign_amendment(id, 2).status() == 200
+
+    (signed, other) = simulate(only: [], () => {
+      tasks.all(
+        () => bo.sign_amendment(id, 2),
+        () => if is_declined { cy.decline(id, 2) } else { cy.amend(id, 2, cash(1)) },
+      )
+    })
+
+    offer = ann.read(id)
+    if signed.status() == 200 {
+      expect offer.int_at("terms.price_cents") == 490_000_00
+      if is_declined { expect is_refused(other, 409, "no_amendment") }
+    } else {
+      expect is_refused(signed, 409, if is_declined { "no_amendment" } else { "stale_revision" })
+      expect other.status() == 200 and offer.int_at("terms.price_cents") == 500_000_00
+    }
+
+    // Cy had read revision 2, so he may amend it whether or not it has taken effect.
+    if not is_declined {
+      expect offer.json_at("amendment.signed_by") == json.encode([cy.id])
+    }
+  })
+}
+
+test "whatever fails, a proposal can be retried, and takes only one number" {
+  with_server(() => {
+    (market, id, _) = under_contract(inspected(), waiting())
+    cy = Person { ..market.cy, client: market.cy.client.with_header("idempotency-key", "credit") }
+    terms = repaired(6_000_00)
+
+    reply = simulate(() => cy.amend(id, 1, terms))
+    if reply.end is :status(200) { expect market.ann.read(id).int_at("amendment.revision") == 2 }
+    expect cy.amend(id, 1, terms).int_at("amendment.revision") == 2
+    expect market.ann.read(id).int_at("amendment.revision") == 2
   })
 }

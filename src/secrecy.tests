@@ -21,6 +21,9 @@ fn pry(rival: Person, id: Str) {
       expect outsider.sign(id, revision).status() == status
       expect outsider.counter(id, revision, plain(600_000_00)).status() == status
       expect outsider.reject(id, revision).status() == status
+      expect outsider.amend(id, revision, plain(600_000_00)).status() == status
+      expect outsider.sign_amendment(id, revision).status() == status
+      expect outsider.decline(id, revision).status() == status
     }
 
     expect outsider.give_notice(id, id).status() == status
@@ -114,6 +117,36 @@ test "nobody but its parties can tell what an open offer is, or whether it has b
   })
 }
 
+test "nobody but its parties can tell whether an offer has been amended, or has an amendment pending" {
+  set_time_limit(120s)
+  is_primary = each(true, false)
+  two_worlds.run(with_server, worlds => {
+    market = new_market()
+    Market { ann, bo, cy, di, .. } = market
+    terms = with_kick_out(plain(500_000_00))
+    (first, second) = (market.accept(cy, terms), market.accept(di, terms))
+    (agent, id, rival, own) = if is_primary {
+      (cy, first, di, second)
+    } else {
+      (di, second, cy, first)
+    }
+
+    _ = worlds.secretly(
+      owner: agent.client,
+      outsiders: [rival.client, staff(), anonymous()],
+      () => {
+        expect agent.amend(id, 1, with_kick_out(plain(700_000_00))).status() == 200
+        for owner in [ann, bo] { expect owner.sign_amendment(id, 2).status() == 200 }
+        agent.amend(id, 2, plain(800_000_00))
+      },
+    )
+
+    pry(rival, id)
+    expect rival.amend(own, 1, with_kick_out(plain(600_000_00))).status() == 200
+    for owner in [ann, bo] { expect owner.sign_amendment(own, 2).status() == 200 }
+  })
+}
+
 // In one world every offer here would leave the sellers short.
 test "no buyer can tell what the sellers' costs are" {
   set_time_limit(120s)
@@ -131,6 +164,16 @@ test "no buyer can tell what the sellers' costs are" {
     market = Market { listing: made.text_at("id"), ann, bo, cy, di }
     first = market.accept(cy, with_kick_out(plain(500_000_00)))
     second = bid(market, di)
+    for (agent, id, revision) in [(cy, first, 1), (di, second, 3)] {
+      price_cents = if id == first { 490_000_00 } else { 590_000_00 }
+      expect ann.amend(id, revision, with_kick_out(plain(price_cents))).status() == 200
+      for party in [agent, bo] {
+        expect party.sign_amendment(id, revision + 1).status() == 200
+      }
+
+      expect agent.amend(id, revision + 1, plain(price_cents)).status() == 200
+    }
+
     for owner in [ann, bo] { expect owner.give_notice(first, second).status() == 200 }
     expect cy.drop(first, "home_sale").status() == 200 and cy.post(first, "close").status() == 200
     pry(cy, second)

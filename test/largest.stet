@@ -9,7 +9,7 @@ import web
 data Login is Json { name: Text, password: Text }
 data Joined is Json { id: Text, token: Text }
 data Listing is Json { id: Text, status: Text = "" }
-data Offer is Json { id: Text, stage: Text, net_cents: Int? }
+data Offer is Json { id: Text, stage: Text, revision: Int, net_cents: Int? }
 data Comparison is Json { offers: List<Offer> }
 data Page is Json { items: List<Offer> }
 data Member { id: Text, api: web.Client }
@@ -50,8 +50,8 @@ fn enter(path: Url, name: Str) -> Member {
 data Credit is Json { purpose: Text, cents: Int }
 data Condition is Json { kind: Text, days: Int }
 
-fn largest_offer(price_cents: Int) -> Text {
-  terms = json.object()
+fn largest_terms(price_cents: Int) -> json.Writer {
+  json.object()
     .put("price_cents", price_cents)
     .put("credits", List.filled(10, Credit { purpose: "closing_costs", cents: most_cents / 20 }))
     .put("buyer_agent_bps", 5_000)
@@ -60,7 +60,14 @@ fn largest_offer(price_cents: Int) -> Text {
     .put("closing_days", 730)
     .put("sign_by", "9999-12-31T23:59:59.999Z")
     .put("backup_until", "9999-12-31T23:59:59.999Z")
-  json.object().put("buyer", "🏠".repeat(100)).object("terms", terms).finish()
+}
+
+fn largest_offer(price_cents: Int) -> Text {
+  json.object().put("buyer", "🏠".repeat(100)).object("terms", largest_terms(price_cents)).finish()
+}
+
+fn largest_amendment(revision: Int, price_cents: Int) -> Text {
+  json.object().put("revision", revision).object("terms", largest_terms(price_cents)).finish()
 }
 
 fn main() {
@@ -90,6 +97,19 @@ fn main() {
     }
   }
 
+  // Each is amended once, and is left with an amendment that lacks only the first owner's
+  // signature.
+  for number, id in ids[..3] {
+    for revision in [1, 2] {
+      body = largest_amendment(revision, most_cents - 6_000 + 10 * number)
+      _ = agents[number].api.post_json<Offer>("/offers/{id}/amend", body)
+      seen = json.object().put("revision", revision + 1).finish()
+      for owner in owners[revision - 1..] {
+        _ = owner.api.post_json<Offer>("/offers/{id}/sign-amendment", seen)
+      }
+    }
+  }
+
   grounds = json.object().put("backup", ids[1]).finish()
   for owner in owners {
     _ = owner.api.post_json<Offer>("/offers/{ids[0]}/notice", grounds)
@@ -107,6 +127,12 @@ fn main() {
     site.api.get_json<Listing>("/listings/{listing}").status == "active_kick_out",
     "the status follows",
   )
+  amended = owners[0].api.post_json<Offer>("/offers/{ids[2]}/sign-amendment", `{"revision":3}`)
+  check(amended.revision == 3, "an amendment's signatures are kept")
+  _ = agents[2].api.post_json<Offer>("/offers/{ids[2]}/amend", largest_amendment(3, most_cents))
+  declined = owners[0].api.post_json<Offer>("/offers/{ids[2]}/decline-amendment", `{"revision":4}`)
+  check(declined.net_cents == amended.net_cents, "a declined amendment changes nothing")
+
   check(owners[0].api.get_json<Page>("/offers?limit=100").items.size == 100, "a page is full")
   compared = owners[0].api.get_json<Comparison>("/listings/{listing}/offers").offers
   check(
