@@ -41,7 +41,7 @@ pub Deal is store.Row
 
 pub fn Deal.new(take offer: Offer, since: Moment) -> Deal {
   // A backup that's promoted inherits nothing from the deal that it replaces.
-  claim result.offer == old offer and result.since == since
+  claim result.offer == (old offer).without_amendment() and result.since == since
   claim result.conditions == result.offer.terms.conditions
   claim result.notice is none and result.consents.is_empty()
 
@@ -96,6 +96,8 @@ pub fn Deal.conditions_under(self, terms: Terms) -> List<Condition> {
 // Takes the same offer, after a party has acted on its amendment. If that has taken effect, the
 // notice and the requests go, since they were made on other terms.
 pub fn Deal.update(edit self, take offer: Offer) {
+  proved require offer.revision != @offer.revision or offer.terms == @offer.terms
+
   if offer.revision != @offer.revision {
     @conditions = @conditions_under(offer.terms)
     @notice = none
@@ -103,6 +105,10 @@ pub fn Deal.update(edit self, take offer: Offer) {
   }
 
   @offer = offer
+}
+
+pub spec fn Deal.without_amendment(self) -> Deal {
+  Deal { ..self, offer: @offer.without_amendment() }
 }
 
 pub fn Deal.expire_amendment(edit self, now: Moment) { @offer.expire_amendment(now) }

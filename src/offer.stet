@@ -1,5 +1,6 @@
 // One buyer's offer: its latest terms, and who has signed them.
 import server/store
+import ./promises { is_proposed_by, is_signed_by }
 import ./refusal { Refusal }
 import ./terms { Terms }
 
@@ -18,10 +19,19 @@ pub type Offer {
   pub readonly last_amendment: Int = 0,  // its revision, which is kept so that it's never reused
   pub readonly original_terms: Terms? = none,  // as first accepted, once they've been amended
 }
+  claim if @amendment is some(pending) {
+    @revision < pending.revision and pending.revision == @last_amendment
+  }
+
   // Whatever changes the terms starts a new revision, and no signature outlives its revision.
-  claim every method {
+  claim every method except [sign_amendment] {
     (@terms == old @terms and @revision == old @revision)
       or (@revision > old @revision and @signers.size == 1)
+  }
+
+  // A new amendment's number is above both of these, so it has never been used.
+  claim every method {
+    @revision >= old @revision and @last_amendment >= old @last_amendment
   }
 
 pub Offer is store.Row
@@ -48,6 +58,7 @@ pub fn Offer.sign(edit self, signer: Str, revision: Int) {
 }
 
 pub fn Offer.counter(edit self, proposer: Str, revision: Int, take terms: Terms) {
+  require @amendment is none  // Only an accepted offer has one.
   claim succeeds == (revision == old @revision)
   claim if succeeds {
     @terms == old terms and @signers == [proposer] and @revision > revision
@@ -75,6 +86,8 @@ pub fn Offer.can_be_backup(self, now: Moment) -> Bool {
 
 // Replaces any amendment that's pending. `revision` is that amendment's, or else the offer's.
 pub fn Offer.amend(edit self, proposer: Str, revision: Int, take terms: Terms) {
+  claim if succeeds { is_proposed_by(proposer, old self, self, old terms) }
+
   if revision != (@amendment?.revision else @revision) { fail Refusal.stale_revision }
   if terms.conditions.any(it => not @terms.lists(it.kind)) { fail Refusal.new_condition }
   @last_amendment = max(@last_amendment, @revision) + 1
@@ -90,6 +103,9 @@ pub fn Offer.pending(self, revision: Int) -> Amendment {
 
 // The last signature puts the amendment into effect.
 pub fn Offer.sign_amendment(edit self, signer: Str, revision: Int, owners: [Text]) {
+  claim succeeds == ((old @amendment)?.revision == revision)
+  claim if succeeds { is_signed_by(signer, old self, self, owners) }
+
   var amendment = @pending(revision)
   amendment.signers.push_unique(signer)
   if not (amendment.signers.has(@agent) and owners.all(owner => amendment.signers.has(owner))) {
@@ -103,6 +119,8 @@ pub fn Offer.sign_amendment(edit self, signer: Str, revision: Int, owners: [Text
   @signers = amendment.signers
   @amendment = none
 }
+
+pub spec fn Offer.without_amendment(self) -> Offer { Offer { ..self, amendment: none } }
 
 pub fn Offer.discard_amendment(edit self) { @amendment = none }
 

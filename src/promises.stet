@@ -2,10 +2,10 @@
 //
 // These come from README.md and NOTES.md. A slip in code that they called would change them too, so
 // they call only `Deal.new`, `Deal.failure` and `Terms.net_cents`, whose own claims are exact.
-import ./deal { Deal, Motion }
+import ./deal { Deal, Motion, Notice }
 import ./offer { Offer }
 import ./sale { Outcome, PastOffer, Sale, Status }
-import ./terms { SellerCosts, Terms }
+import ./terms { ConditionKind, SellerCosts, Terms }
 
 // ## Deadlines
 
@@ -26,9 +26,24 @@ pub spec fn has_failed(deal: Deal, now: Moment) -> Bool {
   missed_condition(deal, now) or missed_notice(deal, now)
 }
 
+spec fn amendment_has_lapsed(offer: Offer, now: Moment) -> Bool {
+  offer.amendment is some(pending) and pending.terms.sign_by <= now
+}
+
+pub spec fn offer_at(offer: Offer, now: Moment) -> Offer {
+  if amendment_has_lapsed(offer, now) { offer.without_amendment() } else { offer }
+}
+
+spec fn deal_at(deal: Deal, now: Moment) -> Deal {
+  if amendment_has_lapsed(deal.offer, now) { deal.without_amendment() } else { deal }
+}
+
 // Whether every deadline that's left in the sale is still to come.
 pub spec fn is_up_to_date(sale: Sale, now: Moment) -> Bool {
-  (if sale.primary is some(deal) { not has_failed(deal, now) })
+  (if sale.primary is some(deal) {
+    not has_failed(deal, now) and not amendment_has_lapsed(deal.offer, now)
+  })
+    and (every backup in sale.backups { not amendment_has_lapsed(backup, now) })
     and (every backup in sale.backups {
       if backup.terms.backup_until is some(until) { now < until }
     })
@@ -52,18 +67,26 @@ pub spec fn promoted(line: Line, at: Moment) -> Line {
   Line { primary: Deal(next, at), backups: waiting[1..] }
 }
 
+pub spec fn without_lapsed_amendments(line: Line, now: Moment) -> Line {
+  Line {
+    primary: line.primary.map(deal => deal_at(deal, now)),
+    backups: line.backups.map(backup => offer_at(backup, now)),
+  }
+}
+
 // The line at `now`, if nobody acts.
 pub spec fn line_at(line: Line, now: Moment) -> Line {
   decreases line.backups.size + (if line.primary is none { 0 } else { 1 })
   claim if result.primary is some(deal) {
-    identical(result.primary, line.primary) or (deal.notice is none and deal.consents.is_empty())
+    (line.primary is some(first) and identical(deal, deal_at(first, now)))
+      or (deal.notice is none and deal.consents.is_empty())
   }
 
   if line.primary?.failure() is some(failure) and failure.at <= now {
     return line_at(promoted(line, failure.at), now)
   }
 
-  Line { primary: line.primary, backups: in_force(line.backups, now) }
+  without_lapsed_amendments(Line { ..line, backups: in_force(line.backups, now) }, now)
 }
 
 // However many deals fail, the backups that are still in force keep their order, and only leave
@@ -72,7 +95,8 @@ pub proof fn deadlines_keep_the_order(line: Line, now: Moment) {
   decreases line.backups.size + (if line.primary is none { 0 } else { 1 })
 
   spec (waiting, left) = (in_force(line.backups, now), line_at(line, now).backups)
-  claim left.size <= waiting.size and left == waiting[waiting.size - left.size..]
+  claim left.size <= waiting.size
+    and left == waiting[waiting.size - left.size..].map(backup => offer_at(backup, now))
 
   if line.primary?.failure() is some(failure) and failure.at <= now {
     deadlines_keep_the_order(promoted(line, failure.at), now)
@@ -157,11 +181,12 @@ pub spec fn can_force_choice(sale: Sale, backup: Str, now: Moment) -> Bool {
 
 // The deadlines are applied, and then the member makes at most one move.
 pub spec fn keeps_line(before: Sale, after: Sale, member: Str, now: Moment) -> Bool {
-  is_allowed_move(line_at(line_of(before), now), before.outcome, after, member, now)
+  was = line_at(line_of(before), now)
+  is_allowed_move(was, before.outcome, after, member, now) or amends_line(was, after, member, now)
 }
 
-// All that one member can do to the accepted offers. The deal goes on, or the next backup takes
-// over from it, or the home is sold.
+// All that one member can do to the accepted offers, apart from amending. The deal goes on, or the
+// next backup takes over from it, or the home is sold.
 pub spec fn is_allowed_move(
   was: Line,
   outcome: Outcome?,
@@ -225,18 +250,189 @@ spec fn keeps_ranks(was: [Offer], backups: [Offer], member: Str) -> Bool {
     or any at, backup in was { backup.agent == member and backups == was.without(at) }
 }
 
+// ## Amendments
+
+spec fn is_same_offer(offer: Offer, next: Offer) -> Bool {
+  next.id == offer.id and next.agent == offer.agent and next.buyer == offer.buyer
+}
+
+// Whether what was signed is unchanged, whatever has been proposed.
+pub spec fn is_as_agreed(offer: Offer, next: Offer) -> Bool {
+  is_same_offer(offer, next)
+    and next.revision == offer.revision
+    and next.terms == offer.terms
+    and next.signers == offer.signers
+    and next.original_terms == offer.original_terms
+}
+
+pub spec fn takes_effect(offer: Offer, next: Offer) -> Bool {
+  pending = offer.amendment else return false
+  is_same_offer(offer, next)
+    and next.revision == pending.revision
+    and next.terms == pending.terms
+    and next.amendment is none
+    and next.original_terms == (offer.original_terms else offer.terms)
+}
+
+// These terms are now pending, under a new number, and with only the member's signature.
+pub spec fn is_proposed_by(member: Str, offer: Offer, next: Offer, terms: Terms) -> Bool {
+  is_as_agreed(offer, next)
+    and next.amendment is some(pending)
+    and pending.revision > max(offer.revision, offer.last_amendment)
+    and pending.terms == terms
+    and pending.signers == [member]
+}
+
+// Whether every other party has signed the pending amendment.
+pub spec fn is_last_to_sign(member: Str, offer: Offer, owners: [Text]) -> Bool {
+  pending = offer.amendment else return false
+  (offer.agent == member or pending.signers.has(offer.agent))
+    and every owner in owners { owner == member or pending.signers.has(owner) }
+}
+
+// The member's signature is added to the pending amendment, which takes effect if it's the last.
+pub spec fn is_signed_by(member: Str, offer: Offer, next: Offer, owners: [Text]) -> Bool {
+  pending = offer.amendment else return false
+  if is_last_to_sign(member, offer, owners) {
+    return takes_effect(offer, next) and adds_signer(member, pending.signers, next.signers)
+  }
+
+  is_as_agreed(offer, next)
+    and next.amendment is some(signed)
+    and signed.revision == pending.revision
+    and signed.terms == pending.terms
+    and adds_signer(member, pending.signers, signed.signers)
+}
+
+spec fn adds_signer(member: Str, before: [Text], after: [Text]) -> Bool {
+  every party: Text { after.has(party) == (party == member or before.has(party)) }
+}
+
+pub spec fn accepted_in(line: Line, id: Str) -> Offer? {
+  if line.primary?.offer.id == id {
+    line.primary?.offer
+  } else {
+    line.backups.first_where(backup => backup.id == id)
+  }
+}
+
+// Whether this accepted offer would still be live, if it had these terms now.
+pub spec fn would_go_on(line: Line, id: Str, terms: Terms, now: Moment) -> Bool {
+  if line.primary is some(deal) and deal.offer.id == id {
+    return every condition in terms.conditions {
+      if is_left(deal, condition.kind) { now < deal.since + 24h * condition.days }
+    }
+  }
+
+  terms.backup_until is some(until) and now < until
+}
+
+spec fn is_left(deal: Deal, kind: ConditionKind) -> Bool {
+  deal.conditions.any(it => it.kind == kind)
+}
+
+pub spec fn can_propose(
+  line: Line,
+  offer: Offer,
+  revision: Int,
+  terms: Terms,
+  now: Moment,
+) -> Bool {
+  revision == (offer.amendment?.revision else offer.revision)
+    and (every condition in terms.conditions {
+      offer.terms.conditions.any(it => it.kind == condition.kind)
+    })
+    and would_go_on(line, offer.id, terms, now)
+}
+
+pub spec fn can_sign_amendment(line: Line, offer: Offer, revision: Int, now: Moment) -> Bool {
+  offer.amendment is some(pending)
+    and pending.revision == revision
+    and would_go_on(line, offer.id, pending.terms, now)
+}
+
+// A party acts on one offer's amendment. That offer stays in its place, and the others as they are.
+pub spec fn amends_line(was: Line, after: Sale, member: Str, now: Moment) -> Bool {
+  opaque
+  deal = was.primary else return false
+  next = after.primary else return false
+  if after.outcome is not none { return false }
+  stands =
+    deal.notice is some(notice) and notice_stands(notice, deal.offer, after.backups, after.costs)
+  (after.backups == was.backups
+      and may_amend(member, deal.offer, next.offer, after.owners)
+      and follows_terms(deal, next, now))
+    or (amends_backup(was.backups, after, member, now)
+      and next.offer == deal.offer
+      and keeps_progress(deal, next)
+      and next.notice == if stands { deal.notice } else { none })
+}
+
+// Terms change only by the very amendment that every other party has signed.
+pub spec fn may_amend(member: Str, offer: Offer, next: Offer, owners: [Text]) -> Bool {
+  (member == offer.agent or owners.has(member))
+    and (is_as_agreed(offer, next)
+      or (is_last_to_sign(member, offer, owners) and takes_effect(offer, next)))
+}
+
+spec fn keeps_progress(deal: Deal, next: Deal) -> Bool {
+  next.since == deal.since
+    and next.conditions == deal.conditions
+    and identical(next.consents, deal.consents)
+}
+
+// Until the terms change, nothing else does. New ones bring no condition back, leave none that's
+// due, and clear the notice and the requests.
+spec fn follows_terms(deal: Deal, next: Deal, now: Moment) -> Bool {
+  if is_as_agreed(deal.offer, next.offer) {
+    return keeps_progress(deal, next) and next.notice == deal.notice
+  }
+
+  next.since == deal.since
+    and next.conditions == next.offer.terms.conditions.filter(it => is_left(deal, it.kind))
+    and not missed_condition(next, now)
+    and next.notice is none
+    and next.consents.is_empty()
+}
+
+spec fn amends_backup(was: [Offer], after: Sale, member: Str, now: Moment) -> Bool {
+  any at, backup in was {
+    after.backups.get(at) is some(next)
+      and after.backups == was.with_item_at(at, next)
+      and may_amend(member, backup, next, after.owners)
+      and (is_as_agreed(backup, next) or is_in_force(next, now))
+  }
+}
+
+// Whether the backup that the notice names outlasts it, and is stronger, as is each one ahead of
+// it.
+pub spec fn notice_stands(
+  notice: Notice,
+  primary: Offer,
+  backups: [Offer],
+  costs: SellerCosts,
+) -> Bool {
+  at = backups.find_where(it => it.id == notice.backup) else return false
+  is_in_force(backups[at], notice.due)
+    and every heir in backups[..at + 1] { is_stronger(heir, primary, costs) }
+}
+
 // ## Signatures
 
 spec data Signature { party: Text, offer: Text, revision: Int, terms: Terms }
 
 spec fn bears(offer: Offer, signature: Signature) -> Bool {
   offer.id == signature.offer
-    and offer.revision == signature.revision
-    and offer.terms == signature.terms
-    and offer.signers.has(signature.party)
+    and (is_on(signature, offer.revision, offer.terms, offer.signers)
+      or (offer.amendment is some(pending)
+        and is_on(signature, pending.revision, pending.terms, pending.signers)))
 }
 
-// Whether it's on an offer that's still live.
+spec fn is_on(signature: Signature, revision: Int, terms: Terms, signers: [Text]) -> Bool {
+  revision == signature.revision and terms == signature.terms and signers.has(signature.party)
+}
+
+// Whether it's on an offer that's still live, or on its pending amendment.
 spec fn has_signature(sale: Sale, signature: Signature) -> Bool {
   (sale.primary is some(deal) and bears(deal.offer, signature))
     or (any backup in sale.backups { bears(backup, signature) })
@@ -270,7 +466,11 @@ pub spec fn copies_in(live: [Offer], past: [PastOffer], id: Str) -> Int {
   live.count(offer => offer.id == id) + past.count(ended => ended.offer.id == id)
 }
 
-// Whether this very offer is the primary one, or is among those that have ended.
+// Whether this offer, as it was signed, is the primary one or is among those that have ended.
 pub spec fn is_primary_or_past(offer: Offer, sale: Sale) -> Bool {
-  sale.primary?.offer == offer or sale.past.any(past => past.offer == offer)
+  (sale.primary is some(deal) and is_as_agreed(offer, deal.offer)) or is_past(offer, sale)
+}
+
+pub spec fn is_past(offer: Offer, sale: Sale) -> Bool {
+  sale.past.any(past => is_as_agreed(offer, past.offer))
 }

@@ -5,9 +5,11 @@ import server/store
 import ./deal { Deal, Ending, Motion, Notice }
 import ./offer { Offer }
 import ./promises {
-  adds_no_signature, all_agree, can_force_choice, can_sign, copies, copies_in, is_allowed_move,
-  is_in_force, is_party, is_primary_or_past, is_stronger, is_up_to_date, keeps_line, line_at,
-  line_of, may_cancel, may_close, promoted, signs_only_for, takes_back,
+  accepted_in, may_amend, is_last_to_sign, is_past, can_propose, can_sign_amendment, is_proposed_by,
+  adds_no_signature, all_agree, amends_line, is_as_agreed, is_signed_by, notice_stands, offer_at,
+  takes_effect, without_lapsed_amendments, would_go_on, can_force_choice, can_sign, copies,
+  copies_in, is_allowed_move, is_in_force, is_party, is_primary_or_past, is_stronger, is_up_to_date,
+  keeps_line, line_at, line_of, may_cancel, may_close, promoted, signs_only_for, takes_back,
 }
 import ./refusal { Refusal }
 import ./terms { ConditionKind, SellerCosts, Terms }
@@ -56,10 +58,18 @@ pub type Sale {
     every id: Text { copies(self, id) == copies(old self, id) }
   }
 
-  // The primary offer stays as it was signed, and can only leave by ending.
+  // The primary offer stays as it was signed until it's amended, and can only leave by ending.
   claim every method except [take_past] {
     (old @past).is_prefix_of(@past)
-      and if old @primary is some(deal) { is_primary_or_past(deal.offer, self) }
+      and if old @primary is some(deal) {
+        is_primary_or_past(deal.offer, self)
+          or (@primary is some(next) and takes_effect(deal.offer, next.offer))
+      }
+  }
+
+  // Only a signature on an amendment can amend it.
+  claim every method except [take_past, act, apply, sign_amendment, update_accepted] {
+    if old @primary is some(deal) { is_primary_or_past(deal.offer, self) }
   }
 
 pub Sale is store.Row
@@ -180,6 +190,10 @@ spec fn Action.asks_for(self, motion: Motion) -> Bool {
   }
 }
 
+spec fn Action.is_amending(self) -> Bool {
+  self is :amend(_, _) | :sign_amendment(_) | :decline_amendment(_)
+}
+
 // Everything that a member does to an existing offer comes through here.
 pub fn Sale.act(edit self, now: Moment, member: Str, id: Str, action: Action) {
   claim keeps_line(old self, self, member, now)
@@ -187,11 +201,28 @@ pub fn Sale.act(edit self, now: Moment, member: Str, id: Str, action: Action) {
 
   // Each other owner had already asked for a new notice, and on this very deal.
   claim if succeeds and @primary is some(deal) and deal.notice is some(notice) {
-    if old @primary is some(earlier) and earlier.offer == deal.offer {
+    if old @primary is some(earlier) and is_as_agreed(earlier.offer, deal.offer) {
       earlier.notice == notice or all_agree(@owners, :give_notice(notice.backup), earlier, member)
     } else {
       every owner in @owners { owner == member }
     }
+  }
+
+  // Any other request had already been made, and on these very terms.
+  claim if @primary is some(deal) {
+    every party, motion in deal.consents {
+      party == member
+        or (old @primary is some(earlier)
+          and is_as_agreed(earlier.offer, deal.offer)
+          and earlier.consents.get(party) == motion)
+    }
+  }
+
+  // A deal's terms change only by an amendment that hasn't lapsed, and that all the others signed.
+  claim if old @primary is some(deal) and not is_primary_or_past(deal.offer, self) {
+    @primary is some(next)
+      and takes_effect(deal.offer, next.offer)
+      and is_last_to_sign(member, offer_at(deal.offer, now), @owners)
   }
 
   @advance(now)
@@ -200,7 +231,8 @@ pub fn Sale.act(edit self, now: Moment, member: Str, id: Str, action: Action) {
 
 fn Sale.apply(edit self, now: Moment, member: Str, id: Str, action: Action) {
   spec was = line_of(old self)
-  claim is_allowed_move(was, old @outcome, self, member, now)
+  claim if not action.is_amending() { is_allowed_move(was, old @outcome, self, member, now) }
+  claim if action.is_amending() and succeeds { amends_line(was, self, member, now) }
   claim signs_only_for(member, old self, self)
   claim if fails { identical(self, old self) }
 
@@ -226,8 +258,35 @@ fn Sale.apply(edit self, now: Moment, member: Str, id: Str, action: Action) {
     }
   }
 
-  // A buyer loses only the condition that they name.
-  claim if was.primary is some(deal) and @primary is some(next) and @past.size == old @past.size {
+  // A party can propose, sign or decline an amendment just when the rules allow it.
+  claim if accepted_in(was, id) is some(offer) and is_party(member, offer, self) {
+    match action {
+      :amend(revision, terms) =>
+        succeeds == (terms.flaw(now) is none and can_propose(was, offer, revision, terms, now))
+      :sign_amendment(revision) => succeeds == can_sign_amendment(was, offer, revision, now)
+      :decline_amendment(revision) => succeeds == (offer.amendment?.revision == revision)
+      else => true
+    }
+  }
+
+  claim if action.is_amending() { @open == old @open and @past == old @past }
+
+  // Each does just what it says, so only a signature can put an amendment into effect.
+  claim if action.is_amending() and succeeds {
+    accepted_in(was, id) is some(offer)
+      and accepted_in(line_of(self), id) is some(next)
+      and match action {
+        :amend(_, terms) => is_proposed_by(member, offer, next, terms)
+        :sign_amendment(_) => is_signed_by(member, offer, next, @owners)
+        else => next == offer.without_amendment()
+      }
+  }
+
+  // Apart from amending, a buyer loses only the condition that they name.
+  claim if was.primary is some(deal)
+      and @primary is some(next)
+      and @past.size == old @past.size
+      and not action.is_amending() {
     next.conditions == match action {
       :drop_condition(kind) if id == deal.offer.id and member == deal.offer.agent =>
         deal.conditions.filter(it => it.kind != kind)
@@ -244,9 +303,11 @@ fn Sale.apply(edit self, now: Moment, member: Str, id: Str, action: Action) {
   }
 
   // Only these three actions end a deal, and its record says which one did.
-  claim if was.primary is some(deal) and @primary?.offer != deal.offer {
+  claim if was.primary is some(deal)
+      and @primary?.offer != deal.offer
+      and not action.is_amending() {
     id == deal.offer.id and any past in @past {
-      past.offer == deal.offer and past.at == now and match past.ending {
+      past.offer == deal.offer.without_amendment() and past.at == now and match past.ending {
         :withdrawn =>
           action is :withdraw and member == deal.offer.agent and not deal.conditions.is_empty()
         :defaulted =>
@@ -418,6 +479,19 @@ fn Sale.reject(edit self, now: Moment, id: Str, revision: Int) {
 // ## Amending
 
 fn Sale.amend(edit self, now: Moment, proposer: Str, id: Str, revision: Int, terms: Terms) {
+  spec was = line_of(old self)
+  claim succeeds
+    == (accepted_in(was, id) is some(offer)
+      and terms.flaw(now) is none
+      and can_propose(was, offer, revision, terms, now))
+  claim if fails { identical(self, old self) }
+  claim signs_only_for(proposer, old self, self)
+  claim if succeeds and accepted_in(was, id) is some(offer) and is_party(proposer, offer, self) {
+    amends_line(was, self, proposer, now)
+      and accepted_in(line_of(self), id) is some(next)
+      and is_proposed_by(proposer, offer, next, terms)
+  }
+
   var offer = @accepted(id)
   if terms.flaw(now) is some(flaw) { fail flaw }
   offer.amend(proposer, revision, terms)
@@ -426,6 +500,17 @@ fn Sale.amend(edit self, now: Moment, proposer: Str, id: Str, revision: Int, ter
 }
 
 fn Sale.sign_amendment(edit self, now: Moment, signer: Str, id: Str, revision: Int) {
+  spec was = line_of(old self)
+  claim succeeds
+    == (accepted_in(was, id) is some(offer) and can_sign_amendment(was, offer, revision, now))
+  claim if fails { identical(self, old self) }
+  claim signs_only_for(signer, old self, self)
+  claim if succeeds and accepted_in(was, id) is some(offer) and is_party(signer, offer, self) {
+    amends_line(was, self, signer, now)
+      and accepted_in(line_of(self), id) is some(next)
+      and is_signed_by(signer, offer, next, @owners)
+  }
+
   var offer = @accepted(id)
   @check_deadlines(now, id, offer.pending(revision).terms)
   offer.sign_amendment(signer, revision, @owners)
@@ -433,6 +518,18 @@ fn Sale.sign_amendment(edit self, now: Moment, signer: Str, id: Str, revision: I
 }
 
 fn Sale.decline_amendment(edit self, id: Str, revision: Int) {
+  spec was = line_of(old self)
+  claim succeeds == (accepted_in(was, id)?.amendment?.revision == revision)
+  claim if fails { identical(self, old self) }
+  claim adds_no_signature(old self, self)
+  claim if succeeds and accepted_in(was, id) is some(offer) {
+    accepted_in(line_of(self), id) == offer.without_amendment() and every party: Text {
+      every now: Moment {
+        if is_party(party, offer, self) { amends_line(was, self, party, now) }
+      }
+    }
+  }
+
   var offer = @accepted(id)
   _ = offer.pending(revision)
   offer.discard_amendment()
@@ -446,6 +543,8 @@ fn Sale.accepted(self, id: Str) -> Offer {
 
 // Refuses terms that would end the offer as they took effect.
 fn Sale.check_deadlines(self, now: Moment, id: Str, terms: Terms) {
+  claim succeeds == would_go_on(line_of(self), id, terms, now)
+
   if @primary is some(deal) and deal.offer.id == id {
     if deal.conditions_under(terms).any(it => deal.due(it) <= now) { fail Refusal.already_due }
   } else if not (terms.backup_until is some(until) and now < until) {
@@ -455,6 +554,22 @@ fn Sale.check_deadlines(self, now: Moment, id: Str, terms: Terms) {
 
 // Puts the offer back in its own place in the line.
 fn Sale.update_accepted(edit self, take offer: Offer) {
+  proved require offer.is_fully_signed(@owners)
+  proved require accepted_in(line_of(self), offer.id) is some(was)
+    and (is_as_agreed(was, offer) or takes_effect(was, offer))
+  claim accepted_in(line_of(self), (old offer).id) == old offer
+  claim if accepted_in(line_of(old self), (old offer).id) is some(was) {
+    every party: Text {
+      every now: Moment {
+        if may_amend(party, was, old offer, @owners)
+            and (is_as_agreed(was, old offer)
+              or would_go_on(line_of(old self), was.id, (old offer).terms, now)) {
+          amends_line(line_of(old self), self, party, now)
+        }
+      }
+    }
+  }
+
   edit deal = @primary else panic("an accepted offer is primary, or is behind one")
   if deal.offer.id == offer.id { return deal.update(offer) }
 
@@ -467,6 +582,8 @@ fn Sale.update_accepted(edit self, take offer: Offer) {
 
 // Whether the notice's backup outlasts it and nets more, as each one ahead of it has to.
 fn has_grounds(notice: Notice, primary: Offer, backups: [Offer], costs: SellerCosts) -> Bool {
+  claim result == notice_stands(notice, primary, backups, costs)
+
   to_beat = primary.terms.net_cents(costs)
   next = backups.first_where(it => it.id == notice.backup or it.terms.net_cents(costs) <= to_beat)
     else return false
@@ -552,7 +669,8 @@ fn Sale.cancel(edit self, now: Moment, owner: Str, id: Str) {
 }
 
 fn Sale.end_primary(edit self, ending: Ending, at: Moment) {
-  claim @primary?.offer == (old @backups).first_where(backup => backup.can_be_backup(at))
+  claim @primary?.offer
+    == (old @backups).first_where(backup => backup.can_be_backup(at))?.without_amendment()
   claim identical(line_of(self), promoted(line_of(old self), at))
   claim adds_no_signature(old self, self)
 
@@ -612,11 +730,19 @@ pub fn Sale.advance(edit self, now: Moment) {
   claim @open == (old @open).filter(offer => now < offer.terms.sign_by)
   claim @outcome == old @outcome
   claim adds_no_signature(old self, self)
+  claim if old @primary is some(deal) {
+    @primary?.offer == offer_at(deal.offer, now) or is_past(deal.offer, self)
+  }
+
   claim terminates
 
   while @primary?.failure() is some(failure) and failure.at <= now {
     decreases @backups.size + (if @primary is none { 0 } else { 1 })
     invariant adds_no_signature(old self, self)
+    invariant if old @primary is some(deal) {
+      identical(@primary, old @primary) or is_past(deal.offer, self)
+    }
+
     invariant identical(line_at(line_of(self), now), line_at(line_of(old self), now))
 
     @end_primary(failure.ending, failure.at)
@@ -624,6 +750,13 @@ pub fn Sale.advance(edit self, now: Moment) {
 
   expire_backups(edit @backups, edit @past, now)
   expire_unsigned(edit @open, edit @past, now)
+  @expire_amendments(now)
+}
+
+fn Sale.expire_amendments(edit self, now: Moment) {
+  claim identical(line_of(self), without_lapsed_amendments(line_of(old self), now))
+  claim adds_no_signature(old self, self)
+
   if edit @primary is some(deal) { deal.expire_amendment(now) }
   for edit backup in @backups { backup.expire_amendment(now) }
 }

@@ -369,7 +369,8 @@ fn State.file_ended_offers(edit self, edit sale: Sale) {
 
   claim every offer: Offer {
     if is_primary_or_past(offer, old sale) and copies(old sale, offer.id) <= 1 {
-      sale.primary?.offer == offer or @offers.row(offer.id)?.past?.offer == offer
+      (sale.primary is some(deal) and is_as_agreed(offer, deal.offer))
+        or (@offers.row(offer.id)?.past is some(past) and is_as_agreed(offer, past.offer))
     }
   }
 
