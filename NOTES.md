@@ -57,7 +57,8 @@ None.
 - A read whose answer a deadline has changed waits until that's saved. It gets 503 after 5 seconds, as
   when the disk has failed. Other reads go on.
 - A notice never extends a condition. If both run out at once, the ending is `condition_not_met`.
-- A buyer on notice is told when it runs out, and nothing about the backup. A backup is told its rank.
+- A buyer on notice is told when it runs out, and nothing about the backup. If it's lifted, they can't
+  tell whether a backup withdrew or was amended. A backup is told its rank.
 - A primary buyer who withdraws with no condition left has `defaulted`. Deposits aren't handled.
 - A party's request for a notice, a cancellation or a closing stands until they take it back or make a
   different one. The agent sees only who has confirmed the closing, in the order of their ids. So an

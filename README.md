@@ -34,6 +34,17 @@ post "$owner" /offers/$offer/sign '{"revision": 1}' | field net_cents  # 2810000
 curl -s 127.0.0.1:8080/listings/$home | field status                   # active_kick_out
 ```
 
+The parties then agree to raise the repair credit to $6,000. An amendment gives all of the terms again:
+
+```sh
+post "$agent" /offers/$offer/amend '{"revision": 1, "terms": {
+  "price_cents": 50000000, "credits": [{"purpose": "repairs", "cents": 600000}],
+  "conditions": [{"kind": "home_sale", "days": 45}], "kick_out": {"condition": "home_sale", "hours": 72},
+  "closing_days": 60, "sign_by": "2099-01-01T00:00:00Z"}}' | field amendment     # revision 2
+
+post "$owner" /offers/$offer/sign-amendment '{"revision": 2}' | field net_cents  # 27900000
+```
+
 ## Routes
 
 Bodies are JSON. Amounts are whole cents, and `bps` are hundredths of a percent. A refusal looks like
@@ -58,6 +69,9 @@ Bodies are JSON. Amounts are whole cents, and `bps` are hundredths of a percent.
 | `POST /offers/:id/cancel` | every owner | Once the closing is overdue |
 | `POST /offers/:id/close` | the agent and every owner | Once no condition is left |
 | `POST /offers/:id/take-back` | the primary's agent, owners | Removes the caller's own request for a notice, a cancellation or a closing. While a notice runs, an owner gets 409 `notice_running` |
+| `POST /offers/:id/amend` | the agent, owners | Complete `terms` for an accepted offer, and the `revision` that they read: the pending amendment's, or else the offer's. It replaces any pending amendment, and has only its proposer's signature |
+| `POST /offers/:id/sign-amendment` | the agent, owners | The amendment's `revision`. The last signature puts it into effect |
+| `POST /offers/:id/decline-amendment` | the agent, owners | The amendment's `revision`. It's discarded, and the offer goes on |
 
 Nobody is approved until staff say so, and anyone else's offer gets 403 `not_approved`. Approval governs
 new offers alone: a suspended agent reads and acts on their offers as before, and owners need none.
@@ -84,6 +98,27 @@ and each one ahead of it, has to net more than the primary offer. It's lifted if
 The status is `active` with no primary offer, `active_kick_out` while the primary's kick-out condition
 is left, `contingent` while any other is, `pending` with none, and finally `sold` or `delisted`.
 
+## Amendments
+
+While an amendment is pending, its offer shows `amendment`, with `revision`, `terms`, `signed_by` and,
+for owners, `net_cents`. Everything else follows the agreed terms, and no clock stops. It lapses at its
+own `sign_by`, or when the offer is promoted or ends. Once it takes effect, its terms and revision are
+the offer's, which from then on also shows `original_terms`, as first accepted.
+
+A primary offer's days still count from when it became primary. A condition that's left out is dropped,
+and a dropped one stays dropped. Any notice is lifted, and every request for a notice, a cancellation or
+a closing is cleared. A backup keeps its rank. Amending one lifts a notice if the backup that the notice
+names no longer outlasts it, or if that backup or one ahead of it no longer nets more than the primary.
+
+| Refusal, in order | When |
+|-|-|
+| 404 `no_such_offer`, 409 `ended`, 409 `not_accepted` | The caller is a stranger, or the offer has ended or is still open |
+| 400, or 409 `no_amendment` | A counteroffer couldn't have these terms, or there's nothing to sign or decline |
+| 409 `stale_revision` | The caller read another revision |
+| 409 `new_condition` | The agreed terms don't list that kind of condition |
+| 409 `already_due` | Proposing or signing would leave the primary with a condition that's already due |
+| 409 `no_backup_clause` | Proposing or signing would leave a backup without a `backup_until` that's still to come |
+
 ## Limits
 
 - Parcels are compared by their letters and digits alone, in any case. So "012-345" and "12-345" are two
@@ -107,18 +142,25 @@ the store's word for what it saves. They trust sign-in to say who is calling.
 - A new backup joins at the end of the line, and nothing reorders it. A backup leaves only by lapsing,
   being promoted or being withdrawn by its agent, or because the home is sold.
 - Nobody gives, changes or takes back another's consent to a notice, a cancellation or a closing. Only
-  the buyer's agent drops a condition.
+  the buyer's agent drops a condition. The one exception to both is an amendment of the deal, which as
+  it takes effect clears every consent and the notice, and drops just the conditions that it leaves out.
+- A primary offer's or a backup's terms change only to those of its pending amendment, before that
+  lapses, and by one party's act once all the others have signed it. The offer still has the terms
+  that were first accepted. A pending amendment changes nothing else about the deal or the backups.
+- An amendment never reorders the backups, restarts a deal's days, brings back a dropped condition, or
+  leaves a condition due or a backup lapsed. A backup's amendment lifts a notice just when the notice
+  loses its grounds, and lapses if the backup is promoted.
 - A notice needs every owner's consent, and gives the agreed hours. A buyer is on notice only while they
   have a kick-out clause and its condition, and a backup outlasts the notice and nets more, as does each
   one ahead of it.
 - Every accepted offer has the signatures of its agent and of every owner. Nobody's signature is put on
-  a live offer by someone else, or carried over to another revision or to other terms.
+  a live offer or its amendment by someone else, or carried over to another revision or to other terms.
 - A new offer comes only from a member who is approved at that moment and isn't staff. Only staff change
   who is approved, and a write that does so changes no offer or listing.
 - Only staff list or delist a home, and a listing keeps its home and its owners.
-- A primary offer stays as it was signed until it ends, an ended offer never changes, and a parcel has
-  one live listing. These three take it that only this service has written the data. Which spellings
-  are the same parcel is only tested.
+- A primary offer stays as it was signed until it's amended or ends, an ended offer never changes, and a
+  parcel has one live listing. These three take it that only this service has written the data. Which
+  spellings are the same parcel is only tested.
 
 **Proved of the functions that the routes call.** That each route hands on what it was asked, and sends
 what they return, is only tested.
@@ -139,12 +181,15 @@ what they return, is only tested.
   agent withdraws it. Anyone else is refused as if it didn't exist.
 - A deal's agent can always take a request back, and so can an owner unless a notice is running. That
   leaves them with no request, and changes nothing else. Only asking again gives their consent again.
+- A party can propose, sign or decline an amendment just when none of the refusals above applies, and a
+  refusal changes nothing. A proposal has a new number and only its proposer's signature. Only signing
+  puts it into effect, and the last signature always does. None of the three ends an offer.
 - A buyer who drops a condition loses that one alone.
 - Net proceeds are within half a cent of the exact amount, and a higher price never nets less. The
   comparison gives each offer's, highest first. That it or a page leaves nothing out is only tested.
 - Anyone but an owner is shown only offers of their own, by `GET /offers` too. Each is made from that
-  offer and its standing alone, without net proceeds or the lists of owners' requests. Every refusal to
-  show one is the same. Owners get the comparison, and nobody else does.
+  offer and its standing alone, without the lists of owners' requests or net proceeds, even an
+  amendment's. Every refusal to show one is the same. Owners get the comparison, and nobody else does.
 
 **Checked on every write, and not proved:** no offer is filed as canceled or closed without everyone's
 consent. The proved rules on staff, approvals, owners, parcels, signatures, consents, and primary and
@@ -153,10 +198,11 @@ ended offers are checked on every write as well.
 **Only tested:**
 - That nothing else leaks, through a write's refusal, a standing, or a page's size and order. The whole
   server is run in two worlds that differ in a backup's terms, the primary's, an open offer's, the
-  sellers' costs, one owner's request for a notice, or whether a request for a notice or a cancellation
-  was taken back. How long a reply takes isn't compared.
+  sellers' costs, one owner's request for a notice, whether a request for a notice or a cancellation
+  was taken back, or whether an offer was amended. How long a reply takes isn't compared.
 - That staff can approve any member but staff, that an approved agent's offer is let through, and that
   a suspended agent can still act on their offers.
-- Which refusal a party's take-back gets.
+- Which refusal a party's take-back or amendment gets, that an ended offer has no amendment, and what
+  a reply shows in `amendment` and `original_terms`.
 - The reason and time that an offer shows when a deadline ended it (against a plain model).
 - Sign-in, quotas, the limit on writes, races, crashes and the largest listing (on the whole server).
