@@ -183,7 +183,8 @@ what they return, is only tested.
   leaves them with no request, and changes nothing else. Only asking again gives their consent again.
 - A party can propose, sign or decline an amendment just when none of the refusals above applies, and a
   refusal changes nothing. A proposal has a new number and only its proposer's signature. Only signing
-  puts it into effect, and the last signature always does. None of the three ends an offer.
+  puts it into effect, and the last signature always does. None of the three ends an offer. Which terms
+  get a 400 is only tested.
 - A buyer who drops a condition loses that one alone.
 - Net proceeds are within half a cent of the exact amount, and a higher price never nets less. The
   comparison gives each offer's, highest first. That it or a page leaves nothing out is only tested.

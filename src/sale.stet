@@ -5,11 +5,12 @@ import server/store
 import ./deal { Deal, Ending, Motion, Notice }
 import ./offer { Offer }
 import ./promises {
-  accepted_in, may_amend, is_last_to_sign, is_past, can_propose, can_sign_amendment, is_proposed_by,
-  adds_no_signature, all_agree, amends_line, is_as_agreed, is_signed_by, notice_stands, offer_at,
-  takes_effect, without_lapsed_amendments, would_go_on, can_force_choice, can_sign, copies,
-  copies_in, is_allowed_move, is_in_force, is_party, is_primary_or_past, is_stronger, is_up_to_date,
-  keeps_line, line_at, line_of, may_cancel, may_close, promoted, signs_only_for, takes_back,
+  accepted_in, adds_no_signature, all_agree, amends_line, can_force_choice, can_propose, can_sign,
+  can_sign_amendment, copies, copies_in, is_allowed_move, is_as_agreed, is_in_force,
+  is_last_to_sign, is_party, is_past, is_primary_or_past, is_proposed_by, is_signed_by, is_stronger,
+  is_up_to_date, keeps_line, line_at, line_of, may_amend, may_cancel, may_close, notice_stands,
+  offer_at, promoted, signs_only_for, takes_back, takes_effect, without_lapsed_amendments,
+  would_go_on,
 }
 import ./refusal { Refusal }
 import ./terms { ConditionKind, SellerCosts, Terms }
