@@ -1,7 +1,16 @@
 # Notes
 
 ## Open questions
-None.
+Adding an owner has two refusals that its ticket doesn't list. Each keeps a rule below that the ticket
+doesn't name. They come after the ticket's four, and never apply to someone who is already an owner.
+- **Should an owner be added while the home has an accepted offer?** It gets 409 `under_contract`, as
+  delisting does. The deal and its backups would stand without that owner's signature (rule 2), and the
+  ticket lets us neither sign for them nor end an offer. Staff can add them once no accepted offer is
+  left. Until then the listed owners can still close without them. To allow it, rule 2 has to change.
+- **Should the agent of a live offer on the home be made its owner?** It gets 409 `has_live_offer`, since
+  they'd see the other buyers' terms and the sellers' costs (rule 6), and sign for both sides. The refusal
+  tells staff that this member has an offer. Once their offers on it have ended they're no longer a buyer,
+  so they can be added, and then read every offer.
 
 ## Rules that must always hold
 1. My home is never promised to two buyers at once: it has at most one primary offer.
@@ -26,9 +35,15 @@ None.
 15. An amendment never reorders the backups, brings back a dropped condition, or ends an offer as it
     takes effect.
 16. Amending shows no buyer another's terms, or the sellers' costs or net proceeds.
+17. Only staff add an owner, and no owner is ever removed or replaced.
+18. Adding an owner signs nothing for them, and ends no offer.
 
 ## Other rules
-- Staff vouch for a home's owners when they list it, since the service can't check a title.
+- Staff vouch for a home's owners when they list it or add one, since the service can't check a title.
+  Any member can be an owner, including staff.
+- An added owner has the same say as the others, and reads all of the listing's offers, even those that
+  had ended. An open offer keeps its signatures, and now needs theirs too.
+- Adding an owner with a body that can't be read gets 400 ahead of `not_found`, as on other routes.
 - Buyers have no accounts. An agent signs and acts for the buyer.
 - The agent or any owner may propose an amendment to a primary offer or a backup, with complete terms.
   It replaces any pending one, and gets a revision number that the offer has never used. Any party may
@@ -78,7 +93,8 @@ None.
 - A retry of an offer that was made before its agent was suspended gets the first reply, and adds nothing.
 - Data from before approvals opens with nobody approved, and its offers go on. Those offers, like a
   suspended agent's, hold their places until they end, as when an owner rejects them.
-- A listing can't be edited. It can be delisted and listed again, and so can a home that has sold.
+- A listing can't be edited, except to add an owner. It can be delisted and listed again, and so can a
+  home that has sold.
 - Staff see only the offers that they're a party to, as an owner or by a bid from before approvals.
 - One agent may act for several buyers on a home, and sees each of their offers.
 - An account can't be deleted, and its password can't be changed.
