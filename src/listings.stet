@@ -6,6 +6,7 @@ import server/verbs { Verbs }
 import ./money { Price }
 import ./paging { Page, Wanted }
 import ./reads
+import ./sale { max_owners }
 import ./state { Address, Home, Parcel, State, database }
 import ./terms { SellerCosts }
 import ./view { ListingView }
@@ -18,7 +19,8 @@ pub fn add_routes(edit router: http.Router<Text>) {
 }
 
 type OwnerIds = List<Text>
-  where 1 <= it.size <= 20 and Set.of(it).size == it.size, "must be 1 to 20 different members' ids"
+  where 1 <= it.size <= max_owners and Set.of(it).size == it.size,
+    "must be 1 to 20 different members' ids"
 
 data NewListing is Json {
   parcel: Parcel,

@@ -1,4 +1,4 @@
-// Why an action on an offer is refused. A case's name is the error code that the client gets.
+// Why an action on a sale is refused. A case's name is the error code that the client gets.
 import error
 
 pub table Refusal            | status: u16 | message: error.Sentence {
@@ -32,4 +32,6 @@ pub table Refusal            | status: u16 | message: error.Sentence {
   not_for_sale               | 409         | "The home is no longer for sale."
   under_contract             | 409         | "The home has an accepted offer."
   too_many_offers            | 409         | "The home has too many offers."
+  too_many_owners            | 409         | "The home has too many owners."
+  has_live_offer             | 409         | "That member is the agent of a live offer on this home."
 }

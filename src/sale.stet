@@ -16,6 +16,7 @@ import ./refusal { Refusal }
 import ./terms { ConditionKind, SellerCosts, Terms }
 
 pub const max_live_offers = 500
+pub const max_owners = 20
 
 pub data PastOffer { offer: Offer, ending: Ending, at: Moment }
 
@@ -52,7 +53,8 @@ pub type Sale {
       and is_in_force(next, notice.due)
   }
 
-  claim every method { @owners == old @owners and @costs == old @costs }
+  claim every method { @costs == old @costs }
+  claim every method except [add_owner] { @owners == old @owners }
 
   // No offer is lost, or is in two places at once.
   claim every method except [submit, take_past] {
@@ -147,6 +149,19 @@ pub fn PastOffer.placed(self) -> Placed { Placed { offer: @offer, standing: :pas
 
 // Hands over the offers that have ended, so that the sale doesn't grow for ever.
 pub fn Sale.take_past(edit self) -> List<PastOffer> { replace(edit @past, []) }
+
+// An open offer keeps its signatures, and now needs this member's too.
+pub fn Sale.add_owner(edit self, now: Moment, member: Str) {
+  @advance(now)
+  if @outcome is not none { fail Refusal.not_for_sale }
+  if @owners.has(member) { return }
+  if @owners.size >= max_owners { fail Refusal.too_many_owners }
+
+  // An accepted offer would lack their signature, and a bidder would see the other buyers' terms.
+  if @primary is not none { fail Refusal.under_contract }
+  if @open.any(offer => offer.agent == member) { fail Refusal.has_live_offer }
+  @owners.push(member)
+}
 
 // `id` has to be new.
 pub fn Sale.submit(edit self, now: Moment, id: Str, agent: Str, buyer: Str, take terms: Terms) {

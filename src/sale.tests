@@ -1,4 +1,4 @@
-import ./samples { accept, backup, cash, day, new_sale, standing, submit }
+import ./samples { accept, backup, cash, day, inspected, new_sale, standing, submit }
 
 test "an offer is accepted only when every owner has signed" {
   var sale = new_sale()
@@ -78,4 +78,44 @@ test "a home that's full of offers takes another once one has ended" {
   expect submit(edit sale, "cy", cash(100)) fails Refusal.too_many_offers
   sale.act(day(0), "ann", "7", :reject(1))
   submit(edit sale, "cy", cash(100))
+}
+
+test "an open offer keeps its signatures when an owner is added, and needs theirs too" {
+  var sale = new_sale()
+  submit(edit sale, "cy", cash(100))
+  sale.act(day(1), "ann", "cy", :sign(1))
+  earlier = sale.open
+  for _ in 0..2 { sale.add_owner(day(1), "col") }
+  expect sale.owners == ["ann", "bo", "col"] and sale.open == earlier
+
+  sale.act(day(1), "bo", "cy", :sign(1))
+  expect standing(sale, "cy") is :open
+  sale.act(day(1), "col", "cy", :sign(1))
+  expect standing(sale, "cy") is :primary(_)
+}
+
+test "no owner is added until the last accepted offer has ended" {
+  var sale = new_sale()
+  accept(edit sale, "cy", inspected(cash(100), 7))
+  accept(edit sale, "di", inspected(backup(100), 3))
+  for now in [day(0), day(7), day(10) - 1ms] {
+    for member in ["col", "cy", "di"] {
+      expect sale.add_owner(now, member) fails Refusal.under_contract
+    }
+
+    sale.add_owner(now, "bo")
+  }
+
+  sale.add_owner(day(10), "col")
+  expect sale.owners == ["ann", "bo", "col"]
+}
+
+test "an agent isn't made an owner until their last offer on the home has ended" {
+  var sale = new_sale()
+  submit(edit sale, "cy", cash(100))
+  sale.submit(day(0), "second", "cy", "another buyer", cash(100))
+  sale.act(day(1), "cy", "cy", :withdraw)
+  expect sale.add_owner(day(10) - 1ms, "cy") fails Refusal.has_live_offer
+  sale.add_owner(day(10), "cy")
+  expect sale.owners == ["ann", "bo", "cy"]
 }
