@@ -1,5 +1,4 @@
 // The routes for listings.
-import error
 import json { Json }
 import server/http { Anyone, Created, Reply, Request, Response, Staff }
 import server/verbs { Verbs }
@@ -7,13 +6,14 @@ import ./money { Price }
 import ./paging { Page, Wanted }
 import ./reads
 import ./sale { max_owners }
-import ./state { Address, Home, Parcel, State, database }
+import ./state { Address, Home, Parcel, State, check_owner, database }
 import ./terms { SellerCosts }
 import ./view { ListingView }
 
 pub fn add_routes(edit router: http.Router<Text>) {
   router.write("POST /listings", create)
   router.write("POST /listings/:id/delist", delist)
+  router.write("POST /listings/:id/owners", add_owner)
   router.read("GET /listings", list)
   router.read("GET /listings/:id", show)
 }
@@ -34,10 +34,7 @@ data Listed is Json { id: Text }
 
 fn create(caller: Staff<Text>, request: Request, new: NewListing) -> Response {
   database.write(request, caller, (state, tx) => {
-    if new.owners.any(owner => tx.members.get(owner) is none) {
-      fail error.bad_request("Each owner has to be a member's id.", code: "unknown_owner")
-    }
-
+    for owner in new.owners { check_owner(tx, owner) }
     home = Home { parcel: new.parcel, address: new.address, asking_cents: new.asking_cents }
     Created(Listed { id: state.list_home(edit tx, home, new.owners, new.costs) }).respond()
   })
@@ -46,6 +43,15 @@ fn create(caller: Staff<Text>, request: Request, new: NewListing) -> Response {
 fn delist(caller: Staff<Text>, request: Request, id: Str) -> Response {
   database.write(request, caller, (state, tx) => {
     state.delist(tx, id)
+    http.empty(204)
+  })
+}
+
+data NewOwner is Json { owner: Text }
+
+fn add_owner(caller: Staff<Text>, request: Request, id: Str, new: NewOwner) -> Response {
+  database.write(request, caller, (state, tx) => {
+    state.add_owner(tx, id, new.owner)
     http.empty(204)
   })
 }

@@ -146,7 +146,12 @@ fn set_up_customer(name: Str) -> Customer {
   Customer {
     people: [owner.client, agent.client],
     staff: [site],
-    staff_only: ["POST /listings", "POST /listings/:id/delist", "POST /agents/*"],
+    staff_only: [
+      "POST /listings",
+      "POST /listings/:id/delist",
+      "POST /listings/:id/owners",
+      "POST /agents/*",
+    ],
     leavers: [(spare, spare.new_request("POST", "/logout", ""))],
   }
 }

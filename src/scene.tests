@@ -41,6 +41,10 @@ pub fn listing_body(parcel: Str, owners: [Text], costs: SellerCosts = usual_cost
     .finish()
 }
 
+pub fn Person.add_owner(self, listing: Str, owner: Str) -> Reply {
+  @client.post("/listings/{listing}/owners", json.object().put("owner", owner).finish())
+}
+
 pub fn is_refused(reply: Reply, status: Int, code: Str) -> Bool {
   reply.status() == status and reply.text_at("error") == code
 }

@@ -49,12 +49,19 @@ ListingIndexes is store.Indexes<Text, Listing> {
 }
 
 // Every offer has one of these. While it's live, the offer itself is in its listing's Sale, so that
-// one row settles which is primary. It moves to `past` when it ends.
+// one row settles which is primary. It moves to `past` when it ends. `owners` are the listing's
+// present ones, even after that.
 data Filed { listing: Text, agent: Text, owners: List<Text>, past: PastOffer? = none }
-data FiledIndexes { party: store.Index<Text>, listing_and_agent: store.Index<(Text, Text)> }
+
+data FiledIndexes {
+  party: store.Index<Text>,
+  listing: store.Index<Text>,
+  listing_and_agent: store.Index<(Text, Text)>,
+}
 
 FiledIndexes is store.Indexes<Text, Filed> {
   fn add_keys(edit self, _id: Text, filed: Filed) {
+    @listing.add(filed.listing)
     @listing_and_agent.add((filed.listing, filed.agent))
     @party.add(filed.agent)
     for owner in filed.owners { @party.add(owner) }
@@ -114,11 +121,18 @@ pub State is saved_state.Stored {
 
     same_home = listings.all_changes(before.listings, (_, was, now) => {
       first = was else return true
-      now is some(last) and last.home == first.home and last.sale.owners == first.sale.owners
+      now is some(last) and last.home == first.home and extends(first.sale.owners, last.sale.owners)
     })
 
     kept_same_home = tx.keeps_rule("a listing keeps its home and its owners", same_home)
     proved require kept_same_home
+
+    added_by_staff = listings.all_changes(before.listings, (_, was, now) => {
+      was is none or now?.sale.owners == was?.sale.owners or tx.role >= staff_role
+    })
+
+    kept_added_by_staff = tx.keeps_rule("only staff add an owner", added_by_staff)
+    proved require kept_added_by_staff
 
     primary_is_kept = listings.all_changes(before.listings, (_, was, now) => {
       sale = was?.sale else return true
@@ -156,10 +170,10 @@ pub State is saved_state.Stored {
     kept_notice_is_agreed = tx.keeps_rule("a notice has every owner's consent", notice_is_agreed)
     proved require kept_notice_is_agreed
 
-    ending_is_agreed = offers.all_changes(before.offers, (_, _, now) => {
+    ending_is_agreed = offers.all_changes(before.offers, (_, earlier, now) => {
       filed = now else return true
       past = filed.past else return true
-      if past.ending is not :canceled | :closed { return true }
+      if past.ending is not :canceled | :closed or earlier?.past == past { return true }
 
       was = before.listings.get(filed.listing)
       motion: Motion = if past.ending is :closed { :close } else { :cancel }
@@ -186,7 +200,14 @@ pub State is saved_state.Stored {
 
     tx.guard_rule("nobody's request is taken back by someone else", requests_stand)
 
-    past_is_fixed = offers.all_old_rows(before.offers, filed => filed.past is none)
+    // Its row may only follow its listing's owners.
+    past_is_fixed = offers.all_changes(before.offers, (_, was, now) => {
+      filed = was else return true
+      filed.past is none
+        or (listings.get(filed.listing) is some(listing)
+          and now == Filed { ..filed, owners: listing.sale.owners })
+    })
+
     tx.guard_rule("an offer that has ended never changes", past_is_fixed)
 
     // These are proved for every route and job, and never run. The last two prove rules from above.
@@ -201,6 +222,9 @@ pub State is saved_state.Stored {
     }
   }
 }
+
+// Whether everyone in the first list is still in their place in the second.
+fn extends(was: [Text], now: [Text]) -> Bool { now.first_items(was.size) == was }
 
 // Whether it's the same offer on the same signed terms, whatever amendments have been proposed.
 fn is_as_agreed(was: Offer, now: Offer) -> Bool {
@@ -291,6 +315,24 @@ pub fn State.list_home(
 
 pub fn State.delist(edit self, tx: Tx, listing_id: Str) {
   @change_sale(listing_id, sale => sale.delist(tx.now))
+}
+
+pub fn State.add_owner(edit self, tx: Tx, listing_id: Str, member_id: Str) {
+  earlier = error.found(@listings.get(listing_id)).sale
+  if earlier.outcome is not none { fail refused(:not_for_sale) }
+  check_owner(tx, member_id)
+  if earlier.owners.has(member_id) { return }
+
+  @change_sale(listing_id, sale => sale.add_owner(tx.now, member_id))
+  for id in @offers.all_with_key(it => it.listing, listing_id).keys() {
+    _ = @offers.update(id, filed => filed.owners.push(member_id))
+  }
+}
+
+pub fn check_owner(tx: Tx, member_id: Str) {
+  if tx.members.get(member_id) is none {
+    fail error.bad_request("Each owner has to be a member's id.", code: "unknown_owner")
+  }
 }
 
 pub fn State.approve(edit self, tx: Tx, member_id: Str) {

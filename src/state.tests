@@ -81,6 +81,35 @@ test "a listing keeps its home and its owners" {
   before = state_with(new_sale())
   expect broken("ann", before, state_with(Sale(["ann"], SellerCosts {}))).contains("its owners")
   expect broken("ann", before, State {}).contains("its owners")
+
+  others: List<Text> = each(["ann"], ["ann", "col"], ["ann", "col", "di"])
+  expect broken("site", before, state_with(Sale(others, SellerCosts {}))).contains("its owners")
+}
+
+test "only staff add an owner" {
+  (before, after) = (state_with(new_sale()), state_with(Sale(owners + ["col"], SellerCosts {})))
+  expect broken("site", before, after) == ""
+  expect broken(each("ann", "col", ""), before, after).contains("only staff add")
+}
+
+test "an ended offer's row follows its listing's owners, and nothing else in it changes" {
+  var ended = with_offer_from("cy")
+  ended.act(saved_state.fake_tx("ann", day(0)), "cy", :reject(1))
+  var added = copy ended
+  added.change_sale("home", sale => sale.add_owner(day(0), "col"))
+  expect added.offers.update("cy", filed => filed.owners.push("col"))
+  expect broken("site", ended, added) == ""
+
+  row = added.offers.get("cy") else panic("it has been filed")
+  for wrong in [
+    Filed { ..row, owners: owners + ["di"] },
+    Filed { ..row, agent: "di" },
+    Filed { ..row, past: none },
+    Filed { ..row, past: row.past.map(past => PastOffer { ..past, ending: :withdrawn }) },
+  ] {
+    added.offers.put("cy", wrong)
+    expect broken("site", ended, added).contains("has ended")
+  }
 }
 
 test "a primary offer stays as it was signed until it ends, and then never changes" {
