@@ -136,6 +136,13 @@ fn set_up_customer(name: Str) -> Customer {
     expect owner.sign(agent.submit(home, terms[at]).text_at("id")).status() == 200
   }
 
+  // This home gains an owner while it has an open offer and an ended one.
+  inherited = site.post("/listings", listing_body("{name} 4", [owner.id])).text_at("id")
+  ids = terms[3..].map(it => agent.submit(inherited, it).text_at("id"))
+  expect owner.reject(ids[0], 1).status() == 200
+  heir = json.object().put("owner", sign_up("{name}-heir").id).finish()
+  expect site.post("/listings/{inherited}/owners", heir).status() == 204
+
   move_clock(24h)
   for action in ["close", "take-back"] { expect owner.post(late, action).status() == 200 }
   expect owner.post(late, "cancel").status() == 200

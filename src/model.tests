@@ -8,8 +8,6 @@ import ./sale { Action, Sale, Status }
 import ./samples { cash, day, new_sale }
 import ./terms { Condition, ConditionKind, Conditions, Credit, KickOut, Terms }
 
-const owners: List<Text> = ["ann", "bo"]
-
 type Stage = open | backup | primary | ended(Ending, day: Int)
 
 data Draft { revision: Int, terms: Terms, signed: Set<Text> }
@@ -34,6 +32,7 @@ data Entry {
 type Effect = lifted_by_primary | lifted_by_backup | notice_stood
 
 data Model {
+  owners: List<Text> = ["ann", "bo"],
   entries: List<Entry> = [],
   today: Int = 0,
   turn: Int = 0,
@@ -136,10 +135,24 @@ fn Model.next_day(edit self) {
   }
 }
 
+// Returns whether the member is now an owner.
+fn Model.add_owner(edit self, member: Str) -> Bool {
+  if @is_sold { return false }
+  if @owners.has(member) { return true }
+  if @owners.size == 20 { return false }
+  for at, entry in @entries {
+    if entry.stage is :primary | :backup { return false }
+    if entry.stage is :open and member == "{at}" { return false }
+  }
+
+  @owners.push(member)
+  true
+}
+
 // Returns whether the action is allowed.
 fn Model.act(edit self, member: Str, at: Int, action: Action) -> Bool {
   @turn += 1
-  entry = @entries[at]
+  (entry, owners) = (@entries[at], @owners)
   (is_agent, is_owner) = (member == "{at}", owners.has(member))
   parties = owners + ["{at}"]
   if not parties.has(member) or entry.stage is :ended(_, _) { return false }
@@ -225,7 +238,7 @@ fn Model.status(self) -> Status {
 fn expect_same(model: Model, sale: Sale) {
   var current = copy sale
   current.advance(day(model.today))
-  expect current.status() == model.status()
+  expect current.status() == model.status() and current.owners == model.owners
   expect current.live().size + current.past.size == model.entries.size
   expect current.next_deadline().map(it => it > day(model.today)) != false
 
@@ -325,8 +338,15 @@ fn act(edit model: Model, edit sale: Sale, member: Str, at: Int, action: Action)
   expect is_allowed == model.act(member, at, action)
 }
 
+fn add_owner(edit model: Model, edit sale: Sale, member: Str) {
+  var is_allowed = true
+  sale.add_owner(day(model.today), member) catch _ { is_allowed = false }
+  expect is_allowed == model.add_owner(member)
+}
+
 // A run from nothing seldom amends an offer while a notice is running, so some start with one.
 fn serve_notice(edit model: Model, edit sale: Sale) {
+  owners = model.owners
   conditions: Conditions = [Condition { kind: :home_sale, days: 4 }]
   kick_out = KickOut { condition: :home_sale, hours: 72 }
   for at, terms in [
@@ -351,9 +371,12 @@ fn negotiate(seed: u64, starts_on_notice: Bool) -> Model {
       submit(edit model, edit sale, terms)
     } else if rng.below(7) == 0 {
       for _ in 0..=rng.below(3) { model.next_day() }
+    } else if rng.below(40) == 0 {
+      members: List<Text> = ["ann", "col", "{model.entries.size - 1}"]
+      add_owner(edit model, edit sale, members[rng.below(3)])
     } else {
       (at, action) = random_action(edit rng, model)
-      for member in owners + ["{at}", "{at + 1}"] {
+      for member in model.owners + ["{at}", "{at + 1}"] {
         if rng.below(5) > 0 { act(edit model, edit sale, member, at, action) }
       }
     }

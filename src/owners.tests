@@ -1,7 +1,9 @@
 import json
+import tasks
 import server/scenarios { Reply, anonymous, day, kill, move_clock, start }
 import ./scene {
-  Market, Person, is_refused, listing_body, log_in, new_market, plain, sign_up, staff, with_server,
+  Market, Person, is_refused, listing_body, log_in, new_agent, new_market, plain, sign_up, staff,
+  with_server,
 }
 import ./terms { Terms }
 
@@ -172,5 +174,62 @@ test "an agent can't be a home's owner and bid on it" {
     expect cy.post(ids[0], "withdraw").status() == 200 and add(listing, cy).status() == 204
     expect cy.client.get("/offers").body == ann.client.get("/offers").body
     expect is_refused(cy.submit(listing, plain(510_000_00)), 403, "own_home")
+  })
+}
+
+test "when adding an owner races the last signature, the offer isn't accepted without them" {
+  with_server(() => {
+    (market, site, col) = (new_market(), log_in("site"), sign_up("col"))
+    Market { listing, ann, bo, cy, .. } = market
+    id = cy.submit(listing, plain(500_000_00)).text_at("id")
+    expect ann.sign(id).status() == 200
+
+    (added, signed) = simulate(only: [], () => {
+      tasks.all(() => site.add_owner(listing, col.id), () => bo.sign(id))
+    })
+
+    if added.status() == 204 {
+      expect signed.text_at("stage") == "open" and market.status() == "active"
+    } else {
+      expect is_refused(added, 409, "under_contract") and signed.text_at("stage") == "primary"
+    }
+  })
+}
+
+test "when adding an owner races two offers, they get the other agent's and never make their own" {
+  with_server(() => {
+    (Market { listing, cy, .. }, site, col) = (new_market(), log_in("site"), new_agent("col"))
+    (added, own, other) = simulate(only: [], () => {
+      tasks.all(
+        () => site.add_owner(listing, col.id),
+        () => col.submit(listing, plain(100)),
+        () => cy.submit(listing, plain(200)),
+      )
+    })
+
+    page = col.client.get("/offers")
+    expect page.int_at("items.size") == 1
+    if added.status() == 204 {
+      expect is_refused(own, 403, "own_home") and page.text_at("items.0.id") == other.text_at("id")
+    } else {
+      expect is_refused(added, 409, "has_live_offer")
+      expect page.text_at("items.0.id") == own.text_at("id")
+    }
+  })
+}
+
+test "whatever fails, an owner is added to the listing and its offers together" {
+  with_server(() => {
+    (Market { listing, ann, cy, .. }, site, col) = (new_market(), log_in("site"), sign_up("col"))
+    ids = List.filled_by(2, _ => cy.submit(listing, plain(100)).text_at("id"))
+    expect ann.reject(ids[0], 1).status() == 200
+
+    reply = simulate(() => site.add_owner(listing, col.id))
+    is_owner = compare(col, listing).status() == 200
+    expect is_owner or reply.end is not :status(204)
+    expect col.client.get("/offers").int_at("items.size") == if is_owner { 2 } else { 0 }
+
+    expect site.add_owner(listing, col.id).status() == 204
+    expect col.client.get("/offers").body == ann.client.get("/offers").body
   })
 }

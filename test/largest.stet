@@ -1,6 +1,6 @@
 // Runs the built server with the largest listing that it allows: 20 owners, and 500 live offers
-// whose terms use every field. It then kills the server, checks what was kept, and closes the
-// deal, which ends every other offer in one write.
+// whose terms use every field. The last owner is added after those were made. It then kills the
+// server, checks what was kept, and closes the deal, which ends every other offer in one write.
 import exec
 import json { Json }
 import settings
@@ -83,12 +83,18 @@ fn main() {
     .put("parcel", "9".repeat(64))
     .put("address", "🏠".repeat(200))
     .put("asking_cents", most_cents)
-    .put("owners", owners.map(owner => owner.id))
+    .put("owners", owners[1..].map(owner => owner.id))
   listing = site.api.post_json<Listing>("/listings", home.finish()).id
 
   ids = List.filled_by(500, number => {
     body = largest_offer(most_cents - 5_000 + 10 * number)
     agents[number % 25].api.post_json<Offer>("/listings/{listing}/offers", body).id
+  })
+
+  missing = json.object().put("owner", owners[0].id).finish()
+  _ = site.api.request("/listings/{listing}/owners", web.Request {
+    method: "POST",
+    body: :json(missing),
   })
 
   for id in ids[..3] {
