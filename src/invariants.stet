@@ -3,6 +3,7 @@ part of state
 
 pub proof fn a_new_server_is_sound() {
   claim State {}.lists_each_parcel_once() and State {}.files_each_offer()
+  claim State {}.files_under_each_owner()
 }
 
 // A new listing has no deal. After that, a change does only what its member may do to the line.
@@ -23,6 +24,15 @@ spec fn State.keeps_signatures(self, before: State, member: Str) -> Bool {
       (none, some(sale)) => sale.primary is none and sale.open.is_empty()
       (some(was), some(sale)) => signs_only_for(member, was, sale)
       (_, none) => true
+    }
+  }
+}
+
+// A change that adds an owner does nothing else to that sale, so it signs nothing and ends nothing.
+spec fn State.adds_owners_alone(self, before: State, now: Moment) -> Bool {
+  every id: Text {
+    if before.listings.row(id)?.sale is some(was) and @listings.row(id)?.sale is some(sale) {
+      sale.owners == was.owners or only_time_passes(was, sale, now)
     }
   }
 }
@@ -65,6 +75,15 @@ spec fn State.files_each_offer(self) -> Bool {
             and filed.listing == listing_id
             and filed.past is none)
       }
+    }
+  }
+}
+
+// Each offer, even one that has ended, is filed under just the owners that its listing has now.
+spec fn State.files_under_each_owner(self) -> Bool {
+  every id: Text {
+    if @offers.row(id) is some(filed) {
+      @listings.row(filed.listing) is some(listing) and filed.owners == listing.sale.owners
     }
   }
 }

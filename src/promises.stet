@@ -109,6 +109,14 @@ proof fn lapsed_backups_stay_lapsed(backups: [Offer], earlier: Moment, now: Mome
   claim identical(in_force(in_force(backups, earlier), now), in_force(backups, now))
 }
 
+// The live offers are just as they'd be if nobody had acted, and so are the costs and the outcome.
+pub spec fn only_time_passes(before: Sale, after: Sale, now: Moment) -> Bool {
+  identical(line_of(after), line_at(line_of(before), now))
+    and after.open == before.open.filter(offer => now < offer.terms.sign_by)
+    and after.costs == before.costs
+    and after.outcome == before.outcome
+}
+
 // What has really been agreed as of `now`, however long ago the sale was saved.
 pub spec fn status_at(sale: Sale, now: Moment) -> Status {
   if sale.outcome == :sold { return :sold }
@@ -127,6 +135,14 @@ spec fn can_be_kicked_out(deal: Deal) -> Bool {
 
 pub spec fn is_party(member: Str, offer: Offer, sale: Sale) -> Bool {
   member == offer.agent or sale.owners.has(member)
+}
+
+pub spec fn can_be_owner(sale: Sale, member: Str, now: Moment) -> Bool {
+  sale.outcome is none
+    and (sale.owners.has(member)
+      or (sale.owners.size < 20
+        and line_at(line_of(sale), now).primary is none
+        and every offer in sale.open { offer.agent != member or offer.terms.sign_by <= now }))
 }
 
 // A last signature can't make a backup of a buyer who isn't willing to be one.

@@ -5,12 +5,12 @@ import server/store
 import ./deal { Deal, Ending, Motion, Notice }
 import ./offer { Offer }
 import ./promises {
-  accepted_in, adds_no_signature, all_agree, amends_line, can_force_choice, can_propose, can_sign,
-  can_sign_amendment, copies, copies_in, is_allowed_move, is_as_agreed, is_in_force,
-  is_last_to_sign, is_party, is_past, is_primary_or_past, is_proposed_by, is_signed_by, is_stronger,
-  is_up_to_date, keeps_line, line_at, line_of, may_amend, may_cancel, may_close, notice_stands,
-  offer_at, promoted, signs_only_for, takes_back, takes_effect, without_lapsed_amendments,
-  would_go_on,
+  accepted_in, adds_no_signature, all_agree, amends_line, can_be_owner, can_force_choice,
+  can_propose, can_sign, can_sign_amendment, copies, copies_in, is_allowed_move, is_as_agreed,
+  is_in_force, is_last_to_sign, is_party, is_past, is_primary_or_past, is_proposed_by, is_signed_by,
+  is_stronger, is_up_to_date, keeps_line, line_at, line_of, may_amend, may_cancel, may_close,
+  notice_stands, offer_at, only_time_passes, promoted, signs_only_for, takes_back, takes_effect,
+  without_lapsed_amendments, would_go_on,
 }
 import ./refusal { Refusal }
 import ./terms { ConditionKind, SellerCosts, Terms }
@@ -39,6 +39,12 @@ pub type Sale {
   // The buyer's agent and every owner have signed each accepted offer.
   claim if @primary is some(deal) { deal.offer.is_fully_signed(@owners) }
   claim every backup in @backups { backup.is_fully_signed(@owners) }
+
+  // Owners see every offer and the sellers' costs, so none of them is the agent of a live offer.
+  // allow(slow-guard): there are at most 20 owners.
+  claim (if @primary is some(deal) { not @owners.has(deal.offer.agent) })
+    and (every backup in @backups { not @owners.has(backup.agent) })
+    and (every offer in @open { not @owners.has(offer.agent) })
 
   // No backup is left waiting behind nobody, and a sale that's over has no live offers.
   claim if @primary is none { @backups.is_empty() }
@@ -152,6 +158,17 @@ pub fn Sale.take_past(edit self) -> List<PastOffer> { replace(edit @past, []) }
 
 // An open offer keeps its signatures, and now needs this member's too.
 pub fn Sale.add_owner(edit self, now: Moment, member: Str) {
+  claim succeeds == can_be_owner(old self, member, now)
+  claim @owners
+    == if succeeds and not (old @owners).has(member) {
+      old @owners + [Text(member)]
+    } else {
+      old @owners
+    }
+
+  claim only_time_passes(old self, self, now)
+  claim adds_no_signature(old self, self)
+
   @advance(now)
   if @outcome is not none { fail Refusal.not_for_sale }
   if @owners.has(member) { return }

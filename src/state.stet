@@ -10,7 +10,10 @@ import ./deal { Motion }
 import ./money { Price }
 import ./offer { Offer }
 import ./paging { PageSize }
-import ./promises { copies, is_primary_or_past, keeps_line, line_of, signs_only_for, status_at }
+import ./promises {
+  can_be_owner, copies, is_primary_or_past, keeps_line, line_of, only_time_passes, signs_only_for,
+  status_at,
+}
 import ./refusal { Refusal }
 import ./sale { Action, PastOffer, Placed, Sale }
 import ./terms { SellerCosts, Terms }
@@ -61,6 +64,10 @@ data FiledIndexes {
 
 FiledIndexes is store.Indexes<Text, Filed> {
   fn add_keys(edit self, _id: Text, filed: Filed) {
+    claim every key: Text {
+      @listing.has(key) == ((old @listing).has(key) or key == filed.listing)
+    }
+
     @listing.add(filed.listing)
     @listing_and_agent.add((filed.listing, filed.agent))
     @party.add(filed.agent)
@@ -214,8 +221,10 @@ pub State is saved_state.Stored {
     if not tx.skips_proof {
       proved require after.keeps_lines(before, tx.user_id, tx.now)
       proved require after.keeps_signatures(before, tx.user_id)
+      proved require after.adds_owners_alone(before, tx.now)
       proved require may_bid or after.adds_no_offer(before)
       proved require if before.lists_each_parcel_once() { after.lists_each_parcel_once() }
+      proved require if before.files_under_each_owner() { after.files_under_each_owner() }
       proved require if before.files_each_offer() { after.files_each_offer() }
       proved require if before.files_each_offer() { primary_is_kept }
       proved require if before.files_each_offer() { past_is_fixed }
@@ -318,14 +327,48 @@ pub fn State.delist(edit self, tx: Tx, listing_id: Str) {
 }
 
 pub fn State.add_owner(edit self, tx: Tx, listing_id: Str, member_id: Str) {
+  // The member becomes an owner of this listing alone, and only if the sale allows it.
+  claim @listings.differs_only_at(old @listings, listing_id)
+  claim if succeeds {
+    (old @listings).row(listing_id) is some(was)
+      and can_be_owner(was.sale, member_id, tx.now)
+      and @listings.row(listing_id) is some(now)
+      and every member: Text {
+        now.sale.owners.has(member) == (member == member_id or was.sale.owners.has(member))
+      }
+  }
+
   earlier = error.found(@listings.get(listing_id)).sale
   if earlier.outcome is not none { fail refused(:not_for_sale) }
   check_owner(tx, member_id)
   if earlier.owners.has(member_id) { return }
 
   @change_sale(listing_id, sale => sale.add_owner(tx.now, member_id))
-  for id in @offers.all_with_key(it => it.listing, listing_id).keys() {
-    _ = @offers.update(id, filed => filed.owners.push(member_id))
+  @file_under(earlier.owners + [Text(member_id)], listing_id)
+}
+
+// Gives each of the listing's offers these owners.
+fn State.file_under(edit self, owners: List<Text>, listing_id: Str) {
+  claim identical(@listings, old @listings) and identical(@approved, old @approved)
+  claim every id: Text {
+    if (old @offers).row(id) is some(filed) and filed.listing == listing_id {
+      identical(@offers.row(id), some(Filed { ..filed, owners }))
+    } else {
+      identical(@offers.row(id), (old @offers).row(id))
+    }
+  }
+
+  ids = @offers.all_with_key(it => it.listing, listing_id).keys()
+  for done, id in ids {
+    invariant every other: Text {
+      if (old @offers).row(other) is some(filed) and ids[..done].has(other) {
+        identical(@offers.row(other), some(Filed { ..filed, owners }))
+      } else {
+        identical(@offers.row(other), (old @offers).row(other))
+      }
+    }
+
+    _ = @offers.update(id, filed => { filed.owners = owners })
   }
 }
 
@@ -404,6 +447,11 @@ fn State.file_ended_offers(edit self, edit sale: Sale) {
   claim identical(@listings, old @listings)
   claim @has_filed((old sale).past, old self)
   claim every id: Text { (@offers.row(id) is none) == ((old @offers).row(id) is none) }
+  claim every id: Text {
+    @offers.row(id)?.listing == (old @offers).row(id)?.listing
+      and @offers.row(id)?.owners == (old @offers).row(id)?.owners
+  }
+
   claim identical(line_of(sale), line_of(old sale)) and sale.outcome == old sale.outcome
   claim every id: Text {
     copies(sale, id) == copies(old sale, id) - (old sale).past.count(past => past.offer.id == id)
