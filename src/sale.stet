@@ -81,6 +81,11 @@ pub type Sale {
     if old @primary is some(deal) { is_primary_or_past(deal.offer, self) }
   }
 
+  // Only a request for a notice can serve one.
+  claim every method except [act, apply, give_notice] {
+    if (old @primary)?.notice is none { @primary?.notice is none }
+  }
+
 pub Sale is store.Row
 
 pub fn Sale.new(take owners: List<Text>, costs: SellerCosts) -> Sale { Sale { owners, costs } }
@@ -776,6 +781,7 @@ pub fn Sale.advance(edit self, now: Moment) {
       identical(@primary, old @primary) or is_past(deal.offer, self)
     }
 
+    // Ending one deal at a time leads to the same line as applying every deadline at once.
     invariant identical(line_at(line_of(self), now), line_at(line_of(old self), now))
 
     @end_primary(failure.ending, failure.at)
