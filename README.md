@@ -56,6 +56,7 @@ Bodies are JSON. Amounts are whole cents, and `bps` are hundredths of a percent.
 | `GET /listings`, `/listings/:id` | anyone | The home and its `status` |
 | `POST /listings` | staff | `parcel`, `address`, `asking_cents`, `owners` (members' ids), and optional `costs` |
 | `POST /listings/:id/delist` | staff | Ends its offers, unless one has been accepted |
+| `POST /listings/:id/owners` | staff | `owner`, the id of a member who was left off. The reply is 204 |
 | `POST /agents/:id/approve`, `/agents/:id/suspend` | staff | No body. `:id` is a member's id, and the latest call counts |
 | `POST /listings/:id/offers` | an approved member but not an owner, as the agent | `buyer`, `terms` |
 | `GET /listings/:id/offers` | owners | The live offers, with the highest `net_cents` first |
@@ -119,6 +120,20 @@ names no longer outlasts it, or if that backup or one ahead of it no longer nets
 | 409 `already_due` | Proposing or signing would leave the primary with a condition that's already due |
 | 409 `no_backup_clause` | Proposing or signing would leave a backup without a `backup_until` that's still to come |
 
+## Adding an owner
+
+An added owner has the same say as the others, and reads all of the listing's offers, even those that
+had ended. Open offers keep their signatures, and now need the new owner's too. Adding someone who
+already owns a home that's for sale answers 204 and changes nothing. An owner can't be removed.
+
+| Refusal, in order | When |
+|-|-|
+| 404 `not_found`, 409 `not_for_sale` | There's no such listing, or the home is sold or delisted |
+| 400 `unknown_owner` | The id is no member's |
+| 409 `too_many_owners` | The listing already has 20 |
+| 409 `under_contract` | The home has an accepted offer, which this member hasn't signed as an owner |
+| 409 `has_live_offer` | The member is the agent of a live offer on the home, and would see the other buyers' terms |
+
 ## Limits
 
 - Parcels are compared by their letters and digits alone, in any case. So "012-345" and "12-345" are two
@@ -127,6 +142,8 @@ names no longer outlasts it, or if that backup or one ahead of it no longer nets
   can't be closed or canceled here.
 - The service checks no license, and can't tell when two accounts are one person. Staff vouch for those
   they approve.
+- Adding an owner saves every offer that the listing has ever had, in one write. That takes about a
+  second for 20,000, which is 1,000 agents' quotas. With many more it gets 422, and changes nothing.
 
 ## What's proved, and what isn't
 
@@ -157,10 +174,13 @@ the store's word for what it saves. They trust sign-in to say who is calling.
   a live offer or its amendment by someone else, or carried over to another revision or to other terms.
 - A new offer comes only from a member who is approved at that moment and isn't staff. Only staff change
   who is approved, and a write that does so changes no offer or listing.
-- Only staff list or delist a home, and a listing keeps its home and its owners.
-- A primary offer stays as it was signed until it's amended or ends, an ended offer never changes, and a
-  parcel has one live listing. These three take it that only this service has written the data. Which
-  spellings are the same parcel is only tested.
+- Only staff list or delist a home, or add an owner. A listing keeps its home, and never loses an owner.
+- A write that adds an owner leaves the listing's costs, its status and its live offers as they'd be if
+  nobody had acted. So it signs nothing, and ends no offer. No owner is the agent of a live offer on
+  their home.
+- A primary offer stays as it was signed until it's amended or ends, an ended offer never changes, every
+  offer is filed under its listing's present owners, and a parcel has one live listing. These four take
+  it that only this service has written the data. Which spellings are the same parcel is only tested.
 
 **Proved of the functions that the routes call.** That each route hands on what it was asked, and sends
 what they return, is only tested.
@@ -185,6 +205,9 @@ what they return, is only tested.
   refusal changes nothing. A proposal has a new number and only its proposer's signature. Only signing
   puts it into effect, and the last signature always does. None of the three ends an offer. Which terms
   get a 400 is only tested.
+- Adding an owner adds that member alone, to that listing alone. A sale takes them just when it's still
+  for sale and they're already an owner, or it has room, no accepted offer and no live offer of theirs.
+  That the route lets every such member through, and refuses an id that's no member's, is only tested.
 - A buyer who drops a condition loses that one alone.
 - Net proceeds are within half a cent of the exact amount, and a higher price never nets less. The
   comparison gives each offer's, highest first. That it or a page leaves nothing out is only tested.
@@ -193,8 +216,8 @@ what they return, is only tested.
   amendment's. Every refusal to show one is the same. Owners get the comparison, and nobody else does.
 
 **Checked on every write, and not proved:** no offer is filed as canceled or closed without everyone's
-consent. The proved rules on staff, approvals, owners, parcels, signatures, consents, and primary and
-ended offers are checked on every write as well.
+consent. The proved rules on staff, approvals, keeping owners, parcels, signatures, consents, and primary
+and ended offers are checked on every write as well.
 
 **Only tested:**
 - That nothing else leaks, through a write's refusal, a standing, or a page's size and order. The whole
@@ -205,5 +228,6 @@ ended offers are checked on every write as well.
   a suspended agent can still act on their offers.
 - Which refusal a party's take-back or amendment gets, that an ended offer has no amendment, and what
   a reply shows in `amendment` and `original_terms`.
+- Which refusal staff get for adding an owner, and that `GET /offers` finds the added owner's offers.
 - The reason and time that an offer shows when a deadline ended it (against a plain model).
 - Sign-in, quotas, the limit on writes, races, crashes and the largest listing (on the whole server).
