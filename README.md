@@ -162,8 +162,8 @@ the store's word for what it saves. They trust sign-in to say who is calling.
   the buyer's agent drops a condition. The one exception to both is an amendment of the deal, which as
   it takes effect clears every consent and the notice, and drops just the conditions that it leaves out.
 - A primary offer's or a backup's terms change only to those of its pending amendment, before that
-  lapses, and by one party's act once all the others have signed it. The offer still has the terms
-  that were first accepted. A pending amendment changes nothing else about the deal or the backups.
+  lapses, and when the last party signs it. A copy of the terms that were first accepted is kept. A
+  pending amendment changes nothing else about the deal or the backups.
 - An amendment never reorders the backups, restarts a deal's days, brings back a dropped condition, or
   leaves a condition due or a backup lapsed. A backup's amendment lifts a notice just when the notice
   loses its grounds, and lapses if the backup is promoted.
@@ -175,59 +175,64 @@ the store's word for what it saves. They trust sign-in to say who is calling.
 - A new offer comes only from a member who is approved at that moment and isn't staff. Only staff change
   who is approved, and a write that does so changes no offer or listing.
 - Only staff list or delist a home, or add an owner. A listing keeps its home, and never loses an owner.
-- A write that adds an owner leaves the listing's costs, its status and its live offers as they'd be if
-  nobody had acted. So it signs nothing, and ends no offer. No owner is the agent of a live offer on
-  their home.
-- A primary offer stays as it was signed until it's amended or ends, an ended offer never changes, every
-  offer is filed under its listing's present owners, and a parcel has one live listing. These four take
-  it that only this service has written the data. Which spellings are the same parcel is only tested.
+- Adding an owner doesn't change the listing's costs, its status or its live offers. So it signs nothing,
+  and ends no offer. No owner is the agent of a live offer on their home.
+- As long as only this service has written the data: a primary offer stays as it was signed until it's
+  amended or ends, an ended offer never changes, every offer is stored with its listing's present owners,
+  and a parcel has one live listing. Which spellings are the same parcel is only tested.
 
-**Proved of the functions that the routes call.** That each route hands on what it was asked, and sends
-what they return, is only tested.
-- The public status, for one listing or a page of them, has had every deadline applied up to the time
-  that the request read from the clock.
-- A read's answer is also what the saved data gives with no deadline applied, so it shows no effect of
-  a deadline that isn't on the disk. That it waits for the save, and then answers, is only tested.
+**Proved of the functions that the routes call.** That each route hands on what it was asked, saves the
+change and sends the right reply is only tested.
+- The public status, for one listing or a page of them, reflects every deadline that had passed when the
+  request read the clock.
+- A read never shows a deadline's effect before it has been saved. That it waits for the save, and then
+  answers, is only tested. This doesn't hold for a write's refusal, which can say `ended` too early: if
+  the clock is then set back, the offer goes on (see REVIEWS.md).
 - Approving or suspending a member sets their approval, and nobody else's. Staff, and anyone who isn't
   approved, get `not_approved` whatever the listing and the terms.
 - Terms only change in a new revision, and a counteroffer leaves only its proposer's signature. Signing
   or countering any other revision is refused.
-- A home that's for sale and has room takes an offer with sound terms from anyone but an owner. An open
-  offer takes a signature or a sound counteroffer on its latest revision. The last signature accepts it,
-  unless it can't be a backup and would have to be. A withdrawal, notice, cancellation or closing of the
-  deal that's allowed takes effect. Which terms are sound is only tested. A new offer has to get past
-  its agent's approval and quota first.
+- Once a new offer is past its agent's approval and quota, it isn't refused if its terms are valid, the
+  home is for sale and has room, and the agent isn't an owner.
+- A party can sign an open offer's latest revision, or counter it with valid terms. The last signature
+  accepts the offer. It's refused only if the offer would have to be a backup, and its terms rule that out.
+- A deal's withdrawal takes effect. So does the last request that a notice, a cancellation or a closing
+  needs, whenever the rules allow it.
 - Only its agent or an owner signs or counters an open offer, only an owner rejects it, and only its
   agent withdraws it. Anyone else is refused as if it didn't exist.
 - A deal's agent can always take a request back, and so can an owner unless a notice is running. That
   leaves them with no request, and changes nothing else. Only asking again gives their consent again.
 - A party can propose, sign or decline an amendment just when none of the refusals above applies, and a
   refusal changes nothing. A proposal has a new number and only its proposer's signature. Only signing
-  puts it into effect, and the last signature always does. None of the three ends an offer. Which terms
-  get a 400 is only tested.
-- Adding an owner adds that member alone, to that listing alone. A sale takes them just when it's still
-  for sale and they're already an owner, or it has room, no accepted offer and no live offer of theirs.
-  That the route lets every such member through, and refuses an id that's no member's, is only tested.
+  puts it into effect, and the last signature always does. None of the three ends an offer.
+- Adding an owner adds that member alone, to that listing alone. A new owner is added only if the home
+  is for sale, and has fewer than 20 owners, no accepted offer and no live offer of theirs. That the route
+  lets every such member through, and refuses an id that's no member's, is only tested.
 - A buyer who drops a condition loses that one alone.
 - Net proceeds are within half a cent of the exact amount, and a higher price never nets less. The
   comparison gives each offer's, highest first. That it or a page leaves nothing out is only tested.
-- Anyone but an owner is shown only offers of their own, by `GET /offers` too. Each is made from that
-  offer and its standing alone, without the lists of owners' requests or net proceeds, even an
-  amendment's. Every refusal to show one is the same. Owners get the comparison, and nobody else does.
+- Anyone but an owner is shown only offers of their own, by `GET /offers` too. The reply uses no
+  other offer's terms, and has no net proceeds and no list of the owners' requests for a notice or a
+  cancellation. Every refusal to show an offer is the same. Owners get the comparison, and nobody else does.
 
-**Checked on every write, and not proved:** no offer is filed as canceled or closed without everyone's
+**Checked on every write, and not proved:** no offer is recorded as canceled or closed without everyone's
 consent. The proved rules on staff, approvals, keeping owners, parcels, signatures, consents, and primary
 and ended offers are checked on every write as well.
 
 **Only tested:**
-- That nothing else leaks, through a write's refusal, a standing, or a page's size and order. The whole
-  server is run in two worlds that differ in a backup's terms, the primary's, an open offer's, the
-  sellers' costs, one owner's request for a notice, whether a request for a notice or a cancellation
-  was taken back, or whether an offer was amended. How long a reply takes isn't compared.
+- Which terms are valid, and that a new offer is stored with the terms and the buyer that were sent.
+- That a signature on an open offer, or a request for a notice, a cancellation or a closing, is kept
+  when it isn't the last one needed.
+- That a reply shows an offer as it really stands: its stage, signatures, rank, due dates, `amendment`
+  and `original_terms`.
+- That nothing else leaks, through a write's refusal, an offer's stage, rank or dates, or a page's size
+  and order. The whole server is run twice with one secret changed, and the replies are compared. The
+  secrets are a backup's terms, the primary's, an open offer's, the sellers' costs, one owner's request
+  for a notice, whether a request for a notice or a cancellation was taken back, and whether an offer
+  was amended. How long a reply takes isn't compared.
 - That staff can approve any member but staff, that an approved agent's offer is let through, and that
   a suspended agent can still act on their offers.
-- Which refusal a party's take-back or amendment gets, that an ended offer has no amendment, and what
-  a reply shows in `amendment` and `original_terms`.
+- Which refusal a party's take-back or amendment gets, and that an ended offer has no amendment.
 - Which refusal staff get for adding an owner, and that `GET /offers` finds the added owner's offers.
 - The reason and time that an offer shows when a deadline ended it (against a plain model).
 - Sign-in, quotas, the limit on writes, races, crashes and the largest listing (on the whole server).
