@@ -1,16 +1,7 @@
 # Notes
 
 ## Open questions
-Adding an owner has two refusals that its ticket doesn't list. Each keeps a rule below that the ticket
-doesn't name. They come after the ticket's four, and never apply to someone who is already an owner.
-- **Should an owner be added while the home has an accepted offer?** It gets 409 `under_contract`, as
-  delisting does. The deal and its backups would stand without that owner's signature (rule 2), and the
-  ticket lets us neither sign for them nor end an offer. Staff can add them once no accepted offer is
-  left. Until then the listed owners can still close without them. To allow it, rule 2 has to change.
-- **Should the agent of a live offer on the home be made its owner?** It gets 409 `has_live_offer`, since
-  they'd see the other buyers' terms and the sellers' costs (rule 6), and sign for both sides. The refusal
-  tells staff that this member has an offer. Once their offers on it have ended they're no longer a buyer,
-  so they can be added, and then read every offer.
+None.
 
 ## Rules that must always hold
 1. My home is never promised to two buyers at once: it has at most one primary offer.
@@ -43,6 +34,8 @@ doesn't name. They come after the ticket's four, and never apply to someone who 
   Any member can be an owner, including staff.
 - An added owner has the same say as the others, and reads all of the listing's offers, even those that
   had ended. An open offer keeps its signatures, and now needs theirs too.
+- A member whose offers on a home have all ended may be added as its owner. `has_live_offer` tells staff
+  that a member is still bidding. Neither it nor `under_contract` applies to someone who is already an owner.
 - Adding an owner with a body that can't be read gets 400 ahead of `not_found`, as on other routes.
 - Buyers have no accounts. An agent signs and acts for the buyer.
 - The agent or any owner may propose an amendment to a primary offer or a backup, with complete terms.
