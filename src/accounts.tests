@@ -1,5 +1,7 @@
 import json
-import server/scenarios { Reply, anonymous, as_user, start }
+import server/scenarios {
+  Reply, TestClient, anonymous, as_user, checkpoint, kill, power_loss, program_is_running, start,
+}
 import ./scene { listing_body, sign_up, with_server }
 
 with scenarios
@@ -42,5 +44,75 @@ test "a restart gives a member who isn't staff neither a password nor staff's po
     }
 
     expect try_password("site", "site password").status() == 200
+  })
+}
+
+// An account as it should be: its one password, and the sessions that do and don't work.
+data Account {
+  id: Text,
+  is_staff: Bool,
+  password: Text,
+  sessions: List<TestClient> = [],
+  ended_sessions: List<TestClient> = [],
+}
+
+// Also begins a session, which the next restart has to end or keep.
+fn Account.check(edit self, name: Str) {
+  for session in @sessions { expect session.get("/offers").status() == 200 }
+  for session in @ended_sessions { expect session.get("/offers").status() == 401 }
+  for other in Name.all.map(it => it.password()).filter(it => it != @password) {
+    expect try_password(name, other).status() == 401
+  }
+
+  login = try_password(name, @password)
+  expect login.text_at("id") == @id and (login.int_at("role") > 0) == @is_staff
+  @sessions.push(as_user(name).with_login(login))
+}
+
+// The server begins with `site` as staff, `ann` as a member, and no `deputy`.
+type Name = site | ann | deputy
+
+fn Name.password(self) -> Text { "{self} password" }
+
+data Restart { name: Name, is_upper_case: Bool, password_of: Name, then_loses_power: Bool }
+
+test "after any restarts, staff have only their latest password, and nobody else has changed" (
+  restarts: [Restart; 4],
+) {
+  with_server(() => {
+    var accounts = Map<Name, Account>()
+    for (name, person) in [(Name.site, scene.log_in("site")), (Name.ann, sign_up("ann"))] {
+      accounts[name] = Account { id: person.id, is_staff: name is :site, password: name.password() }
+    }
+
+    for name, edit account in accounts { account.check("{name}") }
+    for Restart { name, is_upper_case, password_of, then_loses_power } in restarts {
+      password = password_of.password()
+      restart_with(if is_upper_case { "{name}".upper_ascii() } else { "{name}" }, password)
+      if then_loses_power {
+        power_loss()
+        restart_with("", "")
+      }
+
+      edit named = accounts.get_or_insert_by(name, () => {
+        Account { id: try_password("{name}", password).text_at("id"), is_staff: true, password }
+      })
+
+      if named.is_staff {
+        named.password = password
+        named.ended_sessions.append(replace(edit named.sessions, []))
+      }
+
+      for other, edit account in accounts { account.check("{other}") }
+    }
+  })
+}
+
+test "the server doesn't start if it can't replace the staff password that it's asked to" {
+  with_server(() => {
+    kill()
+    since = checkpoint()
+    restart_with("site", each("", "short", "password"))
+    expect not program_is_running() and since.was_logged("STAFF_PASSWORD")
   })
 }
