@@ -1,7 +1,9 @@
 # Notes
 
 ## Open questions
-None.
+- **Should the server start if `STAFF_NAME` names staff, and `STAFF_PASSWORD` is missing or too weak?** It
+  exits and says why, as it does if the disk won't take the new password. Otherwise an operator could
+  think that a leaked password was revoked while it still worked. To start anyway, leave out `STAFF_NAME`.
 
 ## Rules that must always hold
 1. My home is never promised to two buyers at once: it has at most one primary offer.
@@ -28,6 +30,8 @@ None.
 16. Amending shows no buyer another's terms, or the sellers' costs or net proceeds.
 17. Only staff add an owner, and no owner is ever removed or replaced.
 18. Adding an owner signs nothing for them, and ends no offer.
+19. Once a staff password has been replaced, neither it nor any token from before works, and nobody
+    else's account has changed.
 
 ## Other rules
 - Staff vouch for a home's owners when they list it or add one, since the service can't check a title.
@@ -90,7 +94,7 @@ None.
   home that has sold.
 - Staff see only the offers that they're a party to, as an owner or by a bid from before approvals.
 - One agent may act for several buyers on a home, and sees each of their offers.
-- An account can't be deleted, and its password can't be changed.
+- An account can't be deleted, and only a staff account's password can be changed.
 - A listing has up to 20 owners and 500 live offers, and one agent may make 20 offers on it in all.
   Terms have up to 10 credits, 730 days, 720 hours of notice, $10 billion and 50% for each commission.
 - A member may make 1,000 writes on offers at once, and gets one back every 3.6 seconds. More get 429.

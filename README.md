@@ -11,6 +11,12 @@ buyers' conditions. When a deal fails it promotes a backup, and the home's publi
 It listens on `HOST` and `PORT` (127.0.0.1:8080), and keeps its data in the folder `DATA` (data/).
 `STAFF_NAME` and `STAFF_PASSWORD` make the website's staff account, the first time that they're given.
 
+**To replace a staff password,** restart with that account's `STAFF_NAME` and a new `STAFF_PASSWORD`.
+Before it answers any request, the server makes that the account's only password and ends its sessions,
+even if the password is the same. The account keeps its id, no other account changes, and naming a member
+who isn't staff does nothing. If the password is missing, is too weak or can't be saved, the server doesn't
+start. With neither setting, it leaves every password and session as it is.
+
 This approves an agent, lists a home, makes an offer and accepts it:
 
 ```sh
@@ -138,8 +144,8 @@ already owns a home that's for sale answers 204 and changes nothing. An owner ca
 
 - Parcels are compared by their letters and digits alone, in any case. So "012-345" and "12-345" are two
   homes, and "1-23" and "12-3" are one. Staff must give the full, zero-padded number with its county.
-- A lost password can't be recovered, and staff never act for a party. A deal whose owner is locked out
-  can't be closed or canceled here.
+- Only staff's passwords can be replaced, and staff never act for a party. A deal whose owner is locked
+  out can't be closed or canceled here.
 - The service checks no license, and can't tell when two accounts are one person. Staff vouch for those
   they approve.
 - Adding an owner saves every offer that the listing has ever had, in one write. That takes about a
@@ -235,4 +241,5 @@ and ended offers are checked on every write as well.
 - Which refusal a party's take-back or amendment gets, and that an ended offer has no amendment.
 - Which refusal staff get for adding an owner, and that `GET /offers` finds the added owner's offers.
 - The reason and time that an offer shows when a deadline ended it (against a plain model).
+- That a restart replaces a staff password, ends its sessions and changes no other account.
 - Sign-in, quotas, the limit on writes, races, crashes and the largest listing (on the whole server).

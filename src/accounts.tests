@@ -1,6 +1,6 @@
 import json
 import server/scenarios {
-  Reply, TestClient, anonymous, as_user, checkpoint, kill, power_loss, program_is_running, start,
+  Reply, TestClient, anonymous, as_user, checkpoint, kill, power_loss, start,
 }
 import ./scene { listing_body, sign_up, with_server }
 
@@ -113,6 +113,22 @@ test "the server doesn't start if it can't replace the staff password that it's 
     kill()
     since = checkpoint()
     restart_with("site", each("", "short", "password"))
-    expect not program_is_running() and since.was_logged("STAFF_PASSWORD")
+    expect since.exit_codes() == [2] and since.was_logged("STAFF_PASSWORD")
+  })
+}
+
+test "whatever fails as the server restarts, it never answers the old staff password or token" {
+  with_server(() => {
+    site = scene.log_in("site")
+    kill()
+    simulate(() => {
+      restart_with("site", "a new password")
+      expect site.client.get("/offers").end is not :status(200)
+      expect try_password("site", "site password").end is not :status(200)
+    })
+
+    expect site.client.get("/offers").status() == 401
+    expect try_password("site", "site password").status() == 401
+    expect try_password("site", "a new password").text_at("id") == site.id
   })
 }

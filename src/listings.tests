@@ -27,13 +27,13 @@ test "a listing's owners are different members" {
 
 test "a parcel is listed once, however it's written, and even after a crash" {
   with_server(() => {
-    (site, ann) = (staff(), sign_up("ann"))
-    expect site.post("/listings", listing_body("12-345 a", [ann.id])).status() == 201
+    ann = sign_up("ann")
+    expect staff().post("/listings", listing_body("12-345 a", [ann.id])).status() == 201
     kill()
     start([])
-    again = site.post("/listings", listing_body("12345A", [ann.id]))
+    again = staff().post("/listings", listing_body("12345A", [ann.id]))
     expect is_refused(again, 409, "already_listed")
-    expect site.post("/listings", listing_body("--", [ann.id])).status() == 400
+    expect staff().post("/listings", listing_body("--", [ann.id])).status() == 400
   })
 }
 

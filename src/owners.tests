@@ -229,7 +229,7 @@ test "whatever fails, an owner is added to the listing and its offers together" 
     expect is_owner or reply.end is not :status(204)
     expect col.client.get("/offers").int_at("items.size") == if is_owner { 2 } else { 0 }
 
-    expect site.add_owner(listing, col.id).status() == 204
+    expect add(listing, col).status() == 204
     expect col.client.get("/offers").body == ann.client.get("/offers").body
   })
 }
