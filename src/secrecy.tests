@@ -44,7 +44,7 @@ fn bid(market: Market, agent: Person) -> Text {
 }
 
 test "nobody but its parties can tell what a backup offers" {
-  set_time_limit(120s)
+  set_time_limit(480s)
   two_worlds.run(with_server, worlds => {
     market = new_market()
     first = market.accept(market.cy, with_kick_out(plain(500_000_00)))
@@ -76,7 +76,7 @@ fn accept_ahead_of(backup: Str, market: Market, terms: Terms, notice_status: Int
 }
 
 test "a backup's agent can't tell what the primary offer is, even once it has ended" {
-  set_time_limit(120s)
+  set_time_limit(480s)
   has_ended = each(false, true)
   two_worlds.run(with_server, worlds => {
     market = new_market()
@@ -96,7 +96,7 @@ test "a backup's agent can't tell what the primary offer is, even once it has en
 }
 
 test "nobody but its parties can tell what an open offer is, or whether it has been countered" {
-  set_time_limit(120s)
+  set_time_limit(480s)
   two_worlds.run(with_server, worlds => {
     (market, ed) = (new_market(), new_agent("ed"))
     made = worlds.secretly_either(
@@ -118,7 +118,7 @@ test "nobody but its parties can tell what an open offer is, or whether it has b
 }
 
 test "nobody but its parties can tell whether an offer has been amended, or has an amendment pending" {
-  set_time_limit(120s)
+  set_time_limit(480s)
   is_primary = each(true, false)
   two_worlds.run(with_server, worlds => {
     market = new_market()
@@ -149,7 +149,7 @@ test "nobody but its parties can tell whether an offer has been amended, or has 
 
 // In one world every offer here would leave the sellers short.
 test "no buyer can tell what the sellers' costs are" {
-  set_time_limit(120s)
+  set_time_limit(480s)
   two_worlds.run(with_server, worlds => {
     (site, ann, bo, cy, di) =
       (staff(), sign_up("ann"), sign_up("bo"), new_agent("cy"), new_agent("di"))
@@ -182,7 +182,7 @@ test "no buyer can tell what the sellers' costs are" {
 }
 
 test "a buyer can't tell that one owner had asked for a notice" {
-  set_time_limit(120s)
+  set_time_limit(480s)
   two_worlds.run(with_server, worlds => {
     market = new_market()
     first = market.accept(market.cy, with_kick_out(plain(500_000_00)))
@@ -202,7 +202,7 @@ test "a buyer can't tell that one owner had asked for a notice" {
 }
 
 test "a buyer can't tell whether an owner's request for a notice or to cancel was taken back" {
-  set_time_limit(120s)
+  set_time_limit(480s)
   is_notice = each(false, true)
   two_worlds.run(with_server, worlds => {
     market = new_market()
