@@ -102,6 +102,36 @@ test "refusals come in order, and change nothing" {
   })
 }
 
+test "an amendment has to give its conditions, though an offer or a counteroffer needn't" {
+  with_server(() => {
+    (market, id, backup) = under_contract(with_kick_out(cash()), waiting(560_000_00))
+    Market { listing, ann, bo, cy, di } = market
+    rest = `"price_cents":49000000,"closing_days":60,"sign_by":` + json.encode(in_days(5))
+    terms = `"terms":{` + each("", `"conditions":null,`) + rest + `}`
+    body = `{"revision":1,` + terms + `}`
+
+    for reply in [cy.post(id, "amend", body), di.post(backup, "amend", body)] {
+      expect reply.status() == 400 and reply.text_at("field") == "terms.conditions"
+      expect reply.text_at("message").contains("conditions")
+    }
+
+    expect not cy.read(id).contains("amendment")
+    expect is_refused(di.post(id, "amend", body), 404, "no_such_offer")
+
+    offered = di.client.post("/listings/{listing}/offers", `{"buyer":"Ed",` + terms + `}`)
+    other = offered.text_at("id")
+    expect offered.status() == 201 and ann.post(other, "counter", body).status() == 200
+    expect is_refused(di.post(other, "amend", body), 409, "not_accepted")
+    expect di.post(other, "withdraw").status() == 200
+    expect is_refused(di.post(other, "amend", body), 409, "ended")
+
+    dropping = cy.post(id, "amend", `{"revision":1,"terms":{"conditions":[],` + rest + `}}`)
+    expect dropping.int_at("amendment.revision") == 2
+    for owner in [ann, bo] { expect owner.sign_amendment(id, 2).status() == 200 }
+    expect market.status() == "pending"
+  })
+}
+
 test "a pending amendment and the other actions on a deal leave each other alone" {
   with_server(() => {
     (market, id, _) = under_contract(cash(), waiting())

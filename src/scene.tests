@@ -72,8 +72,8 @@ pub fn Person.submit(self, listing: Str, terms: Terms) -> Reply {
 
 pub fn Person.read(self, id: Str) -> Reply { @client.get("/offers/{id}") }
 
-pub fn Person.post(self, id: Str, action: Str) -> Reply {
-  @client.post("/offers/{id}/{action}", "")
+pub fn Person.post(self, id: Str, action: Str, body: Str = "") -> Reply {
+  @client.post("/offers/{id}/{action}", body)
 }
 
 pub fn Person.sign(self, id: Str, revision: Int = 1) -> Reply {
