@@ -3,7 +3,8 @@ import tasks
 import server/scenarios { Reply, day, kill, move_clock, start }
 import ./money { Cents, Price }
 import ./scene {
-  Market, Person, in_days, is_refused, new_agent, new_market, suspend, with_kick_out, with_server,
+  Market, Person, elaborate, in_days, is_refused, new_agent, new_market, suspend, with_kick_out,
+  with_server,
 }
 import ./terms { Condition, Credit, Days, Terms }
 
@@ -107,10 +108,12 @@ test "an amendment has to give its conditions, though an offer or a counteroffer
     (market, id, backup) = under_contract(with_kick_out(cash()), waiting(560_000_00))
     Market { listing, ann, bo, cy, di } = market
     rest = `"price_cents":49000000,"closing_days":60,"sign_by":` + json.encode(in_days(5))
-    terms = `"terms":{` + each("", `"conditions":null,`) + rest + `}`
+    terms = `"terms":{` + rest + `}`
     body = `{"revision":1,` + terms + `}`
+    with_null = `{"revision":1,"terms":{"conditions":null,` + rest + `}}`
 
-    for reply in [cy.post(id, "amend", body), di.post(backup, "amend", body)] {
+    for (agent, own, sent) in [(cy, id, body), (cy, id, with_null), (di, backup, body)] {
+      reply = agent.post(own, "amend", sent)
       expect reply.status() == 400 and reply.text_at("field") == "terms.conditions"
       expect reply.text_at("message").contains("conditions")
     }
@@ -129,6 +132,38 @@ test "an amendment has to give its conditions, though an offer or a counteroffer
     expect dropping.int_at("amendment.revision") == 2
     for owner in [ann, bo] { expect owner.sign_amendment(id, 2).status() == 200 }
     expect market.status() == "pending"
+  })
+}
+
+type Given = in_full | left_out | as_null
+
+test "whichever terms an amendment says nothing of, it drops no condition" (given: [Given; 4]) {
+  is_primary = each(true, false)
+  with_server(() => {
+    agreed = elaborate(500_000_00)
+    (market, first, second) = under_contract(agreed, agreed)
+    id = if is_primary { first } else { second }
+
+    var terms = json.parse(json.encode(agreed)).tree()
+    for at, name in ["conditions", "kick_out", "credits", "backup_until"] {
+      match given[at] {
+        :in_full => {}
+        :left_out => expect terms.remove(name) is not none
+        :as_null => expect terms.put(name, :null)
+      }
+    }
+
+    body = json.object().put("revision", 1).put("terms", terms).finish()
+    reply = market.ann.post(id, "amend", body)
+    if given[0] is not :in_full {
+      expect reply.status() == 400 and reply.text_at("field") == "terms.conditions"
+    } else if given[2] is :as_null {
+      expect reply.status() == 400 and reply.text_at("field") == "terms.credits"
+    } else if given[3] is not :in_full and not is_primary {
+      expect is_refused(reply, 409, "no_backup_clause")
+    } else {
+      expect reply.json_at("amendment.terms.conditions") == reply.json_at("terms.conditions")
+    }
   })
 }
 
