@@ -112,6 +112,9 @@ for owners, `net_cents`. Everything else follows the agreed terms, and no clock 
 own `sign_by`, or when the offer is promoted or ends. Once it takes effect, its terms and revision are
 the offer's, which from then on also shows `original_terms`, as first accepted.
 
+An amendment's terms must give `conditions`, and `[]` drops them all. If it's missing or null, the reply
+is a 400 whose `field` is `terms.conditions`. A new offer or a counteroffer may leave it out.
+
 A primary offer's days still count from when it became primary. A condition that's left out is dropped,
 and a dropped one stays dropped. Any notice is lifted, and every request for a notice, a cancellation or
 a closing is cleared. A backup keeps its rank. Amending one lifts a notice if the backup that the notice
@@ -120,7 +123,7 @@ names no longer outlasts it, or if that backup or one ahead of it no longer nets
 | Refusal, in order | When |
 |-|-|
 | 404 `no_such_offer`, 409 `ended`, 409 `not_accepted` | The caller is a stranger, or the offer has ended or is still open |
-| 400, or 409 `no_amendment` | A counteroffer couldn't have these terms, or there's nothing to sign or decline |
+| 400, or 409 `no_amendment` | The terms lack `conditions`, a counteroffer couldn't have them, or there's nothing to sign or decline |
 | 409 `stale_revision` | The caller read another revision |
 | 409 `new_condition` | The agreed terms don't list that kind of condition |
 | 409 `already_due` | Proposing or signing would leave the primary with a condition that's already due |
@@ -226,7 +229,8 @@ consent. The proved rules on staff, approvals, keeping owners, parcels, signatur
 and ended offers are checked on every write as well.
 
 **Only tested:**
-- Which terms are valid, and that a new offer is stored with the terms and the buyer that were sent.
+- Which terms are valid, that an amendment has to give `conditions`, and that a new offer is stored with
+  the terms and the buyer that were sent.
 - That a signature on an open offer, or a request for a notice, a cancellation or a closing, is kept
   when it isn't the last one needed.
 - That a reply shows an offer as it really stands: its stage, signatures, rank, due dates, `amendment`

@@ -62,7 +62,7 @@ test "a declined amendment leaves the offer as it was, and its number isn't used
 
 // These terms don't fit their type, so they can't even be read.
 fn amend_for_nothing(party: Person, id: Str) -> Reply {
-  party.client.post("/offers/{id}/amend", `{"revision":9,"terms":{"price_cents":0}}`)
+  party.post(id, "amend", `{"revision":9,"terms":{"price_cents":0,"conditions":[]}}`)
 }
 
 test "refusals come in order, and change nothing" {

@@ -1,4 +1,5 @@
 // The routes for offers. Each write answers with the offer as its caller now sees it.
+import error
 import json { Json }
 import server/http { Created, Reply, Request, Response, SignedIn }
 import server/rate
@@ -113,10 +114,11 @@ fn amend(
   caller: SignedIn<Text>,
   request: Request,
   id: Str,
+  sent: http.Later<json.Doc>,
   body: http.Later<Proposal>,
 ) -> Response {
   // A stranger, and an offer that can't be amended, are refused ahead of any fault in the terms.
-  new = body.read() catch fault {
+  new = read_amendment(sent, body) catch fault {
     match show(caller, request, id).stage {
       :ended => fail refused(:ended)
       :open => fail refused(:not_accepted)
@@ -125,6 +127,15 @@ fn amend(
   }
 
   act(caller, request, id, :amend(new.revision, new.terms))
+}
+
+// An amendment drops each condition that it doesn't list, so its list has no default.
+fn read_amendment(sent: http.Later<json.Doc>, body: http.Later<Proposal>) -> Proposal {
+  if not sent.read().at("terms").at("conditions").has_value() {
+    fail error.with_field(error.bad_request("is needed, and [] drops them all"), "terms.conditions")
+  }
+
+  body.read()
 }
 
 fn sign_amendment(caller: SignedIn<Text>, request: Request, id: Str, seen: Seen) -> Response {
