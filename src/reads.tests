@@ -1,5 +1,5 @@
 import server/scenarios { Reply, anonymous, move_clock, set_disk_fault, wait }
-import ./scene { Market, in_days, new_market, plain, with_kick_out, with_server }
+import ./scene { Market, in_days, is_refused, new_market, plain, with_kick_out, with_server }
 import ./terms { Condition, Terms }
 
 with scenarios
@@ -76,5 +76,40 @@ test "while the disk takes no writes, only a reply that a deadline has changed i
     set_disk_fault(:ok)
     wait(1m)
     expect market.cy.read(id).text_at("ending") == "expired"
+  })
+}
+
+test "a buyer who is refused because their deal has ended doesn't get it back" {
+  with_server(() => {
+    market = new_market()
+    Market { cy, di, .. } = market
+    (id, backup) = (offer_with(market, :condition), market.accept(di, plain(560_000_00)))
+
+    move_clock(72h)
+    expect is_refused(cy.drop(id, "title"), 409, "ended")
+    move_clock(-1h)
+    wait(2m)
+    expect cy.read(id).text_at("ending") == "condition_not_met"
+    expect di.read(backup).text_at("stage") == "primary"
+    expect is_refused(cy.drop(id, "title"), 409, "ended")
+  })
+}
+
+test "while the disk takes no writes, a buyer isn't told that their deal has ended" {
+  with_server(() => {
+    market = new_market()
+    Market { cy, di, .. } = market
+    (id, _) = (offer_with(market, :condition), market.accept(di, plain(560_000_00)))
+
+    set_disk_fault(:full)
+    move_clock(72h)
+    wait(3s)
+    expect cy.drop(id, "title").status() == 503
+    (pried, missing) = (di.drop(id, "title"), di.drop("nothing", "title"))
+    expect pried.status() == 404 and pried.body == missing.body
+
+    set_disk_fault(:ok)
+    wait(1m)
+    expect is_refused(cy.drop(id, "title"), 409, "ended")
   })
 }
