@@ -1,5 +1,6 @@
-import server/scenarios { Reply, anonymous, move_clock, set_disk_fault, wait }
-import ./scene { Market, in_days, is_refused, new_market, plain, with_kick_out, with_server }
+import json
+import server/scenarios { Call, Reply, anonymous, move_clock, set_disk_fault, wait }
+import ./scene { Market, in_days, is_refused, new_market, plain, staff, with_kick_out, with_server }
 import ./terms { Condition, Terms }
 
 with scenarios
@@ -111,5 +112,76 @@ test "while the disk takes no writes, a buyer isn't told that their deal has end
     set_disk_fault(:ok)
     wait(1m)
     expect is_refused(cy.drop(id, "title"), 409, "ended")
+  })
+}
+
+// Every kind of write on this listing and each of its offers, by everyone who might send one.
+fn every_write(market: Market) -> List<Call> {
+  Market { listing, ann, cy, di, .. } = market
+  (site, page) = (staff(), ann.client.get("/offers"))
+  ids = List.filled_by(page.int_at("items.size"), at => page.text_at("items.{at}.id"))
+
+  var actions = List<(Text, Text)>()
+  for action in ["withdraw", "cancel", "close", "take-back"] { actions.push((action, "")) }
+  for id in ids {
+    actions.push(("notice", json.object().put("backup", id).finish()))
+  }
+
+  for kind in ["title", "home_sale"] {
+    actions.push(("drop-condition", json.object().put("kind", kind).finish()))
+  }
+
+  for revision in [1, 2] {
+    seen = json.object().put("revision", revision).finish()
+    proposal = json.object().put("revision", revision).put("terms", plain(300)).finish()
+    for action in ["counter", "amend"] { actions.push((action, proposal)) }
+    for action in ["sign", "reject", "amend", "sign-amendment", "decline-amendment"] {
+      actions.push((action, seen))
+    }
+  }
+
+  var writes: List<Call> = [site.new_request("POST", "/listings/{listing}/delist", "")]
+  offer = json.object().put("buyer", "Ed").put("terms", plain(300)).finish()
+  for member in [ann, cy, di] {
+    owner = json.object().put("owner", member.id).finish()
+    writes.push(site.new_request("POST", "/listings/{listing}/owners", owner))
+    writes.push(member.client.new_request("POST", "/listings/{listing}/offers", offer))
+    for id in ids {
+      for (action, body) in actions {
+        writes.push(member.client.new_request("POST", "/offers/{id}/{action}", body))
+      }
+    }
+  }
+
+  writes
+}
+
+// The disk is full whenever the writes are sent, so none of them changes what the next one gets.
+test "a write's refusal is withheld just when it rests on a deadline that hasn't been saved" {
+  (deadline, has_backup) = (each(Deadline.all), each(false, true))
+  with_server(() => {
+    market = new_market()
+    _ = offer_with(market, deadline)
+    if has_backup { _ = market.accept(market.di, plain(400)) }
+    expect market.di.submit(market.listing, plain(500)).status() == 201
+    writes = every_write(market)
+
+    set_disk_fault(:full)
+    move_clock(71h)
+    early = writes.map(write => write.send())
+    move_clock(1h)
+    unsaved = writes.map(write => write.send())
+    set_disk_fault(:ok)
+    wait(10m)
+    set_disk_fault(:full)
+    saved = writes.map(write => write.send())
+
+    for at, final in saved {
+      if final.status() == 507 or final.body == early[at].body {
+        expect unsaved[at].status() == final.status() and unsaved[at].body == final.body
+      } else {
+        expect unsaved[at].status() == 503
+      }
+    }
   })
 }
