@@ -17,7 +17,7 @@
 8. My deal only ends if I withdraw or miss a deadline, if every owner cancels it once it's overdue, or
    if we all confirm the closing. Nobody can consent for me.
 9. My backup keeps its place in line. One that's accepted later goes behind it.
-10. Once I've been told that an offer has ended or been promoted, that's never taken back.
+10. Once any reply has told me that an offer has ended or been promoted, that's never taken back.
 11. Every new offer comes from someone who is approved at that moment and isn't staff, and only staff
     change who is approved.
 12. Approving or suspending an agent changes no offer.
@@ -66,8 +66,9 @@
 - A deadline has passed at its very moment. A backup that lapses just as a deal fails isn't promoted.
 - A deadline takes effect at its own time even if the server was down, so a promoted backup's days
   count from then. A day is 24 hours.
-- A read whose answer a deadline has changed waits until that's saved. It gets 503 after 5 seconds, as
-  when the disk has failed. Other reads go on.
+- Only a reply that an unsaved deadline has changed waits for it, or gets 503. That includes a refusal
+  that only implies an ending or a promotion, such as `no_such_condition` for a promoted backup, or
+  `has_live_offer` in place of `under_contract`. A write that has waited is judged again, as of then.
 - A notice never extends a condition. If both run out at once, the ending is `condition_not_met`.
 - A buyer on notice is told when it runs out, and nothing about the backup. If it's lifted, they can't
   tell whether a backup withdrew or was amended. A backup is told its rank.

@@ -105,6 +105,10 @@ and each one ahead of it, has to net more than the primary offer. It's lifted if
 The status is `active` with no primary offer, `active_kick_out` while the primary's kick-out condition
 is left, `contingent` while any other is, `pending` with none, and finally `sold` or `delisted`.
 
+Once any reply, even a refusal, has told of an ending or a promotion, that's never taken back, even if the
+clock is. A read or a refusal that a deadline has changed waits until the deadline's effect is saved, and
+gets 503 if that takes over 5 seconds. A stranger gets `no_such_offer` at once, as for an unknown id.
+
 ## Amendments
 
 While an amendment is pending, its offer shows `amendment`, with `revision`, `terms`, `signed_by` and,
@@ -195,8 +199,7 @@ change and sends the right reply is only tested.
 - The public status, for one listing or a page of them, reflects every deadline that had passed when the
   request read the clock.
 - A read never shows a deadline's effect before it has been saved. That it waits for the save, and then
-  answers, is only tested. This doesn't hold for a write's refusal, which can say `ended` too early: if
-  the clock is then set back, the offer goes on (see REVIEWS.md).
+  answers, is only tested.
 - Approving or suspending a member sets their approval, and nobody else's. Staff, and anyone who isn't
   approved, get `not_approved` whatever the listing and the terms.
 - Terms only change in a new revision, and a counteroffer leaves only its proposer's signature. Signing
@@ -245,5 +248,6 @@ and ended offers are checked on every write as well.
 - Which refusal a party's take-back or amendment gets, and that an ended offer has no amendment.
 - Which refusal staff get for adding an owner, and that `GET /offers` finds the added owner's offers.
 - The reason and time that an offer shows when a deadline ended it (against a plain model).
+- That a write's refusal is withheld just when it rests on a deadline that hasn't been saved.
 - That a restart replaces a staff password, ends its sessions and changes no other account.
 - Sign-in, quotas, the limit on writes, races, crashes and the largest listing (on the whole server).

@@ -9,6 +9,7 @@ import ./sale { max_owners }
 import ./state { Address, Home, Parcel, State, check_owner, database }
 import ./terms { SellerCosts }
 import ./view { ListingView }
+import ./writes
 
 pub fn add_routes(edit router: http.Router<Text>) {
   router.write("POST /listings", create)
@@ -41,7 +42,7 @@ fn create(caller: Staff<Text>, request: Request, new: NewListing) -> Response {
 }
 
 fn delist(caller: Staff<Text>, request: Request, id: Str) -> Response {
-  database.write(request, caller, (state, tx) => {
+  writes.settled(request, caller, (state, tx) => {
     state.delist(tx, id)
     http.empty(204)
   })
@@ -50,7 +51,7 @@ fn delist(caller: Staff<Text>, request: Request, id: Str) -> Response {
 data NewOwner is Json { owner: Text }
 
 fn add_owner(caller: Staff<Text>, request: Request, id: Str, new: NewOwner) -> Response {
-  database.write(request, caller, (state, tx) => {
+  writes.settled(request, caller, (state, tx) => {
     state.add_owner(tx, id, new.owner)
     http.empty(204)
   })

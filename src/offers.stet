@@ -6,10 +6,12 @@ import server/rate
 import server/verbs { Verbs }
 import ./paging { Page, Wanted }
 import ./reads
+import ./refusal { Refusal }
 import ./sale { Action }
-import ./state { database, keep_deadlines, refused }
+import ./state { keep_deadlines, refused }
 import ./terms { ConditionKind, Terms }
-import ./view { Comparison, OfferView }
+import ./view { Comparison, OfferView, Stage }
+import ./writes
 
 pub fn add_routes(edit router: http.Router<Text>) {
   router.write("POST /listings/:id/offers", submit)
@@ -32,14 +34,14 @@ pub fn add_routes(edit router: http.Router<Text>) {
 }
 
 // Each write saves its whole listing, which can be large, so one member may make only so many.
-const writes = rate.Rate { name: "offer_writes", n: 1_000, per: 1h, burst: 1_000 }
+const write_rate = rate.Rate { name: "offer_writes", n: 1_000, per: 1h, burst: 1_000 }
 
 type BuyerName = Text where not it.is_blank() and it.char_count() <= 100
 data NewOffer is Json { buyer: BuyerName, terms: Terms }
 
 fn submit(caller: SignedIn<Text>, request: Request, id: Str, new: NewOffer) -> Response {
-  rate.enforce(writes, caller.id)
-  database.write(request, caller, (state, tx) => {
+  rate.enforce(write_rate, caller.id)
+  writes.settled(request, caller, (state, tx) => {
     offer_id = state.submit(edit tx, id, new.buyer, new.terms)
     Created(state.offer(caller, offer_id, tx.now)).respond()
   })
@@ -60,8 +62,8 @@ fn show(caller: SignedIn<Text>, request: Request, id: Str) -> OfferView {
 }
 
 fn act(caller: SignedIn<Text>, request: Request, id: Str, action: Action) -> Response {
-  rate.enforce(writes, caller.id)
-  database.write(request, caller, (state, tx) => {
+  rate.enforce(write_rate, caller.id)
+  writes.settled(request, caller, (state, tx) => {
     state.act(tx, id, action)
     http.json_of(200, state.offer(caller, id, tx.now))
   })
@@ -119,14 +121,20 @@ fn amend(
 ) -> Response {
   // A stranger, and an offer that can't be amended, are refused ahead of any fault in the terms.
   new = read_amendment(sent, body) catch fault {
-    match show(caller, request, id).stage {
-      :ended => fail refused(:ended)
-      :open => fail refused(:not_accepted)
-      :primary | :backup => fail fault
-    }
+    bar = reads.settled(
+      request,
+      (state, now) => bar_to_amending(state.offer(caller, id, now).stage),
+    )
+    fail if bar is some(refusal) { refused(refusal) } else { fault }
   }
 
   act(caller, request, id, :amend(new.revision, new.terms))
+}
+
+table bar_to_amending(stage: Stage) -> Refusal? {
+  :ended              => :ended
+  :open               => :not_accepted
+  :primary or :backup => none
 }
 
 // An amendment drops each condition that it doesn't list, so its list has no default.

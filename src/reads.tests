@@ -1,6 +1,11 @@
 import json
-import server/scenarios { Call, Reply, anonymous, move_clock, set_disk_fault, wait }
-import ./scene { Market, in_days, is_refused, new_market, plain, staff, with_kick_out, with_server }
+import tasks
+import server/scenarios {
+  Call, Reply, anonymous, move_clock, power_loss, set_disk_fault, start, wait,
+}
+import ./scene {
+  Market, Person, in_days, is_refused, new_market, plain, staff, with_kick_out, with_server,
+}
 import ./terms { Condition, Terms }
 
 with scenarios
@@ -182,6 +187,27 @@ test "a write's refusal is withheld just when it rests on a deadline that hasn't
       } else {
         expect unsaved[at].status() == 503
       }
+    }
+  })
+}
+
+test "whatever fails as a deadline passes, an ending that a refusal told of is never taken back" {
+  with_server(() => {
+    market = new_market()
+    id = offer_with(market, :condition)
+    cy = Person { ..market.cy, client: market.cy.client.with_header("idempotency-key", "drop") }
+
+    replies = simulate(() => {
+      move_clock(72h)
+      (dropped, closed) = tasks.all(() => cy.drop(id, "title"), () => market.ann.post(id, "close"))
+      power_loss()
+      move_clock(-1h)
+      start([])
+      [dropped, closed]
+    })
+
+    if replies.any(reply => reply.end is :status(409)) {
+      expect market.cy.read(id).text_at("ending") == "condition_not_met"
     }
   })
 }

@@ -34,4 +34,5 @@ pub table Refusal            | status: u16 | message: error.Sentence {
   too_many_offers            | 409         | "The home has too many offers."
   too_many_owners            | 409         | "The home has too many owners."
   has_live_offer             | 409         | "That member is the agent of a live offer on this home."
+  unsaved_deadline           | 503         | "A deadline has passed, and its effect hasn't been saved."
 }

@@ -175,6 +175,11 @@ pub fn Sale.add_owner(edit self, now: Moment, member: Str) {
   claim adds_no_signature(old self, self)
 
   @advance(now)
+  @check_new_owner(member)
+  if not @owners.has(member) { @owners.push(member) }
+}
+
+pub fn Sale.check_new_owner(self, member: Str) {
   if @outcome is not none { fail Refusal.not_for_sale }
   if @owners.has(member) { return }
   if @owners.size >= max_owners { fail Refusal.too_many_owners }
@@ -182,7 +187,6 @@ pub fn Sale.add_owner(edit self, now: Moment, member: Str) {
   // An accepted offer would lack their signature, and a bidder would see the other buyers' terms.
   if @primary is not none { fail Refusal.under_contract }
   if @open.any(offer => offer.agent == member) { fail Refusal.has_live_offer }
-  @owners.push(member)
 }
 
 // `id` has to be new.
@@ -199,11 +203,15 @@ pub fn Sale.submit(edit self, now: Moment, id: Str, agent: Str, buyer: Str, take
   }
 
   @advance(now)
+  @check_new_offer(now, agent, terms)
+  @open.push(Offer(id, agent, buyer, terms))
+}
+
+pub fn Sale.check_new_offer(self, now: Moment, agent: Str, terms: Terms) {
   if @outcome is not none { fail Refusal.not_for_sale }
   if @owners.has(agent) { fail Refusal.own_home }
   if @open.size + @backups.size >= max_live_offers { fail Refusal.too_many_offers }
   if terms.flaw(now) is some(flaw) { fail flaw }
-  @open.push(Offer(id, agent, buyer, terms))
 }
 
 pub type Action =
@@ -265,6 +273,12 @@ pub fn Sale.act(edit self, now: Moment, member: Str, id: Str, action: Action) {
 
   @advance(now)
   @apply(now, member, id, action)
+}
+
+// Fails as `act` would if it applied no deadline.
+pub fn Sale.check_action(self, now: Moment, member: Str, id: Str, action: Action) {
+  var trial = copy self
+  trial.apply(now, member, id, action)
 }
 
 fn Sale.apply(edit self, now: Moment, member: Str, id: Str, action: Action) {
@@ -739,9 +753,13 @@ pub fn Sale.delist(edit self, now: Moment) {
   claim identical(line_of(self), line_at(line_of(old self), now))
 
   @advance(now)
+  @check_delisting()
+  @finish(:delisted, others: :delisted, at: now)
+}
+
+pub fn Sale.check_delisting(self) {
   if @outcome is not none { fail Refusal.not_for_sale }
   if @primary is not none { fail Refusal.under_contract }
-  @finish(:delisted, others: :delisted, at: now)
 }
 
 // Closes the deal, if there is one, and ends every other offer.

@@ -323,7 +323,7 @@ pub fn State.list_home(
 }
 
 pub fn State.delist(edit self, tx: Tx, listing_id: Str) {
-  @change_sale(listing_id, sale => sale.delist(tx.now))
+  @change_sale(listing_id, saved => saved.check_delisting(), sale => sale.delist(tx.now))
 }
 
 pub fn State.add_owner(edit self, tx: Tx, listing_id: Str, member_id: Str) {
@@ -343,7 +343,11 @@ pub fn State.add_owner(edit self, tx: Tx, listing_id: Str, member_id: Str) {
   check_owner(tx, member_id)
   if earlier.owners.has(member_id) { return }
 
-  @change_sale(listing_id, sale => sale.add_owner(tx.now, member_id))
+  @change_sale(
+    listing_id,
+    saved => saved.check_new_owner(member_id),
+    sale => sale.add_owner(tx.now, member_id),
+  )
   @file_under(earlier.owners + [Text(member_id)], listing_id)
 }
 
@@ -412,7 +416,11 @@ pub fn State.submit(edit self, edit tx: Tx, listing_id: Str, buyer: Str, terms: 
   id = tx.new_id()
   owners = error.found(@listings.get(listing_id)).sale.owners
   @offers.insert(id, Filed { listing: listing_id, agent: tx.user_id, owners })
-  @change_sale(listing_id, sale => sale.submit(tx.now, id, tx.user_id, buyer, terms))
+  @change_sale(
+    listing_id,
+    saved => saved.check_new_offer(tx.now, tx.user_id, terms),
+    sale => sale.submit(tx.now, id, tx.user_id, buyer, terms),
+  )
   id
 }
 
@@ -423,7 +431,11 @@ pub fn State.act(edit self, tx: Tx, id: Str, action: Action) {
     fail refused(if is_party { :ended } else { :no_such_offer })
   }
 
-  @change_sale(filed.listing, sale => sale.act(tx.now, tx.user_id, id, action))
+  @change_sale(
+    filed.listing,
+    saved => saved.check_action(tx.now, tx.user_id, id, action),
+    sale => sale.act(tx.now, tx.user_id, id, action),
+  )
 }
 
 // Saves what each deadline does as it passes, so that it stands even if the clock is set back.
@@ -433,12 +445,31 @@ pub fn keep_deadlines() {
 
 fn pass_deadline(edit state: State, edit tx: Tx, listing_id: Str) {
   tx.allow_when_full()  // Reads wait for this change.
-  state.change_sale(listing_id, sale => sale.advance(tx.now))
+  state.change_sale(listing_id, _ => {}, sale => sale.advance(tx.now))
 }
 
-fn State.change_sale(edit self, listing_id: Str, change: fn(edit Sale) fails Refusal) {
-  var listing = error.found(@listings.get(listing_id))
-  change(edit listing.sale) catch refusal { fail refused(refusal) }
+pub fn State.has_unsaved_deadline(self, now: Moment) -> Bool {
+  @listings.all_by(it => it.deadline.index).through(now).limit(1).count() > 0
+}
+
+// `check` fails as `change` would if it applied no deadline. A refusal saves nothing, so one that
+// the saved sale doesn't give too could be taken back, and is withheld.
+fn State.change_sale(
+  edit self,
+  listing_id: Str,
+  check: fn(Sale) fails Refusal,
+  change: fn(edit Sale) fails Refusal,
+) {
+  saved = error.found(@listings.get(listing_id))
+  var listing = saved
+  change(edit listing.sale) catch refusal {
+    check(saved.sale) catch as_saved {
+      if as_saved == refusal { fail refused(refusal) }
+    }
+
+    fail refused(:unsaved_deadline)
+  }
+
   @file_ended_offers(edit listing.sale)
   @listings.put(listing_id, listing)
 }

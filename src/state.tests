@@ -96,7 +96,7 @@ test "an ended offer's row follows its listing's owners, and nothing else in it 
   var ended = with_offer_from("cy")
   ended.act(saved_state.fake_tx("ann", day(0)), "cy", :reject(1))
   var added = copy ended
-  added.change_sale("home", sale => sale.add_owner(day(0), "col"))
+  added.change_sale("home", _ => {}, sale => sale.add_owner(day(0), "col"))
   expect added.offers.update("cy", filed => filed.owners.push("col"))
   expect broken("site", ended, added) == ""
 
