@@ -89,6 +89,10 @@ pub fn Person.reject(self, id: Str, revision: Int) -> Reply {
   @client.post("/offers/{id}/reject", json.object().put("revision", revision).finish())
 }
 
+pub fn Person.withdraw(self, id: Str, stage: Str) -> Reply {
+  @post(id, "withdraw", json.object().put("stage", stage).finish())
+}
+
 pub fn Person.amend(self, id: Str, revision: Int, terms: Terms) -> Reply {
   body = json.object().put("revision", revision).put("terms", terms).finish()
   @client.post("/offers/{id}/amend", body)
