@@ -1,3 +1,4 @@
+import tasks
 import server/scenarios
 import ./scene { Market, is_refused, new_market, plain, with_kick_out, with_server }
 
@@ -16,5 +17,66 @@ test "a backup's agent who hasn't heard of its promotion doesn't default" {
     expect di.withdraw(id, "ended").status() == 400
     expect di.withdraw(id, "primary").text_at("ending") == "defaulted"
     expect is_refused(di.withdraw(id, "backup"), 409, "ended")
+  })
+}
+
+test "a withdrawal that names a stage ends the offer at that one alone" {
+  (stage, named) = (each("open", "backup", "primary"), each("open", "backup", "primary"))
+  with_server(() => {
+    market = new_market()
+    Market { listing, ann, bo, cy, di } = market
+    if stage == "backup" { _ = market.accept(cy, plain(100)) }
+    id = di.submit(listing, plain(200)).text_at("id")
+    if stage != "open" {
+      for owner in [ann, bo] { expect owner.sign(id).status() == 200 }
+    }
+
+    earlier = ann.client.get("/offers").body
+    expect is_refused(cy.withdraw(id, named), 404, "no_such_offer")
+    expect is_refused(ann.withdraw(id, named), 403, "agent_only")
+    reply = di.withdraw(id, named)
+    if named == stage {
+      expect reply.text_at("ending") == if stage == "primary" { "defaulted" } else { "withdrawn" }
+    } else {
+      expect is_refused(reply, 409, "stage_changed") and ann.client.get("/offers").body == earlier
+    }
+  })
+}
+
+test "a withdrawal's body may have no stage, and gets 400 first for anything but a live one" {
+  with_server(() => {
+    market = new_market()
+    id = market.accept(market.cy, plain(100))
+    for body in [
+      `{"stage":"ended"}`,
+      `{"stage":null}`,
+      `{"stage":1}`,
+      `{"stag":"open"}`,
+      `{`,
+      "null",
+    ] {
+      for caller in [market.cy, market.ann, market.di] {
+        for offer in [id, "nothing"] { expect caller.post(offer, "withdraw", body).status() == 400 }
+      }
+    }
+
+    expect market.cy.post(id, "withdraw", each("", `{}`)).text_at("ending") == "defaulted"
+  })
+}
+
+test "when a backup's withdrawal races its promotion, it never defaults" {
+  with_server(() => {
+    market = new_market()
+    Market { cy, di, .. } = market
+    (first, id) = (market.accept(cy, plain(100)), market.accept(di, plain(200)))
+    (_, reply) = simulate(only: [], () => {
+      tasks.all(() => cy.withdraw(first, "primary"), () => di.withdraw(id, "backup"))
+    })
+
+    if reply.status() == 200 {
+      expect reply.text_at("ending") == "withdrawn" and market.status() == "active"
+    } else {
+      expect is_refused(reply, 409, "stage_changed") and di.read(id).text_at("stage") == "primary"
+    }
   })
 }
