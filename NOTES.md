@@ -17,7 +17,8 @@
 8. My deal only ends if I withdraw or miss a deadline, if every owner cancels it once it's overdue, or
    if we all confirm the closing. Nobody can consent for me.
 9. My backup keeps its place in line. One that's accepted later goes behind it.
-10. Once any reply has told me that an offer has ended or been promoted, that's never taken back.
+10. Once any reply has told me that an offer has ended or been promoted, that's never taken back. A
+    withdrawal that names a stage never ends my offer at another.
 11. Every new offer comes from someone who is approved at that moment and isn't staff, and only staff
     change who is approved.
 12. Approving or suspending an agent changes no offer.
@@ -72,7 +73,8 @@
 - A notice never extends a condition. If both run out at once, the ending is `condition_not_met`.
 - A buyer on notice is told when it runs out, and nothing about the backup. If it's lifted, they can't
   tell whether a backup withdrew or was amended. A backup is told its rank.
-- A primary buyer who withdraws with no condition left has `defaulted`. Deposits aren't handled.
+- Deposits aren't handled, even when a buyer has `defaulted`.
+- A withdrawal whose `stage` is null, or whose body has an unknown field, gets 400.
 - A party's request for a notice, a cancellation or a closing stands until they take it back or make a
   different one. The agent sees only who has confirmed the closing, in the order of their ids. So an
   owner who goes from confirming to asking to cancel looks like one who took their confirmation back.

@@ -70,7 +70,7 @@ Bodies are JSON. Amounts are whole cents, and `bps` are hundredths of a percent.
 | `POST /offers/:id/sign` | the agent, owners | The `revision` that they read. The last signature accepts the offer |
 | `POST /offers/:id/counter` | the agent, owners | `revision`, `terms`. The new terms have only their proposer's signature |
 | `POST /offers/:id/reject` | any owner | `revision` |
-| `POST /offers/:id/withdraw` | the agent | At any stage |
+| `POST /offers/:id/withdraw` | the agent | No body, or an optional `stage` that they read: `open`, `backup` or `primary`. If the offer is at another, the reply is 409 `stage_changed`, and nothing changes |
 | `POST /offers/:id/drop-condition` | the primary's agent | `kind`, of a condition that's met or waived |
 | `POST /offers/:id/notice` | every owner | `backup`, the stronger offer's id |
 | `POST /offers/:id/cancel` | every owner | Once the closing is overdue |
@@ -83,6 +83,10 @@ Bodies are JSON. Amounts are whole cents, and `bps` are hundredths of a percent.
 Nobody is approved until staff say so, and anyone else's offer gets 403 `not_approved`. Approval governs
 new offers alone: a suspended agent reads and acts on their offers as before, and owners need none.
 Staff know the sellers' costs, so they can't bid, and approving one of them gets 409 `staff_cannot_bid`.
+
+A backup can be promoted at any moment, and a primary buyer who withdraws with no condition left has
+`defaulted`. So send `stage` with a withdrawal. Any other value, or a body that can't be read, gets 400
+first. Then come `no_such_offer`, `ended`, `agent_only` and `stage_changed`.
 
 `GET /listings` and `GET /offers` give `items`, newest first, and `next`. They take `?limit=` (up to
 100), and `?from=` with the last page's `next`.
@@ -208,8 +212,10 @@ change and sends the right reply is only tested.
   home is for sale and has room, and the agent isn't an owner.
 - A party can sign an open offer's latest revision, or counter it with valid terms. The last signature
   accepts the offer. It's refused only if the offer would have to be a backup, and its terms rule that out.
-- A deal's withdrawal takes effect. So does the last request that a notice, a cancellation or a closing
-  needs, whenever the rules allow it.
+- An agent's withdrawal of a live offer is refused just when it names a stage that the offer isn't at, and
+  then changes nothing. One that names `open` or `backup` never ends a deal, even just after a promotion.
+- Any other withdrawal of a deal by its agent takes effect. So does the last request that a notice, a
+  cancellation or a closing needs, whenever the rules allow it.
 - Only its agent or an owner signs or counters an open offer, only an owner rejects it, and only its
   agent withdraws it. Anyone else is refused as if it didn't exist.
 - A deal's agent can always take a request back, and so can an owner unless a notice is running. That

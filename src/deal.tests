@@ -28,7 +28,7 @@ test "a deal fails at its first missed condition, and not at one that was droppe
 test "a buyer who still has a condition withdraws without defaulting" {
   var sale = new_sale()
   accept(edit sale, "cy", inspected(cash(100), 7))
-  sale.act(day(1), "cy", "cy", :withdraw)
+  sale.act(day(1), "cy", "cy", :withdraw(none))
   expect standing(sale, "cy") == :past(:withdrawn, day(1))
 }
 

@@ -60,10 +60,10 @@ test "a notice doesn't extend a condition" {
 test "a notice is lifted if its backup withdraws, and a new one needs every owner again" {
   var sale = sale_on_notice()
   for agent in ["ed", "flo"] { accept(edit sale, agent, backup(200), day(1)) }
-  sale.act(day(2), "flo", "flo", :withdraw)
+  sale.act(day(2), "flo", "flo", :withdraw(none))
   expect sale.primary?.notice is not none
 
-  sale.act(day(2), "di", "di", :withdraw)
+  sale.act(day(2), "di", "di", :withdraw(none))
   sale.act(day(2), "ann", "cy", :give_notice("ed"))
   sale.advance(day(20))
   expect standing(sale, "cy") is :primary(deal) and deal.notice is none

@@ -127,7 +127,7 @@ fn set_up_customer(name: Str) -> Customer {
   expect agent.sign_amendment(first, 2).status() == 200
 
   withdrawn = agent.submit(listing, plain(500)).text_at("id")
-  expect agent.post(withdrawn, "withdraw").status() == 200
+  expect agent.withdraw(withdrawn, "open").status() == 200
 
   // These deals are left ready for a cancellation, a notice or a dropped condition.
   other = site.post("/listings", listing_body("{name} 2", [owner.id])).text_at("id")

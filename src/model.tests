@@ -4,7 +4,7 @@
 // the time when someone acts. Deadlines are a few whole days, so that they often tie.
 import random
 import ./deal { Ending }
-import ./sale { Action, Sale, Status }
+import ./sale { Action, LiveStage, Sale, Status }
 import ./samples { cash, day, new_sale }
 import ./terms { Condition, ConditionKind, Conditions, Credit, KickOut, Terms }
 
@@ -173,7 +173,8 @@ fn Model.act(edit self, member: Str, at: Int, action: Action) -> Bool {
       @entries[at].numbers_used = revision + 1
     }
     (:reject(revision), :open) if revision == entry.revision and is_owner => @end(at, :rejected)
-    (:withdraw, stage) if is_agent => {
+    (:withdraw(named), stage) if is_agent => {
+      if named is some(seen) and "{seen}" != "{stage}" { return false }
       @end(at, if stage is :primary and entry.left().is_empty() { :defaulted } else { :withdrawn })
     }
     (:drop_condition(kind), :primary) if is_agent and entry.left().any(it => it.kind == kind) => {
@@ -316,7 +317,7 @@ fn random_action(edit rng: random.Rng, model: Model) -> (Int, Action) {
     0..=7 => (recent, :sign(revision))
     8 | 9 => (recent, :counter(revision, random_terms(edit rng, model.today)))
     10 => (recent, :reject(revision))
-    11 => (if rng.below(2) == 0 { first } else { next }, :withdraw)
+    11 => ([first, next, recent][rng.below(3)], :withdraw(LiveStage.all.get(rng.below(6))))
     12 | 13 => (first, :drop_condition(if rng.below(2) == 0 { :title } else { :home_sale }))
     14..=16 => (first, :give_notice("{next}"))
     17 | 18 => (first, :cancel)

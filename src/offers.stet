@@ -7,7 +7,7 @@ import server/verbs { Verbs }
 import ./paging { Page, Wanted }
 import ./reads
 import ./refusal { Refusal }
-import ./sale { Action }
+import ./sale { Action, LiveStage }
 import ./state { keep_deadlines, refused }
 import ./terms { ConditionKind, Terms }
 import ./view { Comparison, OfferView, Stage }
@@ -84,8 +84,18 @@ fn reject(caller: SignedIn<Text>, request: Request, id: Str, seen: Seen) -> Resp
   act(caller, request, id, :reject(seen.revision))
 }
 
-fn withdraw(caller: SignedIn<Text>, request: Request, id: Str) -> Response {
-  act(caller, request, id, :withdraw)
+data Withdrawal { stage: LiveStage? = none }
+Withdrawal is Json { null_is_none = false }
+
+fn withdraw(
+  caller: SignedIn<Text>,
+  request: Request,
+  id: Str,
+  sent: http.Body,
+  body: http.Later<Withdrawal>,
+) -> Response {
+  stage = if sent.bytes.is_empty() { none } else { body.read().stage }
+  act(caller, request, id, :withdraw(stage))
 }
 
 data Dropped is Json { kind: ConditionKind }

@@ -101,22 +101,23 @@ test "a buyer who is refused because their deal has ended doesn't get it back" {
   })
 }
 
-test "while the disk takes no writes, a buyer isn't told that their deal has ended" {
+test "while the disk takes no writes, no buyer is told of an ending or a promotion" {
   with_server(() => {
     market = new_market()
     Market { cy, di, .. } = market
-    (id, _) = (offer_with(market, :condition), market.accept(di, plain(560_000_00)))
+    (id, backup) = (offer_with(market, :condition), market.accept(di, plain(560_000_00)))
 
     set_disk_fault(:full)
     move_clock(72h)
     wait(3s)
-    expect cy.drop(id, "title").status() == 503
+    expect cy.drop(id, "title").status() == 503 and di.withdraw(backup, "backup").status() == 503
     (pried, missing) = (di.drop(id, "title"), di.drop("nothing", "title"))
     expect pried.status() == 404 and pried.body == missing.body
 
     set_disk_fault(:ok)
     wait(1m)
     expect is_refused(cy.drop(id, "title"), 409, "ended")
+    expect is_refused(di.withdraw(backup, "backup"), 409, "stage_changed")
   })
 }
 
@@ -134,6 +135,10 @@ fn every_write(market: Market) -> List<Call> {
 
   for kind in ["title", "home_sale"] {
     actions.push(("drop-condition", json.object().put("kind", kind).finish()))
+  }
+
+  for stage in ["open", "backup", "primary"] {
+    actions.push(("withdraw", json.object().put("stage", stage).finish()))
   }
 
   for revision in [1, 2] {

@@ -15,6 +15,7 @@ pub table Refusal            | status: u16 | message: error.Sentence {
   stale_revision             | 409         | "The terms have changed. Read the offer again."
   not_open                   | 409         | "The offer is no longer being negotiated."
   ended                      | 409         | "The offer has ended."
+  stage_changed              | 409         | "The offer is at another stage. Read it again."
   no_backup_clause           | 409         | "The home has a primary offer, and these terms don't allow a backup now."
   not_primary                | 409         | "The offer isn't the primary one."
   no_such_condition          | 409         | "The deal has no such condition left."

@@ -214,11 +214,13 @@ pub fn Sale.check_new_offer(self, now: Moment, agent: Str, terms: Terms) {
   if terms.flaw(now) is some(flaw) { fail flaw }
 }
 
+pub type LiveStage = open | backup | primary
+
 pub type Action =
   | sign(revision: Int)
   | counter(revision: Int, terms: Terms)
   | reject(revision: Int)
-  | withdraw
+  | withdraw(stage: LiveStage?)
   | drop_condition(ConditionKind)
   | give_notice(backup: Text)
   | cancel
@@ -271,6 +273,11 @@ pub fn Sale.act(edit self, now: Moment, member: Str, id: Str, action: Action) {
       and is_last_to_sign(member, offer_at(deal.offer, now), @owners)
   }
 
+  // Nobody leaves a deal by withdrawing what they took for a backup or an open offer.
+  claim if action is :withdraw(some(:open | :backup)) {
+    @primary?.offer == line_at(line_of(old self), now).primary?.offer
+  }
+
   @advance(now)
   @apply(now, member, id, action)
 }
@@ -305,9 +312,21 @@ fn Sale.apply(edit self, now: Moment, member: Str, id: Str, action: Action) {
           next.id == id and next.terms == terms and next.signers == [member]
         })
       :reject(revision) => succeeds == (revision == offer.revision and @owners.has(member))
-      :withdraw => succeeds == (member == offer.agent)
+      :withdraw(stage) => succeeds == (member == offer.agent and stage is none | some(:open))
       else => fails
     }
+  }
+
+  // An agent can withdraw a live offer just when it's at the stage that they name, if they name
+  // one.
+  claim if action is :withdraw(stage) and found is some(Placed { offer, standing }) {
+    succeeds
+      == (member == offer.agent and match standing {
+        :open => stage is none | some(:open)
+        :backup(_) => stage is none | some(:backup)
+        :primary(_) => stage is none | some(:primary)
+        :past(_, _) => false
+      })
   }
 
   // A party can propose, sign or decline an amendment just when the rules allow it.
@@ -361,9 +380,9 @@ fn Sale.apply(edit self, now: Moment, member: Str, id: Str, action: Action) {
     id == deal.offer.id and any past in @past {
       past.offer == deal.offer.without_amendment() and past.at == now and match past.ending {
         :withdrawn =>
-          action is :withdraw and member == deal.offer.agent and not deal.conditions.is_empty()
+          action is :withdraw(_) and member == deal.offer.agent and not deal.conditions.is_empty()
         :defaulted =>
-          action is :withdraw and member == deal.offer.agent and deal.conditions.is_empty()
+          action is :withdraw(_) and member == deal.offer.agent and deal.conditions.is_empty()
         :canceled => action is :cancel and may_cancel(deal, @owners, member, now)
         :closed => action is :close and may_close(deal, @owners, member)
         else => false
@@ -374,7 +393,7 @@ fn Sale.apply(edit self, now: Moment, member: Str, id: Str, action: Action) {
   // Each of them takes effect whenever it's allowed.
   claim if was.primary is some(deal) and id == deal.offer.id {
     match action {
-      :withdraw if member == deal.offer.agent =>
+      :withdraw(none | some(:primary)) if member == deal.offer.agent =>
         succeeds and identical(line_of(self), promoted(was, now))
       :cancel if may_cancel(deal, @owners, member, now) =>
         succeeds and identical(line_of(self), promoted(was, now))
@@ -416,8 +435,9 @@ fn Sale.apply(edit self, now: Moment, member: Str, id: Str, action: Action) {
       if not is_owner { fail Refusal.owners_only }
       @reject(now, id, revision)
     }
-    :withdraw => {
+    :withdraw(stage) => {
       if not is_agent { fail Refusal.agent_only }
+      if stage is not none and stage != live_stage(standing) { fail Refusal.stage_changed }
       @withdraw(now, id)
     }
     :drop_condition(kind) => {
@@ -437,6 +457,15 @@ fn Sale.apply(edit self, now: Moment, member: Str, id: Str, action: Action) {
     :amend(revision, terms) => @amend(now, member, id, revision, terms)
     :sign_amendment(revision) => @sign_amendment(now, member, id, revision)
     :decline_amendment(revision) => @decline_amendment(id, revision)
+  }
+}
+
+fn live_stage(standing: Standing) -> LiveStage? {
+  match standing {
+    :open => :open
+    :backup(_) => :backup
+    :primary(_) => :primary
+    :past(_, _) => none
   }
 }
 

@@ -52,8 +52,8 @@ test "backups are promoted in the order that they were accepted, whatever they o
   for owner in ["ann", "bo"] { sale.act(day(0), owner, "flo", :sign(1)) }
   expect standing(sale, "flo") == :backup(3)
 
-  sale.act(day(1), "di", "di", :withdraw)
-  sale.act(day(2), "cy", "cy", :withdraw)
+  sale.act(day(1), "di", "di", :withdraw(none))
+  sale.act(day(2), "cy", "cy", :withdraw(none))
   expect standing(sale, "cy") == :past(:defaulted, day(2))
   expect standing(sale, "ed") is :primary(_)
   expect standing(sale, "flo") == :backup(1)
@@ -64,7 +64,7 @@ test "only an owner rejects, only the agent withdraws, and another buyer can do 
   for agent in ["cy", "di"] { submit(edit sale, agent, cash(100)) }
   expect submit(edit sale, "ann", cash(100)) fails Refusal.own_home
   expect sale.act(day(1), "cy", "cy", :reject(1)) fails Refusal.owners_only
-  expect sale.act(day(1), "ann", "cy", :withdraw) fails Refusal.agent_only
+  expect sale.act(day(1), "ann", "cy", :withdraw(none)) fails Refusal.agent_only
   expect sale.act(day(1), "di", "cy", :sign(1)) fails Refusal.no_such_offer
 
   sale.act(day(1), "bo", "cy", :reject(1))
@@ -114,7 +114,7 @@ test "an agent isn't made an owner until their last offer on the home has ended"
   var sale = new_sale()
   submit(edit sale, "cy", cash(100))
   sale.submit(day(0), "second", "cy", "another buyer", cash(100))
-  sale.act(day(1), "cy", "cy", :withdraw)
+  sale.act(day(1), "cy", "cy", :withdraw(none))
   expect sale.add_owner(day(10) - 1ms, "cy") fails Refusal.has_live_offer
   sale.add_owner(day(10), "cy")
   expect sale.owners == ["ann", "bo", "cy"]

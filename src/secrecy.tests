@@ -28,6 +28,10 @@ fn pry(rival: Person, id: Str) {
 
     expect outsider.give_notice(id, id).status() == status
     for kind in ["home_sale", "financing"] { expect outsider.drop(id, kind).status() == status }
+    for stage in ["open", "backup", "primary"] {
+      expect outsider.withdraw(id, stage).status() == status
+    }
+
     for action in ["cancel", "close", "take-back"] {
       expect outsider.post(id, action).status() == status
     }

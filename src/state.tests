@@ -119,7 +119,7 @@ test "a primary offer stays as it was signed until it ends, and then never chang
   expect broken("cy", accepted, state_with(new_sale())).contains("a primary offer")
 
   var ended = copy accepted
-  ended.act(saved_state.fake_tx("cy", day(0)), "cy", :withdraw)
+  ended.act(saved_state.fake_tx("cy", day(0)), "cy", :withdraw(none))
   expect broken("cy", accepted, ended) == ""
 
   var erased = copy ended

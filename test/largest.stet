@@ -121,7 +121,7 @@ fn main() {
     _ = owner.api.post_json<Offer>("/offers/{ids[0]}/notice", grounds)
   }
 
-  _ = agents[0].api.post_json<Offer>("/offers/{ids[0]}/withdraw", `{}`)
+  _ = agents[0].api.post_json<Offer>("/offers/{ids[0]}/withdraw", `{"stage":"primary"}`)
 
   _ = exec.stop(server, :kill, 0s)
   server = start()
