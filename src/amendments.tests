@@ -347,6 +347,52 @@ test "amending a deal lifts its notice, and a new one needs every owner again" {
   })
 }
 
+// What happens once a notice has been served.
+type Sequel = runs_out | backup_withdraws | amended_again
+
+test "a notice ends the amendment that was pending, and only a later one can lift it" {
+  with_server(() => {
+    agreed = with_kick_out(Terms { ..cash(), closing_days: 60 })
+    longer = Terms { ..agreed, conditions: [Condition { kind: :home_sale, days: 55 }] }
+    (market, id, backup) = under_contract(agreed, waiting(560_000_00))
+    Market { ann, bo, cy, di, .. } = market
+    expect ann.amend(id, 1, longer).int_at("amendment.revision") == 2
+    expect bo.sign_amendment(id, 2).status() == 200
+    (pending, behind) = (cy.read(id).body, di.amend(backup, 1, waiting(570_000_00)).body)
+
+    expect ann.give_notice(id, backup).status() == 200 and cy.read(id).body == pending
+    due = bo.give_notice(id, backup).text_at("deal.notice_due")
+    served = cy.read(id)
+    expect served.text_at("deal.notice_due") == due and not served.contains("amendment")
+    expect di.read(backup).body == behind
+
+    match each(Sequel.all) {
+      :runs_out => {
+        move_clock(71h)
+        expect is_refused(cy.sign_amendment(id, 2), 409, "no_amendment")
+        move_clock(1h)
+        expect cy.read(id).text_at("ending") == "kicked_out"
+        expect di.read(backup).text_at("stage") == "primary"
+      }
+      :backup_withdraws => {
+        expect di.post(backup, "withdraw").status() == 200
+        expect not cy.read(id).contains("notice_due")
+        expect is_refused(cy.sign_amendment(id, 2), 409, "no_amendment")
+      }
+      :amended_again => {
+        move_clock(1h)
+        proposed = cy.amend(id, 1, longer)
+        expect proposed.int_at("amendment.revision") == 3
+        expect proposed.json_at("amendment.signed_by") == json.encode([cy.id])
+        expect proposed.text_at("deal.notice_due") == due
+        for owner in [ann, bo] { expect owner.sign_amendment(id, 3).status() == 200 }
+        expect not cy.read(id).contains("notice_due")
+        expect time_to(cy.read(id), "deal.open_conditions.0.due") == day * 55
+      }
+    }
+  })
+}
+
 test "a kick-out clause can be removed and added" {
   with_server(() => {
     (market, id, backup) = under_contract(with_kick_out(cash()), waiting(520_000_00))
