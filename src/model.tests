@@ -185,7 +185,10 @@ fn Model.act(edit self, member: Str, at: Int, action: Action) -> Bool {
         if is_owner and entry.can_be_kicked() and entry.notice is none => {
       last = @today + (entry.terms.kick_out?.hours else panic("it has a clause")) / 24
       if not @can_force_out(entry, backup, last) { return false }
-      if @entries[at].all_wish(member, action, owners) { @entries[at].notice = (backup, last) }
+      if @entries[at].all_wish(member, action, owners) {
+        @entries[at].notice = (backup, last)
+        @entries[at].draft = none
+      }
     }
     (:cancel, :primary) if is_owner and @today >= entry.primary_day + entry.terms.closing_days => {
       if @entries[at].all_wish(member, action, owners) { @end(at, :canceled) }

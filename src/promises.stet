@@ -231,9 +231,10 @@ spec fn starts_line(outcome: Outcome?, after: Sale, now: Moment) -> Bool {
 }
 
 // Nobody can move a deadline, only the buyer can drop a condition, and each party speaks only for
-// themselves.
+// themselves. A pending amendment lapses just when a notice is served.
 spec fn goes_on(deal: Deal, next: Deal, member: Str) -> Bool {
-  next.offer == deal.offer
+  is_served = deal.notice is none and next.notice is not none
+  next.offer == (if is_served { deal.offer.without_amendment() } else { deal.offer })
     and next.since == deal.since
     and (every condition in next.conditions { deal.conditions.has(condition) })
     and (next.conditions == deal.conditions or member == deal.offer.agent)
