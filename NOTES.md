@@ -4,6 +4,9 @@
 - **Should the server start if `STAFF_NAME` names staff, and `STAFF_PASSWORD` is missing or too weak?** It
   exits and says why, as it does if the disk won't take the new password. Otherwise an operator could
   think that a leaked password was revoked while it still worked. To start anyway, leave out `STAFF_NAME`.
+- **Should an upgrade end an amendment that's pending on a deal already on notice?** Old data doesn't say
+  whether it was proposed before the notice or during it, so it stays, and can still lift that notice.
+  Rule 20 holds for every notice served since the upgrade. An owner can decline such an amendment.
 
 ## Rules that must always hold
 1. My home is never promised to two buyers at once: it has at most one primary offer.
@@ -33,6 +36,7 @@
 18. Adding an owner signs nothing for them, and ends no offer.
 19. Once a staff password has been replaced, neither it nor any token from before works, and nobody
     else's account has changed.
+20. An amendment of the primary offer that is pending when a notice is served never takes effect.
 
 ## Other rules
 - Staff vouch for a home's owners when they list it or add one, since the service can't check a title.
@@ -47,7 +51,7 @@
   It replaces any pending one, and gets a revision number that the offer has never used. Any party may
   decline it. A suspended agent may amend, and it takes none of an agent's 20 offers.
 - A pending amendment changes nothing else, and stops no clock. It lapses at its own `sign_by`, or when
-  the offer is promoted or ends. A take-back doesn't touch it.
+  the offer is promoted, is served a notice or ends. A take-back doesn't touch it.
 - An amended deal's days still count from when it became primary. It keeps the conditions that the new
   terms list and the buyer hasn't dropped. Its notice is lifted and every request is cleared, even if
   the terms are the same, or the request was made after its party signed.

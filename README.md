@@ -120,6 +120,10 @@ for owners, `net_cents`. Everything else follows the agreed terms, and no clock 
 own `sign_by`, or when the offer is promoted or ends. Once it takes effect, its terms and revision are
 the offer's, which from then on also shows `original_terms`, as first accepted.
 
+Serving a notice makes the primary offer's pending amendment lapse, whoever proposed it, and it doesn't
+come back if the notice is lifted. A request that serves no notice leaves it alone. A notice doesn't touch
+a backup's amendment, and any party may propose a new one while it runs.
+
 An amendment's terms must give `conditions`, and `[]` drops them all. If it's missing or null, the reply
 is a 400 whose `field` is `terms.conditions`. A new offer or a counteroffer may leave it out.
 
@@ -187,6 +191,8 @@ the store's word for what it saves. They trust sign-in to say who is calling.
 - A notice needs every owner's consent, and gives the agreed hours. A buyer is on notice only while they
   have a kick-out clause and its condition, and a backup outlasts the notice and nets more, as does each
   one ahead of it.
+- Serving a notice leaves the deal with no pending amendment, and a request that serves none leaves it
+  alone. Those who had signed it would have to sign again.
 - Every accepted offer has the signatures of its agent and of every owner. Nobody's signature is put on
   a live offer or its amendment by someone else, or carried over to another revision or to other terms.
 - A new offer comes only from a member who is approved at that moment and isn't staff. Only staff change

@@ -137,10 +137,12 @@ pub fn Deal.consent(edit self, member: Str, take motion: Motion) { @consents[mem
 // The other requests keep their order, which the owners can see.
 pub fn Deal.take_back(edit self, member: Str) { @consents.retain((party, _) => party != member) }
 
+// A pending amendment lapses, or signatures from before the notice could lift it.
 pub fn Deal.serve(edit self, take notice: Notice) {
   proved require @kick_out() is not none
 
   @notice = notice
+  @offer.discard_amendment()
 }
 
 // A notice stands only while the backup behind it does.

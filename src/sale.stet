@@ -376,6 +376,7 @@ fn Sale.apply(edit self, now: Moment, member: Str, id: Str, action: Action) {
   // Only these three actions end a deal, and its record says which one did.
   claim if was.primary is some(deal)
       and @primary?.offer != deal.offer
+      and @primary?.offer != deal.offer.without_amendment()
       and not action.is_amending() {
     id == deal.offer.id and any past in @past {
       past.offer == deal.offer.without_amendment() and past.at == now and match past.ending {
