@@ -210,6 +210,7 @@ change and sends the right reply is only tested.
   request read the clock.
 - A read never shows a deadline's effect before it has been saved. That it waits for the save, and then
   answers, is only tested.
+- An action on an offer is refused as `ended` only once the store has that ending.
 - Approving or suspending a member sets their approval, and nobody else's. Staff, and anyone who isn't
   approved, get `not_approved` whatever the listing and the terms.
 - Terms only change in a new revision, and a counteroffer leaves only its proposer's signature. Signing
@@ -260,6 +261,6 @@ and ended offers are checked on every write as well.
 - Which refusal a party's take-back or amendment gets, and that an ended offer has no amendment.
 - Which refusal staff get for adding an owner, and that `GET /offers` finds the added owner's offers.
 - The reason and time that an offer shows when a deadline ended it (against a plain model).
-- That a write's refusal is withheld just when it rests on a deadline that hasn't been saved.
+- That any other refusal of a write is withheld just when it rests on a deadline that hasn't been saved.
 - That a restart replaces a staff password, ends its sessions and changes no other account.
 - Sign-in, quotas, the limit on writes, races, crashes and the largest listing (on the whole server).

@@ -245,6 +245,7 @@ spec fn Action.is_amending(self) -> Bool {
 // Everything that a member does to an existing offer comes through here.
 pub fn Sale.act(edit self, now: Moment, member: Str, id: Str, action: Action) {
   claim keeps_line(old self, self, member, now)
+  claim @outcome == old @outcome or @outcome == :sold
   claim signs_only_for(member, old self, self)
 
   // Each other owner had already asked for a new notice, and on this very deal.
@@ -292,6 +293,7 @@ fn Sale.apply(edit self, now: Moment, member: Str, id: Str, action: Action) {
   spec was = line_of(old self)
   claim if not action.is_amending() { is_allowed_move(was, old @outcome, self, member, now) }
   claim if action.is_amending() and succeeds { amends_line(was, self, member, now) }
+  claim @outcome == old @outcome or @outcome == :sold
   claim signs_only_for(member, old self, self)
   claim if fails { identical(self, old self) }
 
@@ -300,6 +302,8 @@ fn Sale.apply(edit self, now: Moment, member: Str, id: Str, action: Action) {
   claim if not (found is some(placed) and is_party(member, placed.offer, self)) {
     fails Refusal.no_such_offer
   }
+
+  claim if fails Refusal.ended { found?.standing is some(:past(_, _)) }
 
   // This is all that a party can do to an offer that's being negotiated.
   claim if found is some(Placed { offer, standing: :open }) and is_party(member, offer, self) {
@@ -502,6 +506,7 @@ fn Sale.open_position(self, id: Str) -> Size {
 // The last signature accepts the offer.
 fn Sale.sign(edit self, now: Moment, signer: Str, id: Str, revision: Int) {
   claim signs_only_for(signer, old self, self)
+  claim is_allowed_move(line_of(old self), old @outcome, self, signer, now)
 
   // The latest terms can always be signed, unless that would make a backup of an unwilling buyer.
   claim if (old @open).first_where(offer => offer.id == id) is some(offer)
@@ -681,6 +686,12 @@ fn Sale.drop_condition(edit self, id: Str, kind: ConditionKind) {
 
 // The last owner's consent serves the notice.
 fn Sale.give_notice(edit self, now: Moment, owner: Str, id: Str, backup: Str) {
+  claim if @owners.has(owner) {
+    is_allowed_move(line_of(old self), old @outcome, self, owner, now)
+  }
+
+  claim adds_no_signature(old self, self)
+
   // A new notice has every owner's consent, and gives the buyer all the time that they were
   // promised.
   claim if (old @primary)?.notice is none
@@ -722,6 +733,10 @@ fn Sale.notice_for(self, now: Moment, id: Str, backup: Str) -> Notice {
 fn Sale.withdraw(edit self, now: Moment, id: Str) {
   spec was = line_of(old self)
   claim @outcome == old @outcome
+  claim if (old self).find(id) is some(placed) {
+    is_allowed_move(was, old @outcome, self, placed.offer.agent, now)
+  }
+
   claim if was.primary?.offer.id == id {
     succeeds and identical(line_of(self), promoted(was, now))
   } else if was.backups.find_where(backup => backup.id == id) is some(at) {
@@ -746,6 +761,10 @@ fn Sale.withdraw(edit self, now: Moment, id: Str) {
 
 // A late closing doesn't end the deal by itself, since it may only not have been recorded yet.
 fn Sale.cancel(edit self, now: Moment, owner: Str, id: Str) {
+  claim if @owners.has(owner) {
+    is_allowed_move(line_of(old self), old @outcome, self, owner, now)
+  }
+
   if now < @primary_deal(id).closing_due() { fail Refusal.not_overdue }
   if @agree(owner, :cancel, needed: @owners) { @end_primary(:canceled, now) }
 }
@@ -766,6 +785,10 @@ fn Sale.end_primary(edit self, ending: Ending, at: Moment) {
 
 // The home is sold once the agent and every owner have confirmed the closing.
 fn Sale.close(edit self, now: Moment, party: Str, id: Str) {
+  claim if (old @primary)?.offer.agent == party or @owners.has(party) {
+    is_allowed_move(line_of(old self), old @outcome, self, party, now)
+  }
+
   claim if old @primary is some(deal)
       and deal.offer.id == id
       and (party == deal.offer.agent or @owners.has(party)) {

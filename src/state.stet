@@ -425,6 +425,13 @@ pub fn State.submit(edit self, edit tx: Tx, listing_id: Str, buyer: Str, terms: 
 }
 
 pub fn State.act(edit self, tx: Tx, id: Str, action: Action) {
+  // Nobody is told that an offer has ended while the store still has it as live.
+  claim if refused(:ended) called {
+    (old @offers).row(id) is some(filed)
+      and (filed.past is not none
+        or (old @listings).row(filed.listing)?.sale.find(id)?.standing is some(:past(_, _)))
+  }
+
   filed = @offers.get(id) else fail refused(:no_such_offer)
   if filed.past is not none {
     is_party = filed.agent == tx.user_id or filed.owners.has(tx.user_id)
