@@ -216,3 +216,20 @@ test "whatever fails as a deadline passes, an ending that a refusal told of is n
     }
   })
 }
+
+test "a refusal doesn't tell of an ending that's still on its way to the disk" {
+  with_server(() => {
+    market = new_market()
+    id = offer_with(market, :condition)
+    set_disk_fault(:slow(2s))
+    move_clock(72h)
+    wait(250ms * each(0..12))
+    expect is_refused(market.cy.drop(id, "title"), 409, "ended")
+
+    power_loss()
+    set_disk_fault(:ok)
+    move_clock(-1h)
+    start([])
+    expect market.cy.read(id).text_at("ending") == "condition_not_met"
+  })
+}
