@@ -51,7 +51,7 @@
   It replaces any pending one, and gets a revision number that the offer has never used. Any party may
   decline it. A suspended agent may amend, and it takes none of an agent's 20 offers.
 - A pending amendment changes nothing else, and stops no clock. It lapses at its own `sign_by`, or when
-  the offer is promoted, is served a notice or ends. A take-back doesn't touch it.
+  the offer is promoted or ends, or its buyer is served a notice. A take-back doesn't touch it.
 - An amended deal's days still count from when it became primary. It keeps the conditions that the new
   terms list and the buyer hasn't dropped. Its notice is lifted and every request is cleared, even if
   the terms are the same, or the request was made after its party signed.

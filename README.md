@@ -159,7 +159,7 @@ already owns a home that's for sale answers 204 and changes nothing. An owner ca
 
 - Parcels are compared by their letters and digits alone, in any case. So "012-345" and "12-345" are two
   homes, and "1-23" and "12-3" are one. Staff must give the full, zero-padded number with its county.
-- Only staff's passwords can be replaced, and staff never act for a party. A deal whose owner is locked
+- Only a staff password can be replaced, and staff never act for a party. A deal whose owner is locked
   out can't be closed or canceled here.
 - The service checks no license, and can't tell when two accounts are one person. Staff vouch for those
   they approve.
@@ -261,6 +261,7 @@ and ended offers are checked on every write as well.
 - Which refusal a party's take-back or amendment gets, and that an ended offer has no amendment.
 - Which refusal staff get for adding an owner, and that `GET /offers` finds the added owner's offers.
 - The reason and time that an offer shows when a deadline ended it (against a plain model).
-- That any other refusal of a write is withheld just when it rests on a deadline that hasn't been saved.
+- That a refusal other than `ended`, such as `stage_changed`, is withheld just when it rests on an unsaved
+  deadline, and that a write then waits until that's on the disk, and answers.
 - That a restart replaces a staff password, ends its sessions and changes no other account.
 - Sign-in, quotas, the limit on writes, races, crashes and the largest listing (on the whole server).
