@@ -211,7 +211,7 @@ test "whatever fails as a deadline passes, an ending that a refusal told of is n
       [dropped, closed]
     })
 
-    if replies.any(reply => reply.end is :status(409)) {
+    if replies.any(reply => reply.end is :status(409) and reply.text_at("error") == "ended") {
       expect market.cy.read(id).text_at("ending") == "condition_not_met"
     }
   })
