@@ -1,54 +1,113 @@
 # Home offers and backups
 
-An HTTP service that takes offers on a listed home through counteroffers, joint owners' consent and
-buyers' conditions. When a deal fails it promotes a backup, and the home's public status follows.
+This is an HTTP service for a home listings website. It takes buyers' offers on a home, and follows each
+one through counteroffers, signatures and conditions to the closing. If a deal fails, the next buyer in
+line takes over. The status that the public sees always follows what has really been agreed.
+
+## Who uses it
+
+Anyone can read the listings and their statuses. To do more, a person joins as a *member*, with an account.
+
+- **Staff** work for the website. They list a home and name its owners, and they approve the agents who
+  may make offers.
+- **Owners** are the sellers, and a home may have several. They see every offer on their home, and
+  compare the offers by *net proceeds*, which is the money that each would leave them.
+- **Agents** make offers, and sign and act for their buyers, who have no accounts. An agent never sees
+  another agent's offer, or the sellers' costs.
+
+An offer's *parties* are its agent and the home's owners.
+
+## From an offer to the closing
+
+1. **An agent makes an offer.** Its terms give a price and a number of days to close, and may have
+   conditions. A *condition* is something that the buyer needs to settle first, such as an inspection,
+   a loan or the sale of their own house.
+2. **The parties negotiate.** Any of them can counter with new terms, which voids every signature on the
+   old ones. An owner can reject the offer, and the agent can withdraw it. It's accepted once the agent
+   and every owner have signed the same terms, and it expires if they don't do so in time.
+3. **The first accepted offer gets the home.** That makes it the *primary offer*, also called the deal,
+   and a home never has two. An offer that's accepted after it is a *backup*, which waits in line in case
+   the deal fails. Backups rank in the order that they were accepted, and each waits only as long as its
+   terms say.
+4. **The buyer drops each condition,** once it has been met or they'll go ahead without it. Each has a
+   deadline, and missing one ends the deal. The buyer may withdraw while a condition is left. One who
+   withdraws with none left has *defaulted*.
+5. **A stronger backup may force the buyer to choose.** The primary offer's terms can put a *kick-out
+   clause* on one condition. If a backup would net the owners more, the clause lets them give the buyer an
+   agreed number of hours to drop that condition or lose the home. That is a *kick-out notice*, or just a
+   notice, and every owner has to ask for it.
+6. **The sale closes** when no condition is left, and the agent and every owner confirm it. The home is
+   then sold, and its other offers end. If the closing is overdue, the owners together may cancel the deal.
+
+Whenever a deal ends without closing, the first backup that's still waiting is *promoted*. It becomes the
+primary offer, and its own days start to count. The parties can also change an accepted offer's terms by
+an *amendment*, which all of them have to sign.
+
+| The public status is | When |
+|-|-|
+| `active` | The home has no primary offer. |
+| `active_kick_out` | The primary offer still has the condition that its kick-out clause names. |
+| `contingent` | The primary offer has only other conditions left. |
+| `pending` | The primary offer has no condition left. |
+| `sold` or `delisted` | The sale has closed, or staff have taken the home off the market. |
 
 ## Running it
+
+Build the server, and start it with a name and a password for the website's staff account:
 
     stet build
     STAFF_NAME=site STAFF_PASSWORD='a long password' tmp/main
 
-It listens on `HOST` and `PORT` (127.0.0.1:8080), and keeps its data in the folder `DATA` (data/).
-`STAFF_NAME` and `STAFF_PASSWORD` make the website's staff account, the first time that they're given.
+It listens on `HOST` and `PORT`, which default to 127.0.0.1 and 8080. It keeps its data in the folder that
+`DATA` names, which defaults to data/.
 
-**To replace a staff password,** restart with that account's `STAFF_NAME` and a new `STAFF_PASSWORD`.
-Before it answers any request, the server makes that the account's only password and ends its sessions,
-even if the password is the same. The account keeps its id, no other account changes, and naming a member
-who isn't staff does nothing. If the password is missing, is too weak or can't be saved, the server doesn't
-start. With neither setting, it leaves every password and session as it is.
-
-This approves an agent, lists a home, makes an offer and accepts it:
+This example takes a home from its listing to its closing. Run it in a second terminal, against a server
+that has no data yet. It needs python3, and curl 7.82 or later. A comment at the end of a line shows what
+that line prints.
 
 ```sh
 field() { python3 -c "import json, sys; print(json.load(sys.stdin)['$1'])"; }
 enter() { curl -s 127.0.0.1:8080/$1 --json '{"name": "'$2'", "password": "a long password"}'; }
 post() { curl -s 127.0.0.1:8080$2 -H "Authorization: Bearer $(echo "$1" | field token)" --json "$3"; }
-site=$(enter login site) owner=$(enter join ann) agent=$(enter join cyrus)
+home_status() { curl -s 127.0.0.1:8080/listings/$home | field status; }
 
-post "$site" /agents/$(echo "$agent" | field id)/approve ''
-
+# Staff approve Cy and Di as agents, and list Ann's home for $500,000.
+site=$(enter login site) ann=$(enter join ann) cy=$(enter join cy) di=$(enter join di)
+post "$site" /agents/$(echo "$cy" | field id)/approve ''
+post "$site" /agents/$(echo "$di" | field id)/approve ''
 home=$(post "$site" /listings '{"parcel": "12-345", "address": "1 Elm Street",
-  "asking_cents": 50000000, "owners": ["'$(echo "$owner" | field id)'"],
+  "asking_cents": 50000000, "owners": ["'$(echo "$ann" | field id)'"],
   "costs": {"commission_bps": 300, "fixed_cents": 20000000}}' | field id)
 
-offer=$(post "$agent" /listings/$home/offers '{"buyer": "Dee Jones", "terms": {
-  "price_cents": 50000000, "credits": [{"purpose": "repairs", "cents": 400000}],
-  "conditions": [{"kind": "home_sale", "days": 45}], "kick_out": {"condition": "home_sale", "hours": 72},
-  "closing_days": 60, "sign_by": "2099-01-01T00:00:00Z"}}' | field id)
+# Cy's buyer has a house to sell. Ann signs the offer, so it becomes primary.
+first=$(post "$cy" /listings/$home/offers '{"buyer": "Lee Jones", "terms": {
+  "price_cents": 50000000, "closing_days": 60, "sign_by": "2099-01-01T00:00:00Z",
+  "conditions": [{"kind": "home_sale", "days": 45}],
+  "kick_out": {"condition": "home_sale", "hours": 72}}}' | field id)
+post "$ann" /offers/$first/sign '{"revision": 1}' | field stage   # primary
+home_status                                                       # active_kick_out
 
-post "$owner" /offers/$offer/sign '{"revision": 1}' | field net_cents  # 28100000
-curl -s 127.0.0.1:8080/listings/$home | field status                   # active_kick_out
-```
+# Di's buyer offers $560,000, and is willing to wait as a backup.
+second=$(post "$di" /listings/$home/offers '{"buyer": "Sam Ortiz", "terms": {
+  "price_cents": 56000000, "closing_days": 60, "sign_by": "2099-01-01T00:00:00Z",
+  "backup_until": "2099-01-01T00:00:00Z"}}' | field id)
+post "$ann" /offers/$second/sign '{"revision": 1}' | field stage  # backup
 
-The parties then agree to raise the repair credit to $6,000. An amendment gives all of the terms again:
+# Ann serves a kick-out notice, and Cy's buyer keeps the home by dropping the condition.
+post "$ann" /offers/$first/notice '{"backup": "'$second'"}' > /dev/null
+post "$cy" /offers/$first/drop-condition '{"kind": "home_sale"}' > /dev/null
+home_status                                                       # pending
 
-```sh
-post "$agent" /offers/$offer/amend '{"revision": 1, "terms": {
-  "price_cents": 50000000, "credits": [{"purpose": "repairs", "cents": 600000}],
-  "conditions": [{"kind": "home_sale", "days": 45}], "kick_out": {"condition": "home_sale", "hours": 72},
-  "closing_days": 60, "sign_by": "2099-01-01T00:00:00Z"}}' | field amendment     # revision 2
+# They agree to a $6,000 credit for repairs. An amendment gives all of the terms again.
+post "$cy" /offers/$first/amend '{"revision": 1, "terms": {
+  "price_cents": 50000000, "closing_days": 60, "sign_by": "2099-01-01T00:00:00Z",
+  "conditions": [], "credits": [{"purpose": "repairs", "cents": 600000}]}}' > /dev/null
+post "$ann" /offers/$first/sign-amendment '{"revision": 2}' | field net_cents  # 27900000
 
-post "$owner" /offers/$offer/sign-amendment '{"revision": 2}' | field net_cents  # 27900000
+# Both parties confirm the closing.
+post "$cy" /offers/$first/close '' > /dev/null
+post "$ann" /offers/$first/close '' | field ending                # closed
+home_status                                                       # sold
 ```
 
 ## Routes
@@ -102,12 +161,9 @@ first. Then come `no_such_offer`, `ended`, `agent_only` and `stage_changed`.
 | `kick_out` | A `condition`, and the `hours` that the buyer gets to drop it after a notice, or else lose the home |
 | `backup_until` | How long the buyer will wait as a backup. Without it, the offer can't be accepted while another is primary |
 
-Net proceeds are the price, less the credits, both commissions and the listing's `fixed_cents`. Backups
-rank in the order that they were accepted. A notice names a backup that will outlast it. That backup,
-and each one ahead of it, has to net more than the primary offer. It's lifted if that backup withdraws.
-
-The status is `active` with no primary offer, `active_kick_out` while the primary's kick-out condition
-is left, `contingent` while any other is, `pending` with none, and finally `sold` or `delisted`.
+Net proceeds are the price, less the credits, both commissions and the listing's `fixed_cents`. A notice
+names a backup that will outlast it. That backup, and each one ahead of it, has to net more than the
+primary offer. The notice is lifted if that backup withdraws.
 
 Once any reply, even a refusal, has told of an ending or a promotion, that's never taken back, even if the
 clock is. A read or a refusal that a deadline has changed waits until the deadline's effect is saved, and
@@ -155,18 +211,58 @@ already owns a home that's for sale answers 204 and changes nothing. An owner ca
 | 409 `under_contract` | The home has an accepted offer, which this member hasn't signed as an owner |
 | 409 `has_live_offer` | The member is the agent of a live offer on the home, and would see the other buyers' terms |
 
+## Staff passwords
+
+`STAFF_NAME` and `STAFF_PASSWORD` make a staff account, the first time that they're given.
+
+To replace a staff password, restart with that account's `STAFF_NAME` and a new `STAFF_PASSWORD`.
+Before it answers any request, the server makes that the account's only password and ends its sessions,
+even if the password is the same. The account keeps its id, no other account changes, and naming a member
+who isn't staff does nothing. If the password is missing, is too weak or can't be saved, the server doesn't
+start. With neither setting, it leaves every password and session as it is.
+
 ## Limits
 
-- Parcels are compared by their letters and digits alone, in any case. So "012-345" and "12-345" are two
-  homes, and "1-23" and "12-3" are one. Staff must give the full, zero-padded number with its county.
-- Only a staff password can be replaced, and staff never act for a party. A deal whose owner is locked
-  out can't be closed or canceled here.
-- The service checks no license, and can't tell when two accounts are one person. Staff vouch for those
-  they approve.
+**Sizes and retries**
+- A listing has up to 20 owners and 500 live offers, not counting the primary one. One agent may make 20
+  offers on it in all.
+- A member may make 1,000 writes on offers at once, and gets one back every 3.6 seconds. More get 429.
+- A retry with the same `idempotency-key` is safe for a day. After that, it counts as a new request.
 - Adding an owner saves every offer that the listing has ever had, in one write. That takes about a
   second for 20,000, which is 1,000 agents' quotas. With many more it gets 422, and changes nothing.
 
+**Outages and clocks**
+- Deadlines run through an outage. Each takes effect at its own time, even if the server is down or its
+  disk is full, so a buyer who couldn't answer can lose the home.
+- A clock that's briefly fast ends deals for good, since an ending is never taken back.
+- `/healthz` answers 200 even when the disk is full.
+
+**Deals**
+- A backup that nets no more than the primary offer blocks a notice from those behind it, for as long as
+  it's in the line. The owners can't release it.
+- Dropping a condition counts even if the notice that prompted it has just been lifted.
+- An ended offer keeps no history of its deal. It doesn't show when it became primary, which conditions
+  were dropped, or whether there was a notice.
+
+**People and homes**
+- The service checks no license or title, and can't tell when two accounts are one person. Staff vouch
+  for the agents that they approve and the owners that they name.
+- No owner can be added while the home has an accepted offer. So the listed owners can close without an
+  heir who turns up mid-deal.
+- The only cure for a wrong owner is to delist the home and list it again. That member still reads the
+  delisted listing's offers and costs, and may bid on the next if they're an approved agent.
+- Only a staff password can be replaced, and staff never act for a party. A deal whose owner is locked
+  out can't be closed or canceled here.
+- Parcels are compared by their letters and digits alone, in any case. So "012-345" and "12-345" are two
+  homes, and "1-23" and "12-3" are one. Staff must give the full, zero-padded number with its county.
+
 ## What's proved, and what isn't
+
+In short, the rules of a sale are proved: an accepted offer has every party's signature on the same terms,
+a counteroffer voids the earlier ones, a deal ends only in the ways above, and the right backup takes
+over. So are the public status, and that an agent who reads offers is shown only their own. The HTTP
+around those rules is only tested, as are sign-in, quotas, races, crashes, and that nothing leaks in
+other ways. The rest of this page says exactly where that line falls.
 
 A listing has room for only one primary offer, by its type. The proofs cover calls that return, and take
 the store's word for what it saves. They trust sign-in to say who is calling.
