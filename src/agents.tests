@@ -30,7 +30,7 @@ test "a new member can bid once staff approve them, and the latest word outlasts
     (market, ed) = (new_market(), sign_up("ed"))
     Market { listing, ann, .. } = market
     expect is_refused(ed.submit(listing, plain(100)), 403, "not_approved")
-    expect ann.client.get("/listings/{listing}/offers").int_at("offers.size") == 0
+    expect ann.compare(listing).int_at("offers.size") == 0
 
     for _ in 0..2 { expect scene.approve(ed).status() == 204 }
     kill()

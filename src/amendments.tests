@@ -72,7 +72,7 @@ test "refusals come in order, and change nothing" {
     (open, ended) = (di.submit(listing, cash()).text_at("id"), market.accept(di, waiting()))
     expect di.post(ended, "withdraw").status() == 200
     move_clock(day * 4)
-    compared = ann.client.get("/listings/{listing}/offers").body
+    compared = ann.compare(listing).body
 
     // Each of these has the faults of the one before it too.
     due = financed(4)
@@ -99,7 +99,7 @@ test "refusals come in order, and change nothing" {
 
     expect is_refused(ann.amend(first, 1, due), 409, "already_due")
     expect is_refused(ann.amend(second, 1, cash()), 409, "no_backup_clause")
-    expect ann.client.get("/listings/{listing}/offers").body == compared
+    expect ann.compare(listing).body == compared
   })
 }
 
@@ -439,7 +439,7 @@ test "an amended backup keeps its rank, and a notice stands only while it's stro
     expect is_refused(ann.give_notice(id, third), 409, "not_next_in_line")
 
     expect agree(market, di, second, waiting(510_000_00)).int_at("backup_rank") == 1
-    compared = ann.client.get("/listings/{listing}/offers")
+    compared = ann.compare(listing)
     for at, offer in [third, second, id] { expect compared.text_at("offers.{at}.id") == offer }
 
     named = each(third, second)
@@ -522,7 +522,7 @@ test "when the last signature races a new proposal or a decline, it counts only 
 test "whatever fails, a proposal can be retried, and takes only one number" {
   with_server(() => {
     (market, id, _) = under_contract(inspected(), waiting())
-    cy = Person { ..market.cy, client: market.cy.client.with_header("idempotency-key", "credit") }
+    cy = market.cy.with_key("credit")
     terms = repaired(6_000_00)
 
     reply = simulate(() => cy.amend(id, 1, terms))

@@ -5,7 +5,7 @@ import server/access_test { Customer }
 import server/request_search
 import server/scenarios { move_clock, wait }
 import ./scene {
-  Market, Person, elaborate, listing_body, log_in, new_agent, new_market, plain, sign_up, staff,
+  Market, elaborate, listing_body, log_in, new_agent, new_market, plain, sign_up, staff,
   with_kick_out, with_server,
 }
 import ./terms { Terms }
@@ -75,7 +75,7 @@ test "whatever fails, a withdrawal and its promotion are saved together, and onc
     market = new_market()
     first = market.accept(market.cy, plain(500_000_00))
     second = market.accept(market.di, plain(490_000_00))
-    cy = Person { ..market.cy, client: market.cy.client.with_header("idempotency-key", "leave") }
+    cy = market.cy.with_key("leave")
 
     reply = simulate(() => cy.post(first, "withdraw"))
     stages = [first, second].map(id => market.ann.read(id).text_at("stage"))

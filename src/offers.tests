@@ -128,11 +128,11 @@ test "owners compare the live offers by net proceeds, and an agent lists only th
     higher = market.accept(cy, Terms { ..plain(510_000_00), buyer_agent_bps: 300 })
     better = di.submit(listing, plain(500_000_00)).text_at("id")
 
-    compared = ann.client.get("/listings/{listing}/offers")
+    compared = ann.compare(listing)
     expect compared.int_at("offers.size") == 2
     expect compared.text_at("offers.0.id") == better and compared.text_at("offers.1.id") == higher
     expect compared.int_at("offers.1.net_cents") == 279_400_00
-    expect is_refused(cy.client.get("/listings/{listing}/offers"), 403, "owners_only")
+    expect is_refused(cy.compare(listing), 403, "owners_only")
 
     expect ann.client.get("/offers").int_at("items.size") == 3
     own = cy.client.get("/offers")
@@ -172,7 +172,7 @@ test "strangers can't take a home's places from a real buyer" {
 
     real = cy.submit(listing, plain(500_000_00))
     expect real.status() == 201
-    compared = ann.client.get("/listings/{listing}/offers")
+    compared = ann.compare(listing)
     expect compared.int_at("offers.size") == 1
     expect compared.text_at("offers.0.id") == real.text_at("id")
 

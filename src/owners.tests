@@ -2,18 +2,14 @@ import json
 import tasks
 import server/scenarios { Reply, anonymous, day, kill, move_clock, start }
 import ./scene {
-  Market, Person, is_refused, listing_body, log_in, new_agent, new_market, plain, sign_up, staff,
-  with_server,
+  Market, Person, guest, is_refused, listing_body, log_in, new_agent, new_market, plain, sign_up,
+  staff, with_server,
 }
 import ./terms { Terms }
 
 with scenarios
 
 fn add(listing: Str, member: Person) -> Reply { log_in("site").add_owner(listing, member.id) }
-
-fn compare(member: Person, listing: Str) -> Reply {
-  member.client.get("/listings/{listing}/offers")
-}
 
 test "an added owner reads an open offer, which now needs their signature too" {
   with_server(() => {
@@ -22,12 +18,12 @@ test "an added owner reads an open offer, which now needs their signature too" {
     id = cy.submit(listing, plain(500_000_00)).text_at("id")
     expect ann.sign(id).status() == 200
     expect is_refused(col.read(id), 404, "no_such_offer")
-    expect is_refused(compare(col, listing), 403, "owners_only")
+    expect is_refused(col.compare(listing), 403, "owners_only")
     (earlier, public) = (cy.read(id).body, anonymous().get("/listings/{listing}").body)
 
     expect add(listing, col).status() == 204
     expect col.read(id).int_at("net_cents") == 285_000_00
-    expect compare(col, listing).json_at("offers.0") == col.read(id).body
+    expect col.compare(listing).json_at("offers.0") == col.read(id).body
     expect col.client.get("/offers").json_at("items.0") == col.read(id).body
     expect cy.read(id).body == earlier and anonymous().get("/listings/{listing}").body == public
 
@@ -95,8 +91,7 @@ test "only staff add an owner, and neither a refusal nor a repeat changes anythi
   with_server(() => {
     (market, site, col) = (new_market(), log_in("site"), sign_up("col"))
     Market { listing, ann, cy, .. } = market
-    guest = Person { id: "", client: anonymous() }
-    for (caller, status) in [(ann, 403), (col, 403), (cy, 403), (guest, 401)] {
+    for (caller, status) in [(ann, 403), (col, 403), (cy, 403), (guest(), 401)] {
       for home in [listing, "nothing"] { expect caller.add_owner(home, col.id).status() == status }
     }
 
@@ -107,7 +102,7 @@ test "only staff add an owner, and neither a refusal nor a repeat changes anythi
     }
 
     expect site.client.post("/listings/nothing/owners", `{}`).status() == 400
-    expect is_refused(compare(col, listing), 403, "owners_only")
+    expect is_refused(col.compare(listing), 403, "owners_only")
     expect add(listing, market.bo).status() == 204
     expect cy.read(market.accept(cy, plain(500_000_00))).text_at("stage") == "primary"
   })
@@ -119,11 +114,11 @@ test "a listing takes a 20th owner, and no more" {
     (site, body) = (log_in("site"), listing_body("1", members[..19].map(it => it.id)))
     listing = site.client.post("/listings", body).text_at("id")
     expect add(listing, members[19]).status() == 204
-    expect compare(members[19], listing).status() == 200
+    expect members[19].compare(listing).status() == 200
 
     expect is_refused(site.add_owner(listing, "nobody"), 400, "unknown_owner")
     expect is_refused(add(listing, members[20]), 409, "too_many_owners")
-    expect is_refused(compare(members[20], listing), 403, "owners_only")
+    expect is_refused(members[20].compare(listing), 403, "owners_only")
     expect add(listing, members[19]).status() == 204
   })
 }
@@ -141,7 +136,7 @@ test "an added owner outlasts a restart, and owns no other listing" {
     page = col.client.get("/offers")
     expect page.int_at("items.size") == 1 and page.text_at("items.0.id") == ids[0]
     expect col.sign(ids[0]).status() == 200
-    expect is_refused(compare(col, second), 403, "owners_only")
+    expect is_refused(col.compare(second), 403, "owners_only")
   })
 }
 
@@ -169,7 +164,7 @@ test "an agent can't be a home's owner and bid on it" {
     ids = [cy, di].map(agent => agent.submit(listing, plain(500_000_00)).text_at("id"))
     expect is_refused(add(listing, cy), 409, "has_live_offer")
     expect is_refused(cy.read(ids[1]), 404, "no_such_offer")
-    expect is_refused(compare(cy, listing), 403, "owners_only")
+    expect is_refused(cy.compare(listing), 403, "owners_only")
 
     expect cy.post(ids[0], "withdraw").status() == 200 and add(listing, cy).status() == 204
     expect cy.client.get("/offers").body == ann.client.get("/offers").body
@@ -225,7 +220,7 @@ test "whatever fails, an owner is added to the listing and its offers together" 
     expect ann.reject(ids[0], 1).status() == 200
 
     reply = simulate(() => site.add_owner(listing, col.id))
-    is_owner = compare(col, listing).status() == 200
+    is_owner = col.compare(listing).status() == 200
     expect is_owner or reply.end is not :status(204)
     expect col.client.get("/offers").int_at("items.size") == if is_owner { 2 } else { 0 }
 

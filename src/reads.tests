@@ -3,9 +3,7 @@ import tasks
 import server/scenarios {
   Call, Reply, anonymous, move_clock, power_loss, set_disk_fault, start, wait,
 }
-import ./scene {
-  Market, Person, in_days, is_refused, new_market, plain, staff, with_kick_out, with_server,
-}
+import ./scene { Market, in_days, is_refused, new_market, plain, staff, with_kick_out, with_server }
 import ./terms { Condition, Terms }
 
 with scenarios
@@ -45,7 +43,7 @@ fn get(market: Market, route: Route, id: Str) -> Reply {
     :listings => anonymous().get("/listings")
     :offer => market.cy.read(id)
     :offers => market.cy.client.get("/offers")
-    :comparison => market.ann.client.get("/listings/{market.listing}/offers")
+    :comparison => market.ann.compare(market.listing)
   }
 }
 
@@ -200,7 +198,7 @@ test "whatever fails as a deadline passes, an ending that a refusal told of is n
   with_server(() => {
     market = new_market()
     id = offer_with(market, :condition)
-    cy = Person { ..market.cy, client: market.cy.client.with_header("idempotency-key", "drop") }
+    cy = market.cy.with_key("drop")
 
     replies = simulate(() => {
       move_clock(72h)

@@ -18,7 +18,13 @@ fn enter(path: Str, name: Str) -> Person {
 
 pub fn sign_up(name: Str) -> Person { enter("/join", name) }
 pub fn log_in(name: Str) -> Person { enter("/login", name) }
+pub fn guest() -> Person { Person { id: "", client: anonymous() } }
 pub fn staff() -> TestClient { log_in("site").client }
+
+// The same person, sending this key so that a write can be retried.
+pub fn Person.with_key(self, key: Str) -> Person {
+  Person { ..self, client: @client.with_header("idempotency-key", key) }
+}
 
 pub fn approve(member: Person) -> Reply { staff().post("/agents/{member.id}/approve", "") }
 pub fn suspend(member: Person) -> Reply { staff().post("/agents/{member.id}/suspend", "") }
@@ -71,6 +77,8 @@ pub fn Person.submit(self, listing: Str, terms: Terms) -> Reply {
 }
 
 pub fn Person.read(self, id: Str) -> Reply { @client.get("/offers/{id}") }
+
+pub fn Person.compare(self, listing: Str) -> Reply { @client.get("/listings/{listing}/offers") }
 
 pub fn Person.post(self, id: Str, action: Str, body: Str = "") -> Reply {
   @client.post("/offers/{id}/{action}", body)

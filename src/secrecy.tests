@@ -6,8 +6,8 @@
 import server/scenarios { Reply, anonymous, day, move_clock }
 import server/two_worlds
 import ./scene {
-  Market, Person, elaborate, listing_body, log_in, new_agent, new_market, plain, sign_up, staff,
-  with_kick_out, with_server,
+  Market, Person, elaborate, guest, listing_body, log_in, new_agent, new_market, plain, sign_up,
+  staff, with_kick_out, with_server,
 }
 import ./terms { SellerCosts, Terms }
 
@@ -15,8 +15,7 @@ with scenarios
 
 // Has a rival, the staff and a guest try the writes that two_worlds can't make up by itself.
 fn pry(rival: Person, id: Str) {
-  guest = Person { id: "", client: anonymous() }
-  for (outsider, status) in [(rival, 404), (log_in("site"), 404), (guest, 401)] {
+  for (outsider, status) in [(rival, 404), (log_in("site"), 404), (guest(), 401)] {
     for revision in [1, 2] {
       expect outsider.sign(id, revision).status() == status
       expect outsider.counter(id, revision, plain(600_000_00)).status() == status

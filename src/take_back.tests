@@ -1,9 +1,7 @@
 import json
 import tasks
 import server/scenarios { day, move_clock }
-import ./scene {
-  Market, Person, in_days, is_refused, new_market, plain, with_kick_out, with_server,
-}
+import ./scene { Market, in_days, is_refused, new_market, plain, with_kick_out, with_server }
 import ./terms { Terms }
 
 with scenarios
@@ -107,7 +105,7 @@ test "whatever fails, a take-back can be retried, and a late retry leaves a newe
     market = new_market()
     (ann, id) = (market.ann, market.accept(market.cy, plain(500_000_00)))
     if has_asked { expect ann.post(id, "close").status() == 200 }
-    retrying = Person { ..ann, client: ann.client.with_header("idempotency-key", "undo") }
+    retrying = ann.with_key("undo")
 
     reply = simulate(() => retrying.post(id, "take-back"))
     if reply.end is not :status(200) { expect retrying.post(id, "take-back").status() == 200 }
