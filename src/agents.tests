@@ -1,7 +1,8 @@
 import tasks
 import server/scenarios { anonymous, kill, power_loss, start }
 import ./scene {
-  Market, is_refused, log_in, new_market, plain, sign_up, staff, with_kick_out, with_server,
+  Market, is_refused, log_in, new_market, plain, sign_up, staff, under_contract, with_kick_out,
+  with_server,
 }
 import ./terms { Terms }
 
@@ -66,9 +67,8 @@ test "not_approved comes before any refusal for the listing or the terms" {
 
 test "a suspended agent's backup keeps its place, is promoted, and closes" {
   with_server(() => {
-    market = new_market()
+    (market, first, second) = under_contract(plain(500_000_00), plain(490_000_00))
     Market { listing, ann, bo, cy, di } = market
-    (first, second) = (market.accept(cy, plain(500_000_00)), market.accept(di, plain(490_000_00)))
     earlier = di.read(second)
     expect scene.suspend(di).status() == 204
     expect di.read(second).body == earlier.body and earlier.int_at("backup_rank") == 1

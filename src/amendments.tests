@@ -1,61 +1,50 @@
 import json
 import tasks
 import server/scenarios { Reply, day, kill, move_clock, start }
-import ./money { Cents, Price }
+import ./money { Cents }
+import ./samples { inspected }
 import ./scene {
-  Market, Person, elaborate, in_days, is_refused, new_agent, new_market, suspend, with_kick_out,
-  with_server,
+  Market, Person, elaborate, in_days, is_refused, new_agent, plain, primary_only, suspend,
+  under_contract, with_kick_out, with_server,
 }
 import ./terms { Condition, Credit, Days, Terms }
 
 with scenarios
 
-const inspection = Condition { kind: :inspection, days: 10 }
-
-fn cash(price_cents: Price = 500_000_00) -> Terms {
-  Terms { price_cents, closing_days: 45, sign_by: in_days(5) }
-}
-
-fn inspected() -> Terms { Terms { ..cash(), conditions: [inspection] } }
-
+// These terms have a 10-day inspection too.
 fn financed(days: Days) -> Terms {
-  Terms { ..cash(), conditions: [inspection, Condition { kind: :financing, days }] }
+  terms = inspected(primary_only(500_000_00), 10)
+  Terms { ..terms, conditions: terms.conditions + [Condition { kind: :financing, days }] }
 }
 
 fn repaired(cents: Cents) -> Terms {
-  Terms { ..cash(), credits: [Credit { purpose: :repairs, cents }] }
+  Terms { ..primary_only(500_000_00), credits: [Credit { purpose: :repairs, cents }] }
 }
 
-fn waiting(price_cents: Price = 480_000_00, days: Int = 90) -> Terms {
-  Terms { ..cash(price_cents), backup_until: in_days(days) }
-}
-
-// Returns a market, the id of Cy's primary offer, and that of Di's backup.
-fn under_contract(primary: Terms, backup: Terms) -> (Market, Text, Text) {
-  market = new_market()
-  (first, second) = (market.accept(market.cy, primary), market.accept(market.di, backup))
-  (market, first, second)
+// Cy's deal has a 10-day inspection, and Di's backup is weaker.
+fn under_inspection() -> (Market, Text, Text) {
+  under_contract(inspected(primary_only(500_000_00), 10), plain(480_000_00))
 }
 
 test "a declined amendment leaves the offer as it was, and its number isn't used again" {
   with_server(() => {
-    (market, first, second) = under_contract(inspected(), waiting())
+    (market, first, second) = under_inspection()
     Market { ann, bo, cy, di, .. } = market
     (id, agent) = each((first, cy), (second, di))
     move_clock(day)
     agreed = ann.read(id).body
 
-    expect agent.amend(id, 1, waiting(470_000_00)).int_at("amendment.revision") == 2
+    expect agent.amend(id, 1, plain(470_000_00)).int_at("amendment.revision") == 2
     expect each(bo, agent).decline(id, 2).status() == 200 and ann.read(id).body == agreed
     expect is_refused(ann.decline(id, 2), 409, "no_amendment")
     expect is_refused(ann.sign_amendment(id, 2), 409, "no_amendment")
-    expect is_refused(agent.amend(id, 2, waiting(470_000_00)), 409, "stale_revision")
+    expect is_refused(agent.amend(id, 2, plain(470_000_00)), 409, "stale_revision")
 
-    expect agent.amend(id, 1, waiting(470_000_00)).int_at("amendment.revision") == 3
+    expect agent.amend(id, 1, plain(470_000_00)).int_at("amendment.revision") == 3
     for revision in [1, 2, 4] {
       expect is_refused(ann.sign_amendment(id, revision), 409, "stale_revision")
       expect is_refused(ann.decline(id, revision), 409, "stale_revision")
-      expect is_refused(ann.amend(id, revision, waiting()), 409, "stale_revision")
+      expect is_refused(ann.amend(id, revision, plain(480_000_00)), 409, "stale_revision")
     }
   })
 }
@@ -67,9 +56,12 @@ fn amend_for_nothing(party: Person, id: Str) -> Reply {
 
 test "refusals come in order, and change nothing" {
   with_server(() => {
-    (market, first, second) = under_contract(financed(30), waiting())
+    (market, first, second) = under_contract(financed(30), plain(480_000_00))
     Market { listing, ann, di, .. } = market
-    (open, ended) = (di.submit(listing, cash()).text_at("id"), market.accept(di, waiting()))
+    (open, ended) = (
+      di.submit(listing, primary_only(500_000_00)).text_at("id"),
+      market.accept(di, plain(480_000_00)),
+    )
     expect di.post(ended, "withdraw").status() == 200
     move_clock(day * 4)
     compared = ann.compare(listing).body
@@ -98,14 +90,15 @@ test "refusals come in order, and change nothing" {
     }
 
     expect is_refused(ann.amend(first, 1, due), 409, "already_due")
-    expect is_refused(ann.amend(second, 1, cash()), 409, "no_backup_clause")
+    expect is_refused(ann.amend(second, 1, primary_only(500_000_00)), 409, "no_backup_clause")
     expect ann.compare(listing).body == compared
   })
 }
 
 test "an amendment has to give its conditions, though an offer or a counteroffer needn't" {
   with_server(() => {
-    (market, id, backup) = under_contract(with_kick_out(cash()), waiting(560_000_00))
+    (market, id, backup) =
+      under_contract(with_kick_out(primary_only(500_000_00)), plain(560_000_00))
     Market { listing, ann, bo, cy, di } = market
     rest = `"price_cents":49000000,"closing_days":60,"sign_by":` + json.encode(in_days(5))
     terms = `"terms":{` + rest + `}`
@@ -169,13 +162,17 @@ test "whichever terms an amendment says nothing of, it drops no condition" (give
 
 test "a pending amendment and the other actions on a deal leave each other alone" {
   with_server(() => {
-    (market, id, _) = under_contract(cash(), waiting())
+    (market, id, _) = under_contract(primary_only(500_000_00), plain(480_000_00))
     Market { ann, cy, .. } = market
     expect ann.post(id, "close").status() == 200
     proposed = cy.amend(id, 1, repaired(6_000_00))
     expect proposed.text_at("deal.closing_confirmed_by.0") == ann.id
 
-    for reply in [ann.sign(id, 2), ann.counter(id, 2, cash()), ann.reject(id, 2)] {
+    for reply in [
+      ann.sign(id, 2),
+      ann.counter(id, 2, primary_only(500_000_00)),
+      ann.reject(id, 2),
+    ] {
       expect is_refused(reply, 409, "not_open")
     }
 
@@ -185,34 +182,35 @@ test "a pending amendment and the other actions on a deal leave each other alone
 
 test "an amendment lapses at its own sign_by, and the offer goes on" {
   with_server(() => {
-    (market, first, second) = under_contract(inspected(), waiting())
+    (market, first, second) = under_inspection()
     (ann, id) = (market.ann, each(first, second))
     move_clock(day)
     agreed = ann.read(id).body
-    expect ann.amend(id, 1, waiting(490_000_00)).int_at("amendment.revision") == 2
+    brief = Terms { ..plain(490_000_00), sign_by: in_days(5) }
+    expect ann.amend(id, 1, brief).int_at("amendment.revision") == 2
 
     move_clock(day * 5 - 1m)
     expect ann.read(id).int_at("amendment.revision") == 2
     move_clock(1m)
     expect is_refused(market.bo.sign_amendment(id, 2), 409, "no_amendment")
     expect is_refused(ann.decline(id, 2), 409, "no_amendment") and ann.read(id).body == agreed
-    expect ann.amend(id, 1, waiting(490_000_00)).int_at("amendment.revision") == 3
+    expect ann.amend(id, 1, plain(490_000_00)).int_at("amendment.revision") == 3
   })
 }
 
 test "an amendment lapses when its offer ends or is promoted" {
   with_server(() => {
-    (market, first, second) = under_contract(inspected(), waiting())
+    (market, first, second) = under_inspection()
     Market { cy, di, .. } = market
     move_clock(day * 9)
-    expect cy.amend(first, 1, cash()).status() == 200
-    expect di.amend(second, 1, waiting(520_000_00)).status() == 200
+    expect cy.amend(first, 1, primary_only(500_000_00)).status() == 200
+    expect di.amend(second, 1, plain(520_000_00)).status() == 200
 
     if each(true, false) { move_clock(day) } else { _ = cy.post(first, "withdraw") }
     (ended, promoted) = (cy.read(first), di.read(second))
     expect ended.text_at("stage") == "ended" and not ended.contains("amendment")
     expect promoted.text_at("stage") == "primary" and not promoted.contains("amendment")
-    expect di.amend(second, 1, cash()).int_at("amendment.revision") == 3
+    expect di.amend(second, 1, primary_only(500_000_00)).int_at("amendment.revision") == 3
   })
 }
 
@@ -232,7 +230,7 @@ fn agree(market: Market, agent: Person, id: Str, terms: Terms) -> Reply {
 
 test "a repair credit takes effect once everyone has signed the very same amendment" {
   with_server(() => {
-    (market, id, backup) = under_contract(inspected(), waiting())
+    (market, id, backup) = under_inspection()
     Market { ann, bo, cy, di, .. } = market
     (agreed, unaware) = (ann.read(id), di.read(backup).body)
     move_clock(day * 8)
@@ -267,15 +265,11 @@ test "a repair credit takes effect once everyone has signed the very same amendm
 
 test "an extension survives a restart, but stops no clock until it's signed" {
   with_server(() => {
-    (market, id, backup) = under_contract(inspected(), waiting())
+    (market, id, backup) = under_inspection()
     Market { ann, bo, cy, di, .. } = market
     agreed = cy.read(id)
     move_clock(day * 9)
-    longer = Terms {
-      ..cash(),
-      conditions: [Condition { ..inspection, days: 20 }],
-      closing_days: 55,
-    }
+    longer = Terms { ..inspected(primary_only(500_000_00), 20), closing_days: 55 }
 
     expect cy.amend(id, 1, longer).status() == 200 and ann.sign_amendment(id, 2).status() == 200
     kill()
@@ -300,7 +294,7 @@ test "an extension survives a restart, but stops no clock until it's signed" {
 
 test "an amendment can't bring a condition back, or leave one that's already due" {
   with_server(() => {
-    (market, id, _) = under_contract(financed(30), waiting())
+    (market, id, _) = under_contract(financed(30), plain(480_000_00))
     Market { ann, bo, cy, .. } = market
     move_clock(day * 5)
     expect is_refused(ann.amend(id, 1, financed(4)), 409, "already_due")
@@ -319,21 +313,27 @@ test "an amendment can't bring a condition back, or leave one that's already due
     expect cy.read(id).json_at("deal") == amended.json_at("deal")
 
     // The inspection's day has passed, but it was dropped. Once it's left out, it can't be listed.
-    move_clock(day * 5)
+    move_clock(day * 8)  // Amendment 3 lapses.
     expect agree(market, cy, id, financed(40)).json_at("deal") == amended.json_at("deal")
-    expect agree(market, cy, id, cash()).int_at("deal.open_conditions.size") == 0
-    expect is_refused(cy.amend(id, 5, inspected()), 409, "new_condition")
+    expect agree(market, cy, id, primary_only(500_000_00)).int_at("deal.open_conditions.size") == 0
+    expect is_refused(
+      cy.amend(id, 5, inspected(primary_only(500_000_00), 10)),
+      409,
+      "new_condition",
+    )
   })
 }
 
 test "amending a deal lifts its notice, and a new one needs every owner again" {
   with_server(() => {
-    (market, id, backup) = under_contract(with_kick_out(cash()), waiting(520_000_00))
+    (market, id, backup) =
+      under_contract(with_kick_out(primary_only(500_000_00)), plain(520_000_00))
     Market { ann, bo, cy, .. } = market
     move_clock(day)
     for owner in [ann, bo] { expect owner.give_notice(id, backup).status() == 200 }
     due = cy.read(id).text_at("deal.notice_due")
-    expect cy.amend(id, 1, with_kick_out(cash(505_000_00))).text_at("deal.notice_due") == due
+    expect cy.amend(id, 1, with_kick_out(primary_only(505_000_00))).text_at("deal.notice_due")
+      == due
 
     move_clock(day)
     expect ann.sign_amendment(id, 2).text_at("deal.notice_due") == due
@@ -352,13 +352,13 @@ type Sequel = runs_out | backup_withdraws | amended_again
 
 test "a notice ends the amendment that was pending, and only a later one can lift it" {
   with_server(() => {
-    agreed = with_kick_out(Terms { ..cash(), closing_days: 60 })
+    agreed = with_kick_out(primary_only(500_000_00))
     longer = Terms { ..agreed, conditions: [Condition { kind: :home_sale, days: 55 }] }
-    (market, id, backup) = under_contract(agreed, waiting(560_000_00))
+    (market, id, backup) = under_contract(agreed, plain(560_000_00))
     Market { ann, bo, cy, di, .. } = market
     expect ann.amend(id, 1, longer).int_at("amendment.revision") == 2
     expect bo.sign_amendment(id, 2).status() == 200
-    (pending, behind) = (cy.read(id).body, di.amend(backup, 1, waiting(570_000_00)).body)
+    (pending, behind) = (cy.read(id).body, di.amend(backup, 1, plain(570_000_00)).body)
 
     expect ann.give_notice(id, backup).status() == 200 and cy.read(id).body == pending
     due = bo.give_notice(id, backup).text_at("deal.notice_due")
@@ -395,25 +395,27 @@ test "a notice ends the amendment that was pending, and only a later one can lif
 
 test "a kick-out clause can be removed and added" {
   with_server(() => {
-    (market, id, backup) = under_contract(with_kick_out(cash()), waiting(520_000_00))
+    (market, id, backup) =
+      under_contract(with_kick_out(primary_only(500_000_00)), plain(520_000_00))
     Market { ann, cy, .. } = market
-    _ = agree(market, cy, id, Terms { ..with_kick_out(cash()), kick_out: none })
+    _ = agree(market, cy, id, Terms { ..with_kick_out(primary_only(500_000_00)), kick_out: none })
     expect is_refused(ann.give_notice(id, backup), 409, "no_kick_out_clause")
     expect market.status() == "contingent"
-    _ = agree(market, cy, id, with_kick_out(cash()))
+    _ = agree(market, cy, id, with_kick_out(primary_only(500_000_00)))
     expect ann.give_notice(id, backup).status() == 200 and market.status() == "active_kick_out"
   })
 }
 
 test "a closing that was confirmed on other terms has to be confirmed again" {
   with_server(() => {
-    (market, id, _) = under_contract(cash(), waiting())
+    (market, id, _) = under_contract(primary_only(500_000_00), plain(480_000_00))
     Market { ann, bo, cy, .. } = market
     for owner in [ann, bo] { expect owner.post(id, "close").status() == 200 }
-    expect agree(market, cy, id, cash(490_000_00)).int_at("deal.closing_confirmed_by.size") == 0
+    expect agree(market, cy, id, primary_only(490_000_00)).int_at("deal.closing_confirmed_by.size")
+      == 0
     expect cy.post(id, "close").status() == 200 and market.status() == "pending"
 
-    expect cy.amend(id, 2, cash(485_000_00)).status() == 200
+    expect cy.amend(id, 2, primary_only(485_000_00)).status() == 200
     for owner in [ann, bo] { expect owner.post(id, "close").status() == 200 }
     sold = cy.read(id)
     expect market.status() == "sold" and not sold.contains("amendment")
@@ -424,52 +426,54 @@ test "a closing that was confirmed on other terms has to be confirmed again" {
 
 test "an amendment may set a closing date that has passed" {
   with_server(() => {
-    (market, id, _) = under_contract(cash(), waiting())
+    (market, id, _) = under_contract(primary_only(500_000_00), plain(480_000_00))
     move_clock(day * 5)
-    amended = agree(market, market.cy, id, Terms { ..cash(), closing_days: 1 })
+    amended = agree(market, market.cy, id, Terms { ..primary_only(500_000_00), closing_days: 1 })
     expect time_to(amended, "deal.closing_due") == day
   })
 }
 
 test "an amended backup keeps its rank, and a notice stands only while it's stronger" {
   with_server(() => {
-    (market, id, second) = under_contract(with_kick_out(cash()), waiting())
+    (market, id, second) =
+      under_contract(with_kick_out(primary_only(500_000_00)), plain(480_000_00))
     Market { listing, ann, bo, di, .. } = market
-    third = market.accept(new_agent("ed"), waiting(560_000_00))
+    third = market.accept(new_agent("ed"), plain(560_000_00))
     expect is_refused(ann.give_notice(id, third), 409, "not_next_in_line")
 
-    expect agree(market, di, second, waiting(510_000_00)).int_at("backup_rank") == 1
+    expect agree(market, di, second, plain(510_000_00)).int_at("backup_rank") == 1
     compared = ann.compare(listing)
     for at, offer in [third, second, id] { expect compared.text_at("offers.{at}.id") == offer }
 
     named = each(third, second)
     for owner in [ann, bo] { expect owner.give_notice(id, named).status() == 200 }
     served = ann.read(id)
-    _ = agree(market, di, second, waiting(505_000_00))
+    _ = agree(market, di, second, plain(505_000_00))
     expect served.contains("notice_due") and ann.read(id).body == served.body
 
-    weaker = agree(market, di, second, waiting(500_000_00))
+    weaker = agree(market, di, second, plain(500_000_00))
     expect weaker.int_at("original_terms.price_cents") == 480_000_00
     lifted = ann.read(id)
     expect not lifted.contains("notice_due")
     expect lifted.json_at("notice_requests") == served.json_at("notice_requests")
-    _ = agree(market, di, second, waiting(510_000_00))
+    _ = agree(market, di, second, plain(510_000_00))
     expect ann.read(id).body == lifted.body
   })
 }
 
 test "a suspended agent can extend a backup, which is promoted on its agreed terms" {
   with_server(() => {
-    (market, first, id) = under_contract(inspected(), waiting(days: 5))
+    (market, first, id) =
+      under_contract(inspected(primary_only(500_000_00), 10), plain(480_000_00, backup_days: 5))
     Market { ann, bo, cy, di, .. } = market
     expect suspend(di).status() == 204
     move_clock(day * 4)
-    expect is_refused(di.amend(id, 1, cash(480_000_00)), 409, "no_backup_clause")
-    _ = agree(market, di, id, waiting(days: 56))
+    expect is_refused(di.amend(id, 1, primary_only(480_000_00)), 409, "no_backup_clause")
+    _ = agree(market, di, id, plain(480_000_00, backup_days: 56))
     move_clock(day * 2)
     expect di.read(id).int_at("backup_rank") == 1
 
-    expect di.amend(id, 2, waiting(520_000_00, 54)).status() == 200
+    expect di.amend(id, 2, plain(520_000_00, backup_days: 54)).status() == 200
     expect ann.sign_amendment(id, 3).status() == 200 and cy.post(first, "withdraw").status() == 200
     promoted = di.read(id)
     expect promoted.text_at("stage") == "primary"
@@ -480,8 +484,8 @@ test "a suspended agent can extend a backup, which is promoted on its agreed ter
 
 test "a backup's amendment can't be signed once its backup_until has come" {
   with_server(() => {
-    (market, _, id) = under_contract(inspected(), waiting())
-    expect market.di.amend(id, 1, waiting(days: 1)).status() == 200
+    (market, _, id) = under_inspection()
+    expect market.di.amend(id, 1, plain(480_000_00, backup_days: 1)).status() == 200
     move_clock(day)
     expect is_refused(market.ann.sign_amendment(id, 2), 409, "no_backup_clause")
     expect market.ann.decline(id, 2).int_at("backup_rank") == 1
@@ -491,15 +495,15 @@ test "a backup's amendment can't be signed once its backup_until has come" {
 test "when the last signature races a new proposal or a decline, it counts only if it came first" {
   is_declined = each(true, false)
   with_server(() => {
-    (market, id, _) = under_contract(inspected(), waiting())
+    (market, id, _) = under_inspection()
     Market { ann, bo, cy, .. } = market
-    expect cy.amend(id, 1, cash(490_000_00)).status() == 200
+    expect cy.amend(id, 1, primary_only(490_000_00)).status() == 200
     expect ann.sign_amendment(id, 2).status() == 200
 
     (signed, other) = simulate(only: [], () => {
       tasks.all(
         () => bo.sign_amendment(id, 2),
-        () => if is_declined { cy.decline(id, 2) } else { cy.amend(id, 2, cash(1)) },
+        () => if is_declined { cy.decline(id, 2) } else { cy.amend(id, 2, primary_only(1)) },
       )
     })
 
@@ -521,7 +525,7 @@ test "when the last signature races a new proposal or a decline, it counts only 
 
 test "whatever fails, a proposal can be retried, and takes only one number" {
   with_server(() => {
-    (market, id, _) = under_contract(inspected(), waiting())
+    (market, id, _) = under_inspection()
     cy = market.cy.with_key("credit")
     terms = repaired(6_000_00)
 

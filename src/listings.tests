@@ -1,8 +1,8 @@
 import server/scenarios { anonymous, kill, move_clock, start }
+import ./samples { inspected }
 import ./scene {
   is_refused, listing_body, new_market, plain, sign_up, staff, with_kick_out, with_server,
 }
-import ./terms { Condition, Terms }
 
 with scenarios
 
@@ -61,12 +61,7 @@ test "the public status follows what has been agreed" {
     expect market.ann.sign(first).status() == 200 and market.status() == "active"
     expect market.bo.sign(first).status() == 200 and market.status() == "active_kick_out"
 
-    inspected = Terms {
-      ..plain(510_000_00),
-      conditions: [Condition { kind: :inspection, days: 7 }],
-    }
-
-    second = market.accept(market.di, inspected)
+    second = market.accept(market.di, inspected(plain(510_000_00), 7))
     for owner in [market.ann, market.bo] { expect owner.give_notice(first, second).status() == 200 }
     expect market.status() == "active_kick_out"
     move_clock(72h)

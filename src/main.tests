@@ -6,7 +6,7 @@ import server/request_search
 import server/scenarios { move_clock, wait }
 import ./scene {
   Market, elaborate, listing_body, log_in, new_agent, new_market, plain, sign_up, staff,
-  with_kick_out, with_server,
+  under_contract, with_kick_out, with_server,
 }
 import ./terms { Terms }
 
@@ -47,9 +47,7 @@ test "when the last signature races a counteroffer, only one of them counts" {
 
 test "a backup isn't told that it's primary while the first buyer's answer is being saved" {
   with_server(() => {
-    market = new_market()
-    first = market.accept(market.cy, with_kick_out(plain(500_000_00)))
-    second = market.accept(market.di, plain(510_000_00))
+    (market, first, second) = under_contract(with_kick_out(plain(500_000_00)), plain(510_000_00))
     expect market.ann.give_notice(first, second).status() == 200
     due = json.decode<Moment>(market.bo.give_notice(first, second).json_at("deal.notice_due"))
 
@@ -72,9 +70,7 @@ test "a backup isn't told that it's primary while the first buyer's answer is be
 
 test "whatever fails, a withdrawal and its promotion are saved together, and once" {
   with_server(() => {
-    market = new_market()
-    first = market.accept(market.cy, plain(500_000_00))
-    second = market.accept(market.di, plain(490_000_00))
+    (market, first, second) = under_contract(plain(500_000_00), plain(490_000_00))
     cy = market.cy.with_key("leave")
 
     reply = simulate(() => cy.post(first, "withdraw"))
@@ -90,9 +86,7 @@ test "whatever fails, a withdrawal and its promotion are saved together, and onc
 
 test "whatever fails as a notice runs out, the backup is promoted as of that moment" {
   with_server(() => {
-    market = new_market()
-    first = market.accept(market.cy, with_kick_out(plain(500_000_00)))
-    second = market.accept(market.di, plain(510_000_00))
+    (market, first, second) = under_contract(with_kick_out(plain(500_000_00)), plain(510_000_00))
     expect market.ann.give_notice(first, second).status() == 200
     due = market.bo.give_notice(first, second).text_at("deal.notice_due")
 
@@ -119,7 +113,7 @@ fn set_up_customer(name: Str) -> Customer {
     terms.map(it => agent.submit(listing, it).text_at("id")) else panic("there are five")
   for id in [late, first, stronger] { expect owner.sign(id).status() == 200 }
   expect owner.counter(countered, 1, elaborate(350)).status() == 200
-  expect owner.client.post("/offers/{rejected}/reject", `{"revision":1}`).status() == 200
+  expect owner.reject(rejected, 1).status() == 200
 
   expect agent.amend(stronger, 1, elaborate(210)).status() == 200
   expect owner.decline(stronger, 2).status() == 200

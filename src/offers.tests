@@ -1,8 +1,9 @@
 import server/scenarios { day, kill, move_clock, start, wait }
+import ./samples { inspected }
 import ./scene {
-  Market, approve, is_refused, new_market, plain, sign_up, staff, with_kick_out, with_server,
+  Market, approve, is_refused, new_market, plain, sign_up, staff, under_contract, with_kick_out,
+  with_server,
 }
-import ./terms { Condition, Conditions }
 
 with scenarios
 
@@ -29,9 +30,7 @@ test "an offer is countered, signed by everyone, and kept through a crash" {
 
 test "a backup is promoted when the first buyer withdraws" {
   with_server(() => {
-    market = new_market()
-    first = market.accept(market.cy, plain(500_000_00))
-    second = market.accept(market.di, plain(490_000_00))
+    (market, first, second) = under_contract(plain(500_000_00), plain(490_000_00))
     expect market.di.read(second).int_at("backup_rank") == 1
     expect market.cy.post(first, "withdraw").text_at("ending") == "defaulted"
     expect market.di.read(second).text_at("stage") == "primary"
@@ -43,10 +42,7 @@ test "to anyone but its parties, an offer is like one that doesn't exist, even o
   with_server(() => {
     Market { listing, ann, cy, di, .. } = new_market()
     id = cy.submit(listing, plain(500_000_00)).text_at("id")
-    if each(false, true) {
-      expect ann.client.post("/offers/{id}/reject", `{"revision":1}`).text_at("ending")
-        == "rejected"
-    }
+    if each(false, true) { expect ann.reject(id, 1).text_at("ending") == "rejected" }
 
     missing = di.read("nothing")
     for reply in [di.read(id), di.sign(id), di.post(id, "withdraw"), staff().get("/offers/{id}")] {
@@ -70,10 +66,8 @@ test "an offer needs a listing and sound terms, and an agent has a quota" {
 
 test "a missed condition promotes the backup, and setting the clock back doesn't undo that" {
   with_server(() => {
-    market = new_market()
-    conditions: Conditions = [Condition { kind: :inspection, days: 1 }]
-    first = market.accept(market.cy, Terms { ..plain(500_000_00), conditions })
-    second = market.accept(market.di, Terms { ..plain(490_000_00), conditions })
+    (market, first, second) =
+      under_contract(inspected(plain(500_000_00), 1), inspected(plain(490_000_00), 1))
     move_clock(day)
     expect market.cy.read(first).text_at("ending") == "condition_not_met"
 
@@ -87,9 +81,7 @@ test "a missed condition promotes the backup, and setting the clock back doesn't
 
 test "a buyer on notice is told only when it runs out, and is then replaced" {
   with_server(() => {
-    market = new_market()
-    first = market.accept(market.cy, with_kick_out(plain(500_000_00)))
-    second = market.accept(market.di, plain(512_345_67))
+    (market, first, second) = under_contract(with_kick_out(plain(500_000_00)), plain(512_345_67))
     expect market.ann.give_notice(first, second).text_at("notice_requests.0.backup") == second
     expect not market.cy.read(first).contains("notice")
 
@@ -106,9 +98,8 @@ test "a buyer on notice is told only when it runs out, and is then replaced" {
 
 test "a late deal is canceled, and its backup closes" {
   with_server(() => {
-    market = new_market()
-    first = market.accept(market.cy, Terms { ..plain(500_000_00), closing_days: 1 })
-    second = market.accept(market.di, plain(490_000_00))
+    (market, first, second) =
+      under_contract(Terms { ..plain(500_000_00), closing_days: 1 }, plain(490_000_00))
     move_clock(day)
     expect market.ann.post(first, "cancel").text_at("cancel_requests.0") == market.ann.id
     expect market.bo.post(first, "cancel").text_at("ending") == "canceled"

@@ -1,13 +1,13 @@
-// Values that the tests of a sale's rules share.
+// Terms and sales that tests share. scene.tests has the helpers that need a server.
 import ./money { Price }
 import ./sale { Sale, Standing }
 import ./terms { Condition, Days, SellerCosts, Terms }
 
 pub fn day(number: Int) -> Moment { Moment.epoch() + 24h * number }
 
-// An offer with no conditions, which has to be signed by day 10.
-pub fn cash(price_cents: Price) -> Terms {
-  Terms { price_cents, closing_days: 60, sign_by: day(10) }
+// An offer with no conditions, which has to be signed within 10 days and can't be a backup.
+pub fn cash(price_cents: Price, now: Moment = day(0)) -> Terms {
+  Terms { price_cents, closing_days: 60, sign_by: now + 24h * 10 }
 }
 
 pub fn backup(price_cents: Price, until: Moment = day(100)) -> Terms {

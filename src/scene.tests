@@ -3,6 +3,7 @@ import json
 import server/scenarios { Reply, TestClient, anonymous, as_user }
 import ./main
 import ./money { Price }
+import ./samples { cash }
 import ./terms { Condition, Credit, KickOut, SellerCosts, Terms }
 
 pub fn with_server(scene: fn()) {
@@ -57,9 +58,11 @@ pub fn is_refused(reply: Reply, status: Int, code: Str) -> Bool {
 
 pub fn in_days(days: Int) -> Moment { Clock.now() + 24h * days }
 
+pub fn primary_only(price_cents: Price) -> Terms { cash(price_cents, Clock.now()) }
+
 // An offer with no conditions, which may be a backup.
-pub fn plain(price_cents: Price) -> Terms {
-  Terms { price_cents, closing_days: 60, sign_by: in_days(10), backup_until: in_days(100) }
+pub fn plain(price_cents: Price, backup_days: Int = 100) -> Terms {
+  Terms { ..primary_only(price_cents), backup_until: in_days(backup_days) }
 }
 
 // A listing that Ann and Bo own, and two approved agents.
@@ -119,6 +122,13 @@ pub fn Market.accept(self, agent: Person, terms: Terms) -> Text {
   id = agent.submit(@listing, terms).text_at("id")
   for owner in [@ann, @bo] { expect owner.sign(id).status() == 200 }
   id
+}
+
+// Returns a market, the id of Cy's primary offer, and that of Di's backup.
+pub fn under_contract(primary: Terms, backup: Terms) -> (Market, Text, Text) {
+  market = new_market()
+  (first, second) = (market.accept(market.cy, primary), market.accept(market.di, backup))
+  (market, first, second)
 }
 
 // An offer from a buyer who has a house to sell, and may be given 72 hours' notice.

@@ -7,7 +7,7 @@ import server/scenarios { Reply, anonymous, day, move_clock }
 import server/two_worlds
 import ./scene {
   Market, Person, elaborate, guest, listing_body, log_in, new_agent, new_market, plain, sign_up,
-  staff, with_kick_out, with_server,
+  staff, under_contract, with_kick_out, with_server,
 }
 import ./terms { SellerCosts, Terms }
 
@@ -124,10 +124,9 @@ test "nobody but its parties can tell whether an offer has been amended, or has 
   set_time_limit(480s)
   is_primary = each(true, false)
   two_worlds.run(with_server, worlds => {
-    market = new_market()
-    Market { ann, bo, cy, di, .. } = market
     terms = with_kick_out(plain(500_000_00))
-    (first, second) = (market.accept(cy, terms), market.accept(di, terms))
+    (market, first, second) = under_contract(terms, terms)
+    Market { ann, bo, cy, di, .. } = market
     (agent, id, rival, own) = if is_primary {
       (cy, first, di, second)
     } else {

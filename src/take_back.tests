@@ -1,17 +1,16 @@
 import json
 import tasks
 import server/scenarios { day, move_clock }
-import ./scene { Market, in_days, is_refused, new_market, plain, with_kick_out, with_server }
+import ./scene { Market, is_refused, new_market, plain, under_contract, with_kick_out, with_server }
 import ./terms { Terms }
 
 with scenarios
 
 test "a request for a notice can be taken back until the notice is served" {
   with_server(() => {
-    market = new_market()
+    (market, first, second) =
+      under_contract(with_kick_out(plain(500_000_00)), plain(510_000_00, backup_days: 90))
     Market { ann, bo, cy, di, .. } = market
-    first = market.accept(cy, with_kick_out(plain(500_000_00)))
-    second = market.accept(di, Terms { ..plain(510_000_00), backup_until: in_days(90) })
     unasked = cy.read(first).body
 
     expect ann.give_notice(first, second).status() == 200 and cy.read(first).body == unasked
@@ -57,10 +56,9 @@ test "a home isn't sold on a confirmation that was taken back" {
 
 test "only the owner who asked to cancel can take that back" {
   with_server(() => {
-    market = new_market()
+    (market, first, second) =
+      under_contract(Terms { ..plain(500_000_00), closing_days: 1 }, plain(490_000_00))
     Market { listing, ann, bo, cy, di } = market
-    first = market.accept(cy, Terms { ..plain(500_000_00), closing_days: 1 })
-    second = market.accept(di, plain(490_000_00))
     move_clock(day)
     expect ann.post(first, "cancel").status() == 200
     for other in [cy, bo] { expect other.post(first, "take-back").status() == 200 }

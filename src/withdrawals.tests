@@ -1,15 +1,13 @@
 import tasks
 import server/scenarios
-import ./scene { Market, is_refused, new_market, plain, with_kick_out, with_server }
+import ./scene { Market, is_refused, new_market, plain, under_contract, with_kick_out, with_server }
 
 with scenarios
 
 test "a backup's agent who hasn't heard of its promotion doesn't default" {
   with_server(() => {
-    market = new_market()
+    (market, first, id) = under_contract(with_kick_out(plain(500_000_00)), plain(560_000_00))
     Market { cy, di, .. } = market
-    first = market.accept(cy, with_kick_out(plain(500_000_00)))
-    id = market.accept(di, plain(560_000_00))
 
     expect cy.post(first, "withdraw").status() == 200
     expect is_refused(di.withdraw(id, "backup"), 409, "stage_changed")
@@ -66,9 +64,8 @@ test "a withdrawal's body may have no stage, and gets 400 first for anything but
 
 test "when a backup's withdrawal races its promotion, it never defaults" {
   with_server(() => {
-    market = new_market()
+    (market, first, id) = under_contract(plain(100), plain(200))
     Market { cy, di, .. } = market
-    (first, id) = (market.accept(cy, plain(100)), market.accept(di, plain(200)))
     (_, reply) = simulate(only: [], () => {
       tasks.all(() => cy.withdraw(first, "primary"), () => di.withdraw(id, "backup"))
     })
