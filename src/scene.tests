@@ -163,3 +163,30 @@ pub fn Market.status(self) -> Text { anonymous().get("/listings/{@listing}").tex
 pub fn Person.drop(self, id: Str, kind: Str) -> Reply {
   @client.post("/offers/{id}/drop-condition", json.object().put("kind", kind).finish())
 }
+
+pub type Deadline = sign_by | backup_until | condition | notice | amendment | backup_amendment
+
+// Returns the id of an offer of Cy's, which this deadline ends or changes in three days.
+pub fn offer_with(market: Market, deadline: Deadline) -> Text {
+  Market { listing, ann, bo, cy, di } = market
+  match deadline {
+    :sign_by => cy.submit(listing, Terms { ..plain(100), sign_by: in_days(3) }).text_at("id")
+    :backup_until => {
+      _ = market.accept(di, plain(100))
+      market.accept(cy, Terms { ..plain(100), backup_until: in_days(3) })
+    }
+    :condition =>
+      market.accept(cy, Terms { ..plain(100), conditions: [Condition { kind: :title, days: 3 }] })
+    :notice => {
+      (id, backup) = (market.accept(cy, with_kick_out(plain(100))), market.accept(di, plain(200)))
+      for owner in [ann, bo] { expect owner.give_notice(id, backup).status() == 200 }
+      id
+    }
+    :amendment | :backup_amendment => {
+      if deadline is :backup_amendment { _ = market.accept(di, plain(100)) }
+      id = market.accept(cy, plain(100))
+      expect ann.amend(id, 1, Terms { ..plain(200), sign_by: in_days(3) }).status() == 200
+      id
+    }
+  }
+}
