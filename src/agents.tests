@@ -1,8 +1,8 @@
 import tasks
-import server/scenarios { anonymous, kill, power_loss, start }
+import server/scenarios { anonymous, kill, move_clock, power_loss, start }
 import ./scene {
-  Market, is_refused, log_in, new_market, plain, sign_up, staff, under_contract, with_kick_out,
-  with_server,
+  Market, is_refused, log_in, new_market, plain, ready_for_notice, sign_up, staff, under_contract,
+  with_kick_out, with_server,
 }
 import ./terms { Terms }
 
@@ -125,5 +125,22 @@ test "staff can't bid, even by approving themselves" {
     expect is_refused(site.submit(market.listing, plain(100)), 403, "not_approved")
     expect is_refused(approval, 409, "staff_cannot_bid")
     expect scene.suspend(site).status() == 204
+  })
+}
+
+test "a suspended agent's retry gets the first reply for a day, and adds no offer" {
+  with_server(() => {
+    (Market { listing, cy, .. }, _, _) = ready_for_notice()
+    (retrying, terms) = (cy.with_key("second"), plain(510_000_00))
+    first = retrying.submit(listing, terms)
+    expect first.status() == 201 and scene.suspend(cy).status() == 204
+
+    move_clock(23h)
+    retried = retrying.submit(listing, terms)
+    expect retried.status() == 201 and retried.body == first.body
+
+    move_clock(2h)
+    expect is_refused(retrying.submit(listing, terms), 403, "not_approved")
+    expect cy.client.get("/offers").int_at("items.size") == 2
   })
 }

@@ -4,8 +4,8 @@ import server/scenarios { Reply, day, kill, move_clock, start }
 import ./money { Cents }
 import ./samples { inspected }
 import ./scene {
-  Market, Person, elaborate, in_days, is_refused, new_agent, plain, primary_only, suspend,
-  under_contract, with_kick_out, with_server,
+  Market, Person, elaborate, in_days, is_refused, new_agent, plain, primary_only, ready_for_notice,
+  suspend, under_contract, with_kick_out, with_server,
 }
 import ./terms { Condition, Credit, Days, Terms }
 
@@ -533,5 +533,34 @@ test "whatever fails, a proposal can be retried, and takes only one number" {
     if reply.end is :status(200) { expect market.ann.read(id).int_at("amendment.revision") == 2 }
     expect cy.amend(id, 1, terms).int_at("amendment.revision") == 2
     expect market.ann.read(id).int_at("amendment.revision") == 2
+  })
+}
+
+test "once a backup is stronger again, one owner's new request serves the notice anew" {
+  with_server(() => {
+    (market, id, backup) = ready_for_notice()
+    Market { ann, bo, cy, di, .. } = market
+    for owner in [ann, bo] { expect owner.give_notice(id, backup).status() == 200 }
+    expect cy.read(id).contains("notice_due")
+    for terms in [plain(500_000_00), plain(560_000_00)] {
+      _ = agree(market, di, backup, terms)
+      expect not cy.read(id).contains("notice_due")
+    }
+
+    move_clock(day)
+    earliest = Clock.now() + 72h - 1ms  // A change's time is in whole milliseconds.
+    due = ann.give_notice(id, backup).json_at("deal.notice_due")
+    expect earliest < json.decode<Moment>(due) <= Clock.now() + 72h
+  })
+}
+
+test "a primary offer's amendment can't give a backup_until that has passed" {
+  with_server(() => {
+    (Market { cy, .. }, id, _) = ready_for_notice()
+    lower = with_kick_out(primary_only(490_000_00))
+    late = Terms { ..lower, backup_until: in_days(-1) }
+    expect is_refused(cy.amend(id, 9, late), 400, "deadline_passed")
+    expect is_refused(cy.amend(id, 9, lower), 409, "stale_revision")
+    expect cy.amend(id, 1, lower).int_at("amendment.revision") == 2
   })
 }

@@ -1,7 +1,8 @@
 import server/scenarios { anonymous, kill, move_clock, start }
 import ./samples { inspected }
 import ./scene {
-  is_refused, listing_body, new_market, plain, sign_up, staff, with_kick_out, with_server,
+  Market, is_refused, listing_body, new_market, plain, ready_for_notice, sign_up, staff,
+  with_kick_out, with_server,
 }
 
 with scenarios
@@ -92,5 +93,22 @@ test "listings come in pages, newest first, without their owners or costs" {
     last = anonymous().get("/listings?limit=2&from={first.text_at("next")}")
     expect last.text_at("items.0.parcel") == "1" and not last.contains("next")
     expect anonymous().get("/listings/nothing").status() == 404
+  })
+}
+
+test "a home that has sold can be listed again, and the two listings stay apart" {
+  with_server(() => {
+    (market, id, _) = ready_for_notice()
+    Market { ann, bo, cy, .. } = market
+    expect cy.drop(id, "home_sale").status() == 200
+    for party in [cy, ann, bo] { expect party.post(id, "close").status() == 200 }
+
+    listed = staff().post("/listings", listing_body("12-345", [ann.id]))
+    expect listed.status() == 201
+    again = Market { ..market, listing: listed.text_at("id") }
+    expect again.status() == "active" and market.status() == "sold"
+    expect ann.compare(again.listing).int_at("offers.size") == 0
+    expect is_refused(bo.compare(again.listing), 403, "owners_only")
+    expect bo.read(id).text_at("ending") == "closed"
   })
 }

@@ -1,8 +1,8 @@
 import server/scenarios { day, kill, move_clock, start, wait }
 import ./samples { inspected }
 import ./scene {
-  Market, approve, is_refused, new_market, plain, sign_up, staff, under_contract, with_kick_out,
-  with_server,
+  Market, approve, is_refused, new_agent, new_market, plain, ready_for_notice, sign_up, staff,
+  under_contract, with_kick_out, with_server,
 }
 
 with scenarios
@@ -170,5 +170,19 @@ test "strangers can't take a home's places from a real buyer" {
     // The refused offers took none of this one's 20.
     expect approve(strangers[0]).status() == 204
     expect strangers[0].submit(listing, plain(1)).status() == 201
+  })
+}
+
+test "a home takes 500 live offers besides the primary one" {
+  set_time_limit(5m)
+  with_server(() => {
+    (Market { listing, ann, .. }, _, _) = ready_for_notice()
+    agents = List.filled_by(25, number => new_agent("agent{number}"))
+    for number in 0..499 {
+      expect agents[number / 20].submit(listing, plain(100)).status() == 201
+    }
+
+    expect is_refused(agents[24].submit(listing, plain(100)), 409, "too_many_offers")
+    expect ann.compare(listing).int_at("offers.size") == 501
   })
 }

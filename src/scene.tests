@@ -140,6 +140,11 @@ pub fn with_kick_out(terms: Terms) -> Terms {
   }
 }
 
+// Cy's deal has a kick-out clause, and Di's backup is stronger.
+pub fn ready_for_notice() -> (Market, Text, Text) {
+  under_contract(with_kick_out(plain(500_000_00)), plain(560_000_00))
+}
+
 // Terms that use every field.
 pub fn elaborate(price_cents: Price) -> Terms {
   Terms {

@@ -1,12 +1,15 @@
 import tasks
 import server/scenarios
-import ./scene { Market, is_refused, new_market, plain, under_contract, with_kick_out, with_server }
+import ./scene {
+  Market, is_refused, new_market, plain, ready_for_notice, under_contract, with_kick_out,
+  with_server,
+}
 
 with scenarios
 
 test "a backup's agent who hasn't heard of its promotion doesn't default" {
   with_server(() => {
-    (market, first, id) = under_contract(with_kick_out(plain(500_000_00)), plain(560_000_00))
+    (market, first, id) = ready_for_notice()
     Market { cy, di, .. } = market
 
     expect cy.post(first, "withdraw").status() == 200
@@ -75,5 +78,19 @@ test "when a backup's withdrawal races its promotion, it never defaults" {
     } else {
       expect is_refused(reply, 409, "stage_changed") and di.read(id).text_at("stage") == "primary"
     }
+  })
+}
+
+test "a drop counts though its notice has been lifted, so a buyer who then withdraws defaults" {
+  with_server(() => {
+    (market, id, backup) = ready_for_notice()
+    Market { ann, bo, cy, di, .. } = market
+    for owner in [ann, bo] { expect owner.give_notice(id, backup).status() == 200 }
+    expect di.post(backup, "withdraw").status() == 200
+    expect cy.drop(id, "home_sale").status() == 200 and market.status() == "pending"
+
+    ended = cy.post(id, "withdraw")
+    expect ended.text_at("ending") == "defaulted" and market.status() == "active"
+    expect ended.text_at("terms.conditions.0.kind") == "home_sale" and not ended.contains("deal")
   })
 }

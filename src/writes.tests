@@ -1,7 +1,9 @@
 import json
 import tasks
-import server/scenarios { Call, move_clock, power_loss, set_disk_fault, start, wait }
-import ./scene { Deadline, Market, is_refused, new_market, offer_with, plain, staff, with_server }
+import server/scenarios { Call, anonymous, move_clock, power_loss, set_disk_fault, start, wait }
+import ./scene {
+  Deadline, Market, is_refused, new_market, offer_with, plain, ready_for_notice, staff, with_server,
+}
 
 with scenarios
 
@@ -151,5 +153,26 @@ test "a refusal doesn't tell of an ending that's still on its way to the disk" {
     move_clock(-1h)
     start([])
     expect market.cy.read(id).text_at("ending") == "condition_not_met"
+  })
+}
+
+test "a notice runs out while the disk is full, though the buyer tried to answer it in time" {
+  with_server(() => {
+    (market, id, backup) = ready_for_notice()
+    (Market { listing, ann, bo, cy, .. }, site) = (market, staff())
+    for owner in [ann, bo] { expect owner.give_notice(id, backup).status() == 200 }
+
+    move_clock(71h)
+    set_disk_fault(:full)
+    expect cy.drop(id, "home_sale").status() == 507 and anonymous().get("/healthz").status() == 200
+
+    move_clock(2h)
+    expect is_refused(cy.drop(id, "home_sale"), 503, "unavailable")
+    expect is_refused(cy.read(id), 503, "unavailable")
+    expect is_refused(site.post("/listings/{listing}/delist", ""), 409, "under_contract")
+
+    set_disk_fault(:ok)
+    wait(1m)
+    expect cy.read(id).text_at("ending") == "kicked_out"
   })
 }
