@@ -6,7 +6,7 @@ import ./money { Price }
 import ./paging { Page, Wanted }
 import ./reads
 import ./sale { max_owners }
-import ./state { Address, Home, Parcel, State, check_owner, database }
+import ./state { Address, Home, Parcel, State, check_owner_is_member, database }
 import ./terms { SellerCosts }
 import ./view { ListingView }
 import ./writes
@@ -35,7 +35,7 @@ data Listed is Json { id: Text }
 
 fn create(caller: Staff<Text>, request: Request, new: NewListing) -> Response {
   database.write(request, caller, (state, tx) => {
-    for owner in new.owners { check_owner(tx, owner) }
+    for owner in new.owners { check_owner_is_member(tx, owner) }
     home = Home { parcel: new.parcel, address: new.address, asking_cents: new.asking_cents }
     Created(Listed { id: state.list_home(edit tx, home, new.owners, new.costs) }).respond()
   })

@@ -1,4 +1,4 @@
-// Why an action on a sale is refused. A case's name is the error code that the client gets.
+// Why the service's rules refuse a request. A case's name is the error code that the client gets.
 import error
 
 pub table Refusal            | status: u16 | message: error.Sentence {
@@ -7,6 +7,7 @@ pub table Refusal            | status: u16 | message: error.Sentence {
   condition_outlasts_closing | 400         | "A condition can't have more days than the closing."
   kick_out_without_condition | 400         | "The kick-out clause has to name one of the conditions."
   deadline_passed            | 400         | "sign_by and backup_until have to be in the future."
+  unknown_owner              | 400         | "Each owner has to be a member's id."
   no_such_offer              | 404         | "There's no such offer."
   owners_only                | 403         | "Only an owner can do that."
   agent_only                 | 403         | "Only the buyer's agent can do that."
@@ -33,7 +34,9 @@ pub table Refusal            | status: u16 | message: error.Sentence {
   not_for_sale               | 409         | "The home is no longer for sale."
   under_contract             | 409         | "The home has an accepted offer."
   too_many_offers            | 409         | "The home has too many offers."
+  offer_quota                | 409         | "You've made too many offers on this home."
   too_many_owners            | 409         | "The home has too many owners."
   has_live_offer             | 409         | "That member is the agent of a live offer on this home."
-  unsaved_deadline           | 503         | "A deadline has passed, and its effect hasn't been saved."
+  already_listed             | 409         | "That parcel is already listed."
+  staff_cannot_bid           | 409         | "Staff can't be approved to make offers."
 }

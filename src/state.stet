@@ -314,7 +314,7 @@ pub fn State.list_home(
   costs: SellerCosts,
 ) -> Text {
   if @listings.find(it => it.parcel, parcel_key(home.parcel).utf8_lossy()) is not none {
-    fail error.conflict("That parcel is already listed.", code: "already_listed")
+    fail refused(:already_listed)
   }
 
   id = tx.new_id()
@@ -339,8 +339,12 @@ pub fn State.add_owner(edit self, tx: Tx, listing_id: Str, member_id: Str) {
   }
 
   earlier = error.found(@listings.get(listing_id)).sale
+
+  // The sale would refuse this too, but it has to come ahead of `unknown_owner`.
   if earlier.outcome is not none { fail refused(:not_for_sale) }
-  check_owner(tx, member_id)
+  check_owner_is_member(tx, member_id)
+
+  // The sale would ignore a repeat, but every offer would then be filed under this owner twice.
   if earlier.owners.has(member_id) { return }
 
   @change_sale(
@@ -376,19 +380,15 @@ fn State.file_under(edit self, owners: List<Text>, listing_id: Str) {
   }
 }
 
-pub fn check_owner(tx: Tx, member_id: Str) {
-  if tx.members.get(member_id) is none {
-    fail error.bad_request("Each owner has to be a member's id.", code: "unknown_owner")
-  }
+pub fn check_owner_is_member(tx: Tx, member_id: Str) {
+  if tx.members.get(member_id) is none { fail refused(:unknown_owner) }
 }
 
 pub fn State.approve(edit self, tx: Tx, member_id: Str) {
   claim @approved.differs_only_at(old @approved, member_id)
   claim if succeeds { @approved.row(member_id) is not none }
 
-  if error.found(tx.members.get(member_id)).role >= staff_role {
-    fail error.conflict("Staff can't be approved to make offers.", code: "staff_cannot_bid")
-  }
+  if error.found(tx.members.get(member_id)).role >= staff_role { fail refused(:staff_cannot_bid) }
 
   @approved.put(member_id, Approval {})
 }
@@ -410,7 +410,7 @@ pub fn State.submit(edit self, edit tx: Tx, listing_id: Str, buyer: Str, terms: 
   if tx.role >= staff_role or not @approved.has(tx.user_id) { fail refused(:not_approved) }
   if @offers.count_by(it => it.listing_and_agent, (listing_id, tx.user_id))
       >= max_offers_per_agent {
-    fail error.conflict("You've made too many offers on this home.", code: "offer_quota")
+    fail refused(:offer_quota)
   }
 
   id = tx.new_id()
@@ -474,7 +474,7 @@ fn State.change_sale(
       if as_saved == refusal { fail refused(refusal) }
     }
 
-    fail refused(:unsaved_deadline)
+    fail withheld_refusal()
   }
 
   @file_ended_offers(edit listing.sale)
@@ -515,4 +515,13 @@ fn State.listing_of(self, filed: Filed) -> Listing {
 
 pub fn refused(refusal: Refusal) -> error.Error {
   error.new(refusal.status, refusal.message, code: "{refusal}")
+}
+
+// What a change fails with in place of a refusal that rests on an unsaved deadline.
+pub fn withheld_refusal() -> error.Error {
+  error.new(
+    503,
+    "A deadline has passed, and its effect hasn't been saved.",
+    code: "unsaved_deadline",
+  )
 }

@@ -5,8 +5,7 @@
 import server/http { Request, Response }
 import server/saved_state
 import ./reads
-import ./refusal { Refusal }
-import ./state { State, database }
+import ./state { State, database, withheld_refusal }
 
 // Makes the change. If its refusal is withheld, this tries once more when the deadlines are saved.
 pub fn settled(
@@ -15,7 +14,7 @@ pub fn settled(
   change: saved_state.Edit<State, Response>,
 ) -> Response {
   attempt(request, caller, change) catch e {
-    if e.code != Refusal.unsaved_deadline.name { fail e }
+    if e.code != withheld_refusal().code { fail e }
     _ = reads.settled(request, (state, now) => state.has_unsaved_deadline(now))
     attempt(request, caller, change)
   }
