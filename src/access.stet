@@ -130,6 +130,18 @@ pub fn State.offer(self, caller: SignedIn<Text>, id: Str, now: Moment) -> OfferV
   view_for(caller.id, filed.listing, sale, placed) else fail refused(:no_such_offer)
 }
 
+// The refusal that the caller would get for amending this offer on any terms.
+pub fn State.bar_to_amending(self, caller: SignedIn<Text>, id: Str, now: Moment) -> Refusal? {
+  {
+    filed = @live_row(caller.id, id)
+    @listing_of(filed).sale_at(now).check_amendable(caller.id, id)
+  } catch refusal {
+    return refusal
+  }
+
+  none
+}
+
 fn view_for(member: Str, listing: Str, sale: Sale, placed: Placed) -> OfferView? {
   if sale.owners.has(member) { return view.for_owner(listing, placed, sale.costs) }
   if placed.offer.agent == member { view.for_agent(listing, placed) } else { none }

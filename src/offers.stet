@@ -1,16 +1,15 @@
 // The routes for offers. Each write answers with the offer as its caller now sees it.
 import error
 import json { Json }
-import server/http { Created, Reply, Request, Response, SignedIn }
+import server/http { Created, Request, Response, SignedIn }
 import server/rate
 import server/verbs { Verbs }
 import ./paging { Page, Wanted }
 import ./reads
-import ./refusal { Refusal }
 import ./sale { Action, LiveStage }
 import ./state { keep_deadlines, refused }
 import ./terms { ConditionKind, Terms }
-import ./view { Comparison, OfferView, Stage }
+import ./view { Comparison, OfferView }
 import ./writes
 
 pub fn add_routes(edit router: http.Router<Text>) {
@@ -131,20 +130,11 @@ fn amend(
 ) -> Response {
   // A stranger, and an offer that can't be amended, are refused ahead of any fault in the terms.
   new = read_amendment(sent, body) catch fault {
-    bar = reads.settled(
-      request,
-      (state, now) => bar_to_amending(state.offer(caller, id, now).stage),
-    )
+    bar = reads.settled(request, (state, now) => state.bar_to_amending(caller, id, now))
     fail if bar is some(refusal) { refused(refusal) } else { fault }
   }
 
   act(caller, request, id, :amend(new.revision, new.terms))
-}
-
-table bar_to_amending(stage: Stage) -> Refusal? {
-  :ended              => :ended
-  :open               => :not_accepted
-  :primary or :backup => none
 }
 
 // An amendment drops each condition that it doesn't list, so its list has no default.

@@ -427,10 +427,8 @@ fn Sale.apply(edit self, now: Moment, member: Str, id: Str, action: Action) {
 
   claim if action is :take_back and succeeds { takes_back(member, old self, self) }
 
-  Placed { offer, standing } = @find(id) else fail Refusal.no_such_offer
+  Placed { offer, standing } = @live_offer(member, id)
   (is_agent, is_owner) = (member == offer.agent, @owners.has(member))
-  if not is_agent and not is_owner { fail Refusal.no_such_offer }
-  if standing is :past(_, _) { fail Refusal.ended }
 
   match action {
     :sign(revision) => @sign(now, member, id, revision)
@@ -463,6 +461,14 @@ fn Sale.apply(edit self, now: Moment, member: Str, id: Str, action: Action) {
     :sign_amendment(revision) => @sign_amendment(now, member, id, revision)
     :decline_amendment(revision) => @decline_amendment(id, revision)
   }
+}
+
+// Returns the offer, if the member is a party to it and it hasn't ended.
+fn Sale.live_offer(self, member: Str, id: Str) -> Placed {
+  placed = @find(id) else fail Refusal.no_such_offer
+  if member != placed.offer.agent and not @owners.has(member) { fail Refusal.no_such_offer }
+  if placed.standing is :past(_, _) { fail Refusal.ended }
+  placed
 }
 
 fn live_stage(standing: Standing) -> LiveStage? {
@@ -564,6 +570,12 @@ fn Sale.reject(edit self, now: Moment, id: Str, revision: Int) {
 }
 
 // ## Amending
+
+// Fails if the member can't amend this offer on any terms.
+pub fn Sale.check_amendable(self, member: Str, id: Str) {
+  _ = @live_offer(member, id)
+  _ = @accepted(id)
+}
 
 fn Sale.amend(edit self, now: Moment, proposer: Str, id: Str, revision: Int, terms: Terms) {
   spec was = line_of(old self)

@@ -432,12 +432,7 @@ pub fn State.act(edit self, tx: Tx, id: Str, action: Action) {
         or (old @listings).row(filed.listing)?.sale.find(id)?.standing is some(:past(_, _)))
   }
 
-  filed = @offers.get(id) else fail refused(:no_such_offer)
-  if filed.past is not none {
-    is_party = filed.agent == tx.user_id or filed.owners.has(tx.user_id)
-    fail refused(if is_party { :ended } else { :no_such_offer })
-  }
-
+  filed = @live_row(tx.user_id, id) catch refusal { fail refused(refusal) }
   @change_sale(
     filed.listing,
     saved => saved.check_action(tx.now, tx.user_id, id, action),
@@ -507,6 +502,14 @@ fn State.file_ended_offers(edit self, edit sale: Sale) {
     is_filed = @offers.update(past.offer.id, filed => { filed.past = past })
     if not is_filed { panic("every offer is filed when it's submitted") }
   }
+}
+
+// An offer that has ended is no longer in its sale, so this refuses it on the sale's behalf.
+fn State.live_row(self, member: Str, id: Str) -> Filed {
+  filed = @offers.get(id) else fail Refusal.no_such_offer
+  if filed.past is none { return filed }
+  is_party = filed.agent == member or filed.owners.has(member)
+  fail if is_party { Refusal.ended } else { Refusal.no_such_offer }
 }
 
 fn State.listing_of(self, filed: Filed) -> Listing {
