@@ -332,19 +332,19 @@ fn random_action(edit rng: random.Rng, model: Model) -> (Int, Action) {
 
 fn submit(edit model: Model, edit sale: Sale, terms: Terms) {
   id = "{model.entries.size}"
-  sale.submit(day(model.today), id, id, "a buyer", terms)
+  sale.change(day(model.today), id, :submit(id, "a buyer", terms))
   model.entries.push(Entry { terms, signed: Set.of([id]) })
 }
 
 fn act(edit model: Model, edit sale: Sale, member: Str, at: Int, action: Action) {
   var is_allowed = true
-  sale.act(day(model.today), member, "{at}", action) catch _ { is_allowed = false }
+  sale.change(day(model.today), member, :act("{at}", action)) catch _ { is_allowed = false }
   expect is_allowed == model.act(member, at, action)
 }
 
 fn add_owner(edit model: Model, edit sale: Sale, member: Str) {
   var is_allowed = true
-  sale.add_owner(day(model.today), member) catch _ { is_allowed = false }
+  sale.change(day(model.today), "site", :add_owner(member)) catch _ { is_allowed = false }
   expect is_allowed == model.add_owner(member)
 }
 

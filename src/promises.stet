@@ -167,6 +167,29 @@ pub spec fn may_close(deal: Deal, owners: [Text], member: Str) -> Bool {
   deal.conditions.is_empty() and all_agree(owners + [deal.offer.agent], :close, deal, member)
 }
 
+// Anyone else's request had already been made, and on these very terms.
+pub spec fn asks_only_for(member: Str, before: Sale, after: Sale) -> Bool {
+  deal = after.primary else return true
+  every party, motion in deal.consents {
+    party == member
+      or (before.primary is some(earlier)
+        and is_as_agreed(earlier.offer, deal.offer)
+        and earlier.consents.get(party) == motion)
+  }
+}
+
+// Each other owner had already asked for a new notice, and on this very deal.
+pub spec fn notice_is_agreed(member: Str, before: Sale, after: Sale) -> Bool {
+  deal = after.primary else return true
+  notice = deal.notice else return true
+  if before.primary is some(earlier) and is_as_agreed(earlier.offer, deal.offer) {
+    earlier.notice == notice
+      or all_agree(after.owners, :give_notice(notice.backup), earlier, member)
+  } else {
+    every owner in after.owners { owner == member }
+  }
+}
+
 // The member is left with no request, and the rest of the sale is as it was.
 pub spec fn takes_back(member: Str, before: Sale, after: Sale) -> Bool {
   deal = before.primary else return false

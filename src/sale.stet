@@ -5,12 +5,12 @@ import server/store
 import ./deal { Deal, Ending, Motion, Notice }
 import ./offer { Offer }
 import ./promises {
-  accepted_in, adds_no_signature, all_agree, amends_line, can_be_owner, can_force_choice,
-  can_propose, can_sign, can_sign_amendment, copies, copies_in, is_allowed_move, is_as_agreed,
-  is_in_force, is_last_to_sign, is_party, is_past, is_primary_or_past, is_proposed_by, is_signed_by,
-  is_stronger, is_up_to_date, keeps_line, line_at, line_of, may_amend, may_cancel, may_close,
-  notice_stands, offer_at, only_time_passes, promoted, signs_only_for, takes_back, takes_effect,
-  without_lapsed_amendments, would_go_on,
+  accepted_in, adds_no_signature, all_agree, amends_line, asks_only_for, can_be_owner,
+  can_force_choice, can_propose, can_sign, can_sign_amendment, copies, copies_in, is_allowed_move,
+  is_as_agreed, is_in_force, is_last_to_sign, is_party, is_past, is_primary_or_past, is_proposed_by,
+  is_signed_by, is_stronger, is_up_to_date, keeps_line, line_at, line_of, may_amend, may_cancel,
+  may_close, notice_is_agreed, notice_stands, offer_at, only_time_passes, promoted, signs_only_for,
+  takes_back, takes_effect, without_lapsed_amendments, would_go_on,
 }
 import ./refusal { Refusal }
 import ./terms { ConditionKind, SellerCosts, Terms }
@@ -60,10 +60,10 @@ pub type Sale {
   }
 
   claim every method { @costs == old @costs }
-  claim every method except [add_owner] { @owners == old @owners }
+  claim every method except [change, make, add_owner] { @owners == old @owners }
 
   // No offer is lost, or is in two places at once.
-  claim every method except [submit, take_past] {
+  claim every method except [change, make, submit, take_past] {
     every id: Text { copies(self, id) == copies(old self, id) }
   }
 
@@ -77,12 +77,12 @@ pub type Sale {
   }
 
   // Only a signature on an amendment can amend it.
-  claim every method except [take_past, act, apply, sign_amendment, update_accepted] {
+  claim every method except [take_past, change, make, apply, sign_amendment, update_accepted] {
     if old @primary is some(deal) { is_primary_or_past(deal.offer, self) }
   }
 
   // Only a request for a notice can serve one.
-  claim every method except [act, apply, give_notice] {
+  claim every method except [change, make, apply, give_notice] {
     if (old @primary)?.notice is none { @primary?.notice is none }
   }
 
@@ -161,25 +161,94 @@ pub fn PastOffer.placed(self) -> Placed { Placed { offer: @offer, standing: :pas
 // Hands over the offers that have ended, so that the sale doesn't grow for ever.
 pub fn Sale.take_past(edit self) -> List<PastOffer> { replace(edit @past, []) }
 
-// An open offer keeps its signatures, and now needs this member's too.
-pub fn Sale.add_owner(edit self, now: Moment, member: Str) {
-  claim succeeds == can_be_owner(old self, member, now)
+// All that a member can do to a sale. A new offer's `id` has to be unused.
+pub type Change =
+  | submit(id: Text, buyer: Text, terms: Terms)
+  | act(id: Text, action: Action)
+  | add_owner(owner: Text)
+  | delist
+
+// Applies the deadlines that have passed, and then makes the member's change.
+pub fn Sale.change(edit self, now: Moment, member: Str, change: Change) {
+  claim keeps_line(old self, self, member, now)
+  claim signs_only_for(member, old self, self)
+  claim asks_only_for(member, old self, self)
+  claim if succeeds { notice_is_agreed(member, old self, self) }
+  claim if change is not :act(_, _) { identical(line_of(self), line_at(line_of(old self), now)) }
+  claim if change is not :delist { @outcome == old @outcome or @outcome == :sold }
   claim @owners
-    == if succeeds and not (old @owners).has(member) {
-      old @owners + [Text(member)]
+    == if succeeds and change is :add_owner(owner) and not (old @owners).has(owner) {
+      old @owners + [owner]
     } else {
       old @owners
     }
 
-  claim only_time_passes(old self, self, now)
-  claim adds_no_signature(old self, self)
+  claim every id: Text {
+    is_new = succeeds and change is :submit(new_id, _, _) and new_id == id
+    copies(self, id) == copies(old self, id) + (if is_new { 1 } else { 0 })
+  }
+
+  // A deal's terms change only by an amendment that hasn't lapsed, and that all the others signed.
+  claim if old @primary is some(deal) and not is_primary_or_past(deal.offer, self) {
+    @primary is some(next)
+      and takes_effect(deal.offer, next.offer)
+      and is_last_to_sign(member, offer_at(deal.offer, now), @owners)
+  }
+
+  // Sound terms are taken, whatever the other offers' terms and the sellers' costs are.
+  claim if change is :submit(_, _, terms)
+      and old @outcome is none
+      and not @owners.has(member)
+      and terms.flaw(now) is none {
+    succeeds or @open.size + @backups.size >= max_live_offers
+  }
+
+  // Nobody leaves a deal by withdrawing what they took for a backup or an open offer.
+  claim if change is :act(_, :withdraw(some(:open | :backup))) {
+    @primary?.offer == line_at(line_of(old self), now).primary?.offer
+  }
+
+  claim if change is :add_owner(owner) {
+    succeeds == can_be_owner(old self, owner, now)
+      and only_time_passes(old self, self, now)
+      and adds_no_signature(old self, self)
+  }
 
   @advance(now)
-  @check_new_owner(member)
-  if not @owners.has(member) { @owners.push(member) }
+  @make(now, member, change)
 }
 
-pub fn Sale.check_new_owner(self, member: Str) {
+// The refusal that `change` would give if it applied no deadline.
+pub fn Sale.refusal_as_saved(take self, now: Moment, member: Str, change: Change) -> Refusal? {
+  @make(now, member, change) catch refusal { return refusal }
+  none
+}
+
+fn Sale.make(edit self, now: Moment, member: Str, change: Change) {
+  claim asks_only_for(member, old self, self)
+  claim if succeeds { notice_is_agreed(member, old self, self) }
+  claim if change is :act(_, :withdraw(some(:open | :backup))) {
+    @primary?.offer == (old @primary)?.offer
+  }
+
+  match change {
+    :submit(id, buyer, terms) => @submit(now, id, member, buyer, terms)
+    :act(id, action) => @apply(now, member, id, action)
+    :add_owner(owner) => @add_owner(owner)
+    :delist => @delist(now)
+  }
+}
+
+fn Sale.submit(edit self, now: Moment, id: Str, agent: Str, buyer: Str, terms: Terms) {
+  if @outcome is not none { fail Refusal.not_for_sale }
+  if @owners.has(agent) { fail Refusal.own_home }
+  if @open.size + @backups.size >= max_live_offers { fail Refusal.too_many_offers }
+  if terms.flaw(now) is some(flaw) { fail flaw }
+  @open.push(Offer(id, agent, buyer, terms))
+}
+
+// An open offer keeps its signatures, and now needs this member's too.
+fn Sale.add_owner(edit self, member: Str) {
   if @outcome is not none { fail Refusal.not_for_sale }
   if @owners.has(member) { return }
   if @owners.size >= max_owners { fail Refusal.too_many_owners }
@@ -187,31 +256,7 @@ pub fn Sale.check_new_owner(self, member: Str) {
   // An accepted offer would lack their signature, and a bidder would see the other buyers' terms.
   if @primary is not none { fail Refusal.under_contract }
   if @open.any(offer => offer.agent == member) { fail Refusal.has_live_offer }
-}
-
-// `id` has to be new.
-pub fn Sale.submit(edit self, now: Moment, id: Str, agent: Str, buyer: Str, take terms: Terms) {
-  // Sound terms are taken, whatever the other offers' terms and the sellers' costs are.
-  claim if old @outcome is none and not @owners.has(agent) and (old terms).flaw(now) is none {
-    succeeds or @open.size + @backups.size >= max_live_offers
-  }
-
-  claim identical(line_of(self), line_at(line_of(old self), now))
-  claim signs_only_for(agent, old self, self)
-  claim every other: Text {
-    copies(self, other) == copies(old self, other) + (if succeeds and other == id { 1 } else { 0 })
-  }
-
-  @advance(now)
-  @check_new_offer(now, agent, terms)
-  @open.push(Offer(id, agent, buyer, terms))
-}
-
-pub fn Sale.check_new_offer(self, now: Moment, agent: Str, terms: Terms) {
-  if @outcome is not none { fail Refusal.not_for_sale }
-  if @owners.has(agent) { fail Refusal.own_home }
-  if @open.size + @backups.size >= max_live_offers { fail Refusal.too_many_offers }
-  if terms.flaw(now) is some(flaw) { fail flaw }
+  @owners.push(member)
 }
 
 pub type LiveStage = open | backup | primary
@@ -243,52 +288,6 @@ spec fn Action.is_amending(self) -> Bool {
 }
 
 // Everything that a member does to an existing offer comes through here.
-pub fn Sale.act(edit self, now: Moment, member: Str, id: Str, action: Action) {
-  claim keeps_line(old self, self, member, now)
-  claim @outcome == old @outcome or @outcome == :sold
-  claim signs_only_for(member, old self, self)
-
-  // Each other owner had already asked for a new notice, and on this very deal.
-  claim if succeeds and @primary is some(deal) and deal.notice is some(notice) {
-    if old @primary is some(earlier) and is_as_agreed(earlier.offer, deal.offer) {
-      earlier.notice == notice or all_agree(@owners, :give_notice(notice.backup), earlier, member)
-    } else {
-      every owner in @owners { owner == member }
-    }
-  }
-
-  // Any other request had already been made, and on these very terms.
-  claim if @primary is some(deal) {
-    every party, motion in deal.consents {
-      party == member
-        or (old @primary is some(earlier)
-          and is_as_agreed(earlier.offer, deal.offer)
-          and earlier.consents.get(party) == motion)
-    }
-  }
-
-  // A deal's terms change only by an amendment that hasn't lapsed, and that all the others signed.
-  claim if old @primary is some(deal) and not is_primary_or_past(deal.offer, self) {
-    @primary is some(next)
-      and takes_effect(deal.offer, next.offer)
-      and is_last_to_sign(member, offer_at(deal.offer, now), @owners)
-  }
-
-  // Nobody leaves a deal by withdrawing what they took for a backup or an open offer.
-  claim if action is :withdraw(some(:open | :backup)) {
-    @primary?.offer == line_at(line_of(old self), now).primary?.offer
-  }
-
-  @advance(now)
-  @apply(now, member, id, action)
-}
-
-// Fails as `act` would if it applied no deadline.
-pub fn Sale.check_action(self, now: Moment, member: Str, id: Str, action: Action) {
-  var trial = copy self
-  trial.apply(now, member, id, action)
-}
-
 fn Sale.apply(edit self, now: Moment, member: Str, id: Str, action: Action) {
   spec was = line_of(old self)
   claim if not action.is_amending() { is_allowed_move(was, old @outcome, self, member, now) }
@@ -814,17 +813,10 @@ fn Sale.close(edit self, now: Moment, party: Str, id: Str) {
   }
 }
 
-pub fn Sale.delist(edit self, now: Moment) {
-  claim identical(line_of(self), line_at(line_of(old self), now))
-
-  @advance(now)
-  @check_delisting()
-  @finish(:delisted, others: :delisted, at: now)
-}
-
-pub fn Sale.check_delisting(self) {
+fn Sale.delist(edit self, now: Moment) {
   if @outcome is not none { fail Refusal.not_for_sale }
   if @primary is not none { fail Refusal.under_contract }
+  @finish(:delisted, others: :delisted, at: now)
 }
 
 // Closes the deal, if there is one, and ends every other offer.

@@ -1,6 +1,6 @@
 // Terms and sales that tests share. scene.tests has the helpers that need a server.
 import ./money { Price }
-import ./sale { Sale, Standing }
+import ./sale { Action, Sale, Standing }
 import ./terms { Condition, Days, SellerCosts, Terms }
 
 pub fn day(number: Int) -> Moment { Moment.epoch() + 24h * number }
@@ -19,12 +19,16 @@ pub fn new_sale() -> Sale { Sale(["ann", "bo"], SellerCosts {}) }
 
 // In these tests, an offer's id is also its agent's.
 pub fn submit(edit sale: Sale, agent: Str, terms: Terms, now: Moment = day(0)) {
-  sale.submit(now, agent, agent, "a buyer", terms)
+  sale.change(now, agent, :submit(agent, "a buyer", terms))
+}
+
+pub fn act(edit sale: Sale, now: Moment, member: Str, id: Str, action: Action) {
+  sale.change(now, member, :act(id, action))
 }
 
 pub fn accept(edit sale: Sale, agent: Str, terms: Terms, now: Moment = day(0)) {
   submit(edit sale, agent, terms, now)
-  for owner in ["ann", "bo"] { sale.act(now, owner, agent, :sign(1)) }
+  for owner in ["ann", "bo"] { act(edit sale, now, owner, agent, :sign(1)) }
 }
 
 pub fn standing(sale: Sale, id: Str) -> Standing {

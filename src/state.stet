@@ -15,7 +15,7 @@ import ./promises {
   status_at,
 }
 import ./refusal { Refusal }
-import ./sale { Action, PastOffer, Placed, Sale }
+import ./sale { Action, Change, PastOffer, Placed, Sale }
 import ./terms { SellerCosts, Terms }
 import ./view { Comparison, ListingView, OfferView }
 
@@ -322,9 +322,7 @@ pub fn State.list_home(
   id
 }
 
-pub fn State.delist(edit self, tx: Tx, listing_id: Str) {
-  @change_sale(listing_id, saved => saved.check_delisting(), sale => sale.delist(tx.now))
-}
+pub fn State.delist(edit self, tx: Tx, listing_id: Str) { @change_sale(tx, listing_id, :delist) }
 
 pub fn State.add_owner(edit self, tx: Tx, listing_id: Str, member_id: Str) {
   // The member becomes an owner of this listing alone, and only if the sale allows it.
@@ -347,11 +345,7 @@ pub fn State.add_owner(edit self, tx: Tx, listing_id: Str, member_id: Str) {
   // The sale would ignore a repeat, but every offer would then be filed under this owner twice.
   if earlier.owners.has(member_id) { return }
 
-  @change_sale(
-    listing_id,
-    saved => saved.check_new_owner(member_id),
-    sale => sale.add_owner(tx.now, member_id),
-  )
+  @change_sale(tx, listing_id, :add_owner(member_id))
   @file_under(earlier.owners + [Text(member_id)], listing_id)
 }
 
@@ -416,11 +410,7 @@ pub fn State.submit(edit self, edit tx: Tx, listing_id: Str, buyer: Str, terms: 
   id = tx.new_id()
   owners = error.found(@listings.get(listing_id)).sale.owners
   @offers.insert(id, Filed { listing: listing_id, agent: tx.user_id, owners })
-  @change_sale(
-    listing_id,
-    saved => saved.check_new_offer(tx.now, tx.user_id, terms),
-    sale => sale.submit(tx.now, id, tx.user_id, buyer, terms),
-  )
+  @change_sale(tx, listing_id, :submit(id, buyer, terms))
   id
 }
 
@@ -433,11 +423,7 @@ pub fn State.act(edit self, tx: Tx, id: Str, action: Action) {
   }
 
   filed = @live_row(tx.user_id, id) catch refusal { fail refused(refusal) }
-  @change_sale(
-    filed.listing,
-    saved => saved.check_action(tx.now, tx.user_id, id, action),
-    sale => sale.act(tx.now, tx.user_id, id, action),
-  )
+  @change_sale(tx, filed.listing, :act(id, action))
 }
 
 // Saves what each deadline does as it passes, so that it stands even if the clock is set back.
@@ -447,31 +433,29 @@ pub fn keep_deadlines() {
 
 fn pass_deadline(edit state: State, edit tx: Tx, listing_id: Str) {
   tx.allow_when_full()  // Reads wait for this change.
-  state.change_sale(listing_id, _ => {}, sale => sale.advance(tx.now))
+  var listing = error.found(state.listings.get(listing_id))
+  listing.sale.advance(tx.now)
+  state.save(listing_id, listing)
 }
 
 pub fn State.has_unsaved_deadline(self, now: Moment) -> Bool {
   @listings.all_by(it => it.deadline.index).through(now).limit(1).count() > 0
 }
 
-// `check` fails as `change` would if it applied no deadline. A refusal saves nothing, so one that
-// the saved sale doesn't give too could be taken back, and is withheld.
-fn State.change_sale(
-  edit self,
-  listing_id: Str,
-  check: fn(Sale) fails Refusal,
-  change: fn(edit Sale) fails Refusal,
-) {
-  saved = error.found(@listings.get(listing_id))
-  var listing = saved
-  change(edit listing.sale) catch refusal {
-    check(saved.sale) catch as_saved {
-      if as_saved == refusal { fail refused(refusal) }
-    }
-
-    fail withheld_refusal()
+// A refusal saves nothing, not even the deadlines that were applied. So one that the saved sale
+// doesn't give too could be taken back, and is withheld.
+fn State.change_sale(edit self, tx: Tx, listing_id: Str, change: Change) {
+  var listing = error.found(@listings.get(listing_id))
+  listing.sale.change(tx.now, tx.user_id, change) catch refusal {
+    saved = error.found(@listings.get(listing_id))
+    is_final = saved.sale.refusal_as_saved(tx.now, tx.user_id, change) == refusal
+    fail if is_final { refused(refusal) } else { withheld_refusal() }
   }
 
+  @save(listing_id, listing)
+}
+
+fn State.save(edit self, listing_id: Str, take listing: Listing) {
   @file_ended_offers(edit listing.sale)
   @listings.put(listing_id, listing)
 }

@@ -1,7 +1,7 @@
 // These break each rule in `State.rules` on purpose. The routes never do, so nothing else would
 // notice if a rule were weakened or removed.
 import ./sale { Status }
-import ./samples { accept, backup, cash, day, inspected, new_sale, submit }
+import ./samples { accept, act, backup, cash, day, inspected, new_sale, submit }
 import ./terms { KickOut }
 
 const owners: List<Text> = ["ann", "bo"]
@@ -31,7 +31,7 @@ test "only staff list a home" {
 
 test "only staff delist a home" {
   var sale = new_sale()
-  sale.delist(day(0))
+  sale.change(day(0), "ann", :delist)
   expect broken("ann", state_with(new_sale()), state_with(sale)).contains("only staff delist")
 }
 
@@ -96,7 +96,7 @@ test "an ended offer's row follows its listing's owners, and nothing else in it 
   var ended = with_offer_from("cy")
   ended.act(saved_state.fake_tx("ann", day(0)), "cy", :reject(1))
   var added = copy ended
-  added.change_sale("home", _ => {}, sale => sale.add_owner(day(0), "col"))
+  added.change_sale(saved_state.fake_tx("site", day(0)), "home", :add_owner("col"))
   expect added.offers.update("cy", filed => filed.owners.push("col"))
   expect broken("site", ended, added) == ""
 
@@ -130,7 +130,7 @@ test "a primary offer stays as it was signed until it ends, and then never chang
 fn signed_by_ann(terms: Terms) -> State {
   var sale = new_sale()
   submit(edit sale, "cy", terms)
-  sale.act(day(0), "ann", "cy", :sign(1))
+  act(edit sale, day(0), "ann", "cy", :sign(1))
   state_with(sale)
 }
 
