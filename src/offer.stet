@@ -79,7 +79,7 @@ pub fn Offer.is_fully_signed(self, owners: [Text]) -> Bool {
 pub fn Offer.can_be_backup(self, now: Moment) -> Bool {
   claim if @terms.backup_until is some(until) { result == (until > now) } else { not result }
 
-  @terms.backup_until is some(until) and now < until
+  @terms.allows_backup(now)
 }
 
 // ## Amendments

@@ -645,7 +645,7 @@ fn Sale.check_deadlines(self, now: Moment, id: Str, terms: Terms) {
 
   if @primary is some(deal) and deal.offer.id == id {
     if deal.conditions_under(terms).any(it => deal.due(it) <= now) { fail Refusal.already_due }
-  } else if not (terms.backup_until is some(until) and now < until) {
+  } else if not terms.allows_backup(now) {
     fail Refusal.no_backup_clause
   }
 }
@@ -673,19 +673,10 @@ fn Sale.update_accepted(edit self, take offer: Offer) {
 
   at = @backups.find_where(backup => backup.id == offer.id) else panic("it has been accepted")
   @backups[at] = offer
-  if deal.notice is some(notice) and not has_grounds(notice, deal.offer, @backups, @costs) {
+  if deal.notice is some(notice)
+      and flaw_in_notice(notice, deal.offer, @backups, @costs) is not none {
     deal.lift_notice_from(notice.backup)
   }
-}
-
-// Whether the notice's backup outlasts it and nets more, as each one ahead of it has to.
-fn has_grounds(notice: Notice, primary: Offer, backups: [Offer], costs: SellerCosts) -> Bool {
-  claim result == notice_stands(notice, primary, backups, costs)
-
-  to_beat = primary.terms.net_cents(costs)
-  next = backups.first_where(it => it.id == notice.backup or it.terms.net_cents(costs) <= to_beat)
-    else return false
-  next.terms.net_cents(costs) > to_beat and next.can_be_backup(notice.due)
 }
 
 // ## Conditions and notices
@@ -719,8 +710,6 @@ fn Sale.give_notice(edit self, now: Moment, owner: Str, id: Str, backup: Str) {
   deal.serve(notice)
 }
 
-// The backup has to outlast the notice, and those ahead of it have to be stronger too, or the
-// sellers could lose a buyer for a worse offer or none.
 fn Sale.notice_for(self, now: Moment, id: Str, backup: Str) -> Notice {
   claim succeeds == (@primary?.offer.id == id and can_force_choice(self, backup, now))
 
@@ -728,15 +717,29 @@ fn Sale.notice_for(self, now: Moment, id: Str, backup: Str) -> Notice {
   clause = deal.kick_out() else fail Refusal.no_kick_out_clause
   if deal.notice is not none { fail Refusal.notice_running }
 
-  to_beat = deal.offer.terms.net_cents(@costs)
-  next = @backups.first_where(it => it.id == backup or it.terms.net_cents(@costs) <= to_beat)
-    else fail Refusal.not_next_in_line
-  if next.id != backup { fail Refusal.not_next_in_line }
-  if next.terms.net_cents(@costs) <= to_beat { fail Refusal.not_stronger }
+  notice = Notice { backup, due: now + 1h * clause.hours }
+  if flaw_in_notice(notice, deal.offer, @backups, @costs) is some(flaw) { fail flaw }
+  notice
+}
 
-  due = now + 1h * clause.hours
-  if not next.can_be_backup(due) { fail Refusal.backup_lapses_first }
-  Notice { backup, due }
+// Returns why the notice has no grounds, if there's a reason. Its backup has to outlast it and net
+// more, and those ahead have to net more too, or the sellers could end up with a worse offer or
+// none.
+fn flaw_in_notice(
+  notice: Notice,
+  primary: Offer,
+  backups: [Offer],
+  costs: SellerCosts,
+) -> Refusal? {
+  claim (result is none) == notice_stands(notice, primary, backups, costs)
+
+  to_beat = primary.terms.net_cents(costs)
+  next = backups.first_where(it => it.id == notice.backup or it.terms.net_cents(costs) <= to_beat)
+    else return :not_next_in_line
+  if next.id != notice.backup { return :not_next_in_line }
+  if next.terms.net_cents(costs) <= to_beat { return :not_stronger }
+  if not next.can_be_backup(notice.due) { return :backup_lapses_first }
+  none
 }
 
 // ## When a deal fails
@@ -786,7 +789,7 @@ fn Sale.end_primary(edit self, ending: Ending, at: Moment) {
   claim identical(line_of(self), promoted(line_of(old self), at))
   claim adds_no_signature(old self, self)
 
-  expire_backups(edit @backups, edit @past, at)
+  expire(edit @backups, edit @past, :promotion, at)
   deal = @primary else panic("there's a primary offer to end")
   @past.push(PastOffer(deal.offer, ending, at))
   @primary = if @backups.is_empty() { none } else { Deal(@backups.remove(0), at) }
@@ -862,8 +865,8 @@ pub fn Sale.advance(edit self, now: Moment) {
     @end_primary(failure.ending, failure.at)
   }
 
-  expire_backups(edit @backups, edit @past, now)
-  expire_unsigned(edit @open, edit @past, now)
+  expire(edit @backups, edit @past, :promotion, now)
+  expire(edit @open, edit @past, :signatures, now)
   @expire_amendments(now)
 }
 
@@ -875,44 +878,43 @@ fn Sale.expire_amendments(edit self, now: Moment) {
   for edit backup in @backups { backup.expire_amendment(now) }
 }
 
-fn expire_unsigned(edit open: List<Offer>, edit past: List<PastOffer>, now: Moment) {
-  claim open == (old open).filter(offer => now < offer.terms.sign_by)
-  claim (old past).is_prefix_of(past)
-  claim every id: Text {
-    copies_in(open, past, id) == copies_in(old open, old past, id)
+// What an offer is waiting for, which settles when it expires.
+type Wait = signatures | promotion
+
+fn Wait.deadline(self, offer: Offer) -> Moment? {
+  match self {
+    :signatures => offer.terms.sign_by
+    :promotion => offer.terms.backup_until
   }
-
-  for done, offer in open {
-    invariant every id: Text {
-      copies_in(open[..done].filter(it => now < it.terms.sign_by), past, id)
-        == copies_in(open[..done], old past, id)
-    }
-
-    at = offer.terms.sign_by
-    if at <= now { past.push(PastOffer(offer, :expired, at)) }
-  }
-
-  open.retain(offer => now < offer.terms.sign_by)
 }
 
-fn expire_backups(edit backups: List<Offer>, edit past: List<PastOffer>, now: Moment) {
-  claim backups == (old backups).filter(offer => offer.can_be_backup(now))
-  claim (old past).is_prefix_of(past)
-  claim every id: Text {
-    copies_in(backups, past, id) == copies_in(old backups, old past, id)
+fn Wait.goes_on(self, offer: Offer, now: Moment) -> Bool {
+  @deadline(offer) is some(until) and now < until
+}
+
+// Moves each offer whose wait is over to `past`.
+fn expire(edit offers: List<Offer>, edit past: List<PastOffer>, wait: Wait, now: Moment) {
+  claim offers == match wait {
+    :signatures => (old offers).filter(offer => now < offer.terms.sign_by)
+    :promotion => (old offers).filter(offer => offer.can_be_backup(now))
   }
 
-  for done, offer in backups {
+  claim (old past).is_prefix_of(past)
+  claim every id: Text {
+    copies_in(offers, past, id) == copies_in(old offers, old past, id)
+  }
+
+  for done, offer in offers {
     invariant every id: Text {
-      copies_in(backups[..done].filter(it => it.can_be_backup(now)), past, id)
-        == copies_in(backups[..done], old past, id)
+      copies_in(offers[..done].filter(it => wait.goes_on(it, now)), past, id)
+        == copies_in(offers[..done], old past, id)
     }
 
-    at = offer.terms.backup_until else panic("a backup's terms say how long it will wait")
+    at = wait.deadline(offer) else panic("a backup's terms say how long it will wait")
     if at <= now { past.push(PastOffer(offer, :expired, at)) }
   }
 
-  backups.retain(offer => offer.can_be_backup(now))
+  offers.retain(offer => wait.goes_on(offer, now))
 }
 
 // The first time at which `advance` has something to do.

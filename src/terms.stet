@@ -53,6 +53,10 @@ pub fn Terms.flaw(self, now: Moment) -> Refusal? {
 
 pub fn Terms.lists(self, kind: ConditionKind) -> Bool { @conditions.any(it => it.kind == kind) }
 
+pub fn Terms.allows_backup(self, now: Moment) -> Bool {
+  @backup_until is some(until) and now < until
+}
+
 fn Terms.credit_cents(self) -> Int { @credits.sum(credit => credit.cents) }
 
 // What the sellers pay out of any sale. `fixed_cents` is their mortgage, their fees and the like.
