@@ -147,7 +147,8 @@ fn view_for(member: Str, listing: Str, sale: Sale, placed: Placed) -> OfferView?
   if placed.offer.agent == member { view.for_agent(listing, placed) } else { none }
 }
 
-// The job that saves a deadline's effects can run late, so a read doesn't rely on it.
+// Applies every deadline up to `now`, saved or not. If an unsaved one changes a reply,
+// `reads.settled` holds that reply until the deadline job has saved it.
 fn Listing.sale_at(self, now: Moment) -> Sale {
   var sale = @sale
   sale.advance(now)

@@ -1,7 +1,7 @@
 // The primary offer, and what has happened to it since it became primary.
 import server/store
 import ./offer { Offer }
-import ./promises { has_failed, missed_condition, missed_notice }
+import ./promises { has_failed, missed_condition }
 import ./refusal { Refusal }
 import ./terms { Condition, ConditionKind, KickOut, Terms }
 

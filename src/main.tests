@@ -160,7 +160,7 @@ fn set_up_customer(name: Str) -> Customer {
 test "each route keeps one home's parties apart from another's" {
   set_time_limit(5m)
   access_test.run(with_server, set_up_customer, [
-    // Listings are public, and any member may make an offer on one.
+    // Listings are public, and any approved agent may make an offer on one.
     :shared("GET /listings"),
     :shared("GET /listings/:id"),
     :shared_input("POST /listings/:id/offers", "id"),

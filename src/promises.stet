@@ -18,7 +18,7 @@ pub spec fn missed_condition(deal: Deal, now: Moment) -> Bool {
   any condition in deal.conditions { deal.since + 24h * condition.days <= now }
 }
 
-pub spec fn missed_notice(deal: Deal, now: Moment) -> Bool {
+spec fn missed_notice(deal: Deal, now: Moment) -> Bool {
   deal.notice is some(notice) and notice.due <= now
 }
 
@@ -221,12 +221,13 @@ pub spec fn can_force_choice(sale: Sale, backup: Str, now: Moment) -> Bool {
 // The deadlines are applied, and then the member makes at most one move.
 pub spec fn keeps_line(before: Sale, after: Sale, member: Str, now: Moment) -> Bool {
   was = line_at(line_of(before), now)
-  is_allowed_move(was, before.outcome, after, member, now) or amends_line(was, after, member, now)
+  moves_without_amending(was, before.outcome, after, member, now)
+    or amends_line(was, after, member, now)
 }
 
 // All that one member can do to the accepted offers, apart from amending. The deal goes on, or the
 // next backup takes over from it, or the home is sold.
-pub spec fn is_allowed_move(
+pub spec fn moves_without_amending(
   was: Line,
   outcome: Outcome?,
   after: Sale,

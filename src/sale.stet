@@ -6,16 +6,16 @@ import ./deal { Deal, Ending, Motion, Notice }
 import ./offer { Offer }
 import ./promises {
   accepted_in, adds_no_signature, all_agree, amends_line, asks_only_for, can_be_owner,
-  can_force_choice, can_propose, can_sign, can_sign_amendment, copies, copies_in, is_allowed_move,
-  is_as_agreed, is_in_force, is_last_to_sign, is_party, is_past, is_primary_or_past, is_proposed_by,
-  is_signed_by, is_stronger, is_up_to_date, keeps_line, line_at, line_of, may_amend, may_cancel,
-  may_close, notice_is_agreed, notice_stands, offer_at, only_time_passes, promoted, signs_only_for,
-  takes_back, takes_effect, without_lapsed_amendments, would_go_on,
+  can_force_choice, can_propose, can_sign, can_sign_amendment, copies, copies_in, is_as_agreed,
+  is_in_force, is_last_to_sign, is_party, is_past, is_primary_or_past, is_proposed_by, is_signed_by,
+  is_stronger, is_up_to_date, keeps_line, line_at, line_of, may_amend, may_cancel, may_close,
+  moves_without_amending, notice_is_agreed, notice_stands, offer_at, only_time_passes, promoted,
+  signs_only_for, takes_back, takes_effect, without_lapsed_amendments, would_go_on,
 }
 import ./refusal { Refusal }
 import ./terms { ConditionKind, SellerCosts, Terms }
 
-pub const max_live_offers = 500
+pub const max_offers_besides_primary = 500
 pub const max_owners = 20
 
 pub data PastOffer { offer: Offer, ending: Ending, at: Moment }
@@ -200,7 +200,7 @@ pub fn Sale.change(edit self, now: Moment, member: Str, change: Change) {
       and old @outcome is none
       and not @owners.has(member)
       and terms.flaw(now) is none {
-    succeeds or @open.size + @backups.size >= max_live_offers
+    succeeds or @open.size + @backups.size >= max_offers_besides_primary
   }
 
   // Nobody leaves a deal by withdrawing what they took for a backup or an open offer.
@@ -242,7 +242,7 @@ fn Sale.make(edit self, now: Moment, member: Str, change: Change) {
 fn Sale.submit(edit self, now: Moment, id: Str, agent: Str, buyer: Str, terms: Terms) {
   if @outcome is not none { fail Refusal.not_for_sale }
   if @owners.has(agent) { fail Refusal.own_home }
-  if @open.size + @backups.size >= max_live_offers { fail Refusal.too_many_offers }
+  if @open.size + @backups.size >= max_offers_besides_primary { fail Refusal.too_many_offers }
   if terms.flaw(now) is some(flaw) { fail flaw }
   @open.push(Offer(id, agent, buyer, terms))
 }
@@ -290,7 +290,7 @@ spec fn Action.is_amending(self) -> Bool {
 // Everything that a member does to an existing offer comes through here.
 fn Sale.apply(edit self, now: Moment, member: Str, id: Str, action: Action) {
   spec was = line_of(old self)
-  claim if not action.is_amending() { is_allowed_move(was, old @outcome, self, member, now) }
+  claim if not action.is_amending() { moves_without_amending(was, old @outcome, self, member, now) }
   claim if action.is_amending() and succeeds { amends_line(was, self, member, now) }
   claim @outcome == old @outcome or @outcome == :sold
   claim signs_only_for(member, old self, self)
@@ -511,7 +511,7 @@ fn Sale.open_position(self, id: Str) -> Size {
 // The last signature accepts the offer.
 fn Sale.sign(edit self, now: Moment, signer: Str, id: Str, revision: Int) {
   claim signs_only_for(signer, old self, self)
-  claim is_allowed_move(line_of(old self), old @outcome, self, signer, now)
+  claim moves_without_amending(line_of(old self), old @outcome, self, signer, now)
 
   // The latest terms can always be signed, unless that would make a backup of an unwilling buyer.
   claim if (old @open).first_where(offer => offer.id == id) is some(offer)
@@ -689,7 +689,7 @@ fn Sale.drop_condition(edit self, id: Str, kind: ConditionKind) {
 // The last owner's consent serves the notice.
 fn Sale.give_notice(edit self, now: Moment, owner: Str, id: Str, backup: Str) {
   claim if @owners.has(owner) {
-    is_allowed_move(line_of(old self), old @outcome, self, owner, now)
+    moves_without_amending(line_of(old self), old @outcome, self, owner, now)
   }
 
   claim adds_no_signature(old self, self)
@@ -748,7 +748,7 @@ fn Sale.withdraw(edit self, now: Moment, id: Str) {
   spec was = line_of(old self)
   claim @outcome == old @outcome
   claim if (old self).find(id) is some(placed) {
-    is_allowed_move(was, old @outcome, self, placed.offer.agent, now)
+    moves_without_amending(was, old @outcome, self, placed.offer.agent, now)
   }
 
   claim if was.primary?.offer.id == id {
@@ -776,7 +776,7 @@ fn Sale.withdraw(edit self, now: Moment, id: Str) {
 // A late closing doesn't end the deal by itself, since it may only not have been recorded yet.
 fn Sale.cancel(edit self, now: Moment, owner: Str, id: Str) {
   claim if @owners.has(owner) {
-    is_allowed_move(line_of(old self), old @outcome, self, owner, now)
+    moves_without_amending(line_of(old self), old @outcome, self, owner, now)
   }
 
   if now < @primary_deal(id).closing_due() { fail Refusal.not_overdue }
@@ -800,7 +800,7 @@ fn Sale.end_primary(edit self, ending: Ending, at: Moment) {
 // The home is sold once the agent and every owner have confirmed the closing.
 fn Sale.close(edit self, now: Moment, party: Str, id: Str) {
   claim if (old @primary)?.offer.agent == party or @owners.has(party) {
-    is_allowed_move(line_of(old self), old @outcome, self, party, now)
+    moves_without_amending(line_of(old self), old @outcome, self, party, now)
   }
 
   claim if old @primary is some(deal)

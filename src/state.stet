@@ -145,9 +145,10 @@ pub State is saved_state.Stored {
       sale = was?.sale else return true
       deal = sale.primary else return true
       (now?.sale.primary is some(next)
-          and (is_as_agreed(deal.offer, next.offer)
+          and (has_same_signed_terms(deal.offer, next.offer)
             or is_amended(deal.offer, next.offer, sale.owners, tx.user_id, tx.now)))
-        or (offers.get(deal.offer.id)?.past is some(past) and is_as_agreed(deal.offer, past.offer))
+        or (offers.get(deal.offer.id)?.past is some(past)
+          and has_same_signed_terms(deal.offer, past.offer))
     })
 
     tx.guard_rule(
@@ -167,7 +168,7 @@ pub State is saved_state.Stored {
       deal = sale.primary else return true
       notice = deal.notice else return true
       (was?.sale.primary is some(earlier)
-          and is_as_agreed(earlier.offer, deal.offer)
+          and has_same_signed_terms(earlier.offer, deal.offer)
           and earlier.notice == notice)
         or sale.owners.all(
           owner => consents(owner, :give_notice(notice.backup), deal.offer, was, tx.user_id)
@@ -201,7 +202,7 @@ pub State is saved_state.Stored {
     requests_stand = listings.all_changes(before.listings, (_, was, now) => {
       deal = was?.sale.primary else return true
       next = now?.sale.primary else return true
-      not is_as_agreed(deal.offer, next.offer)
+      not has_same_signed_terms(deal.offer, next.offer)
         or deal.consents.all((party, _) => party == tx.user_id or next.consents.has(party))
     })
 
@@ -236,7 +237,8 @@ pub State is saved_state.Stored {
 fn extends(was: [Text], now: [Text]) -> Bool { now.first_items(was.size) == was }
 
 // Whether it's the same offer on the same signed terms, whatever amendments have been proposed.
-fn is_as_agreed(was: Offer, now: Offer) -> Bool {
+// `promises.is_as_agreed` says more, since it compares `original_terms` too.
+fn has_same_signed_terms(was: Offer, now: Offer) -> Bool {
   now.id == was.id
     and now.agent == was.agent
     and now.buyer == was.buyer
@@ -301,7 +303,7 @@ fn others_had_signed(
 fn consents(party: Str, motion: Motion, offer: Offer, was: Listing?, member: Str) -> Bool {
   party == member
     or (was?.sale.primary is some(deal)
-      and is_as_agreed(deal.offer, offer)
+      and has_same_signed_terms(deal.offer, offer)
       and deal.consents.get(party) == motion)
 }
 
@@ -476,8 +478,8 @@ fn State.file_ended_offers(edit self, edit sale: Sale) {
 
   claim every offer: Offer {
     if is_primary_or_past(offer, old sale) and copies(old sale, offer.id) <= 1 {
-      (sale.primary is some(deal) and is_as_agreed(offer, deal.offer))
-        or (@offers.row(offer.id)?.past is some(past) and is_as_agreed(offer, past.offer))
+      (sale.primary is some(deal) and has_same_signed_terms(offer, deal.offer))
+        or (@offers.row(offer.id)?.past is some(past) and has_same_signed_terms(offer, past.offer))
     }
   }
 

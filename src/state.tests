@@ -249,8 +249,9 @@ test "proposing an amendment takes back nobody's request" {
   expect broken("cy", asked, proposed).contains("taken back by someone else")
 }
 
-// No job runs here, so only the read itself can apply the deadlines.
-test "the public is shown each deadline's effect before it has been saved" {
+// No job runs here, so only the view itself can apply the deadlines. That's how `reads.settled`
+// knows to wait for them to be saved.
+test "a listing's view reflects each deadline that has passed, saved or not" {
   var sale = new_sale()
   accept(edit sale, "cy", inspected(cash(100), 7))
   accept(edit sale, "di", inspected(backup(100), 3))
