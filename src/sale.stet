@@ -2,15 +2,16 @@
 //
 // Nothing here reads a clock or the store. Callers say who is acting, and when.
 import server/store
+import ./attempt { Attempt }
 import ./deal { Deal, Ending, Motion, Notice }
 import ./offer { Offer }
 import ./promises {
   accepted_in, adds_no_signature, all_agree, amends_line, asks_only_for, can_be_owner,
-  can_force_choice, can_propose, can_sign, can_sign_amendment, copies, copies_in, is_as_agreed,
-  is_in_force, is_last_to_sign, is_party, is_past, is_primary_or_past, is_proposed_by, is_signed_by,
-  is_stronger, is_up_to_date, keeps_line, line_at, line_of, may_amend, may_cancel, may_close,
-  moves_without_amending, notice_is_agreed, notice_stands, offer_at, only_time_passes, promoted,
-  signs_only_for, takes_back, takes_effect, without_lapsed_amendments, would_go_on,
+  can_force_choice, can_propose, can_sign_amendment, copies, copies_in, is_as_agreed, is_in_force,
+  is_last_to_sign, is_party, is_past, is_primary_or_past, is_proposed_by, is_signed_by, is_stronger,
+  is_up_to_date, keeps_line, line_at, line_of, may_amend, may_close, moves_without_amending,
+  notice_is_agreed, notice_stands, offer_at, only_time_passes, promoted, signs_only_for,
+  takes_effect, without_lapsed_amendments, would_go_on,
 }
 import ./refusal { Refusal }
 import ./terms { ConditionKind, SellerCosts, Terms }
@@ -275,156 +276,35 @@ pub type Action =
   | sign_amendment(revision: Int)
   | decline_amendment(revision: Int)
 
-spec fn Action.asks_for(self, motion: Motion) -> Bool {
-  match motion {
-    :give_notice(backup) => self == :give_notice(backup)
-    :cancel => self is :cancel
-    :close => self is :close
-  }
-}
-
-spec fn Action.is_amending(self) -> Bool {
-  self is :amend(_, _) | :sign_amendment(_) | :decline_amendment(_)
-}
-
 // Everything that a member does to an existing offer comes through here.
 fn Sale.apply(edit self, now: Moment, member: Str, id: Str, action: Action) {
   spec was = line_of(old self)
-  claim if not action.is_amending() { moves_without_amending(was, old @outcome, self, member, now) }
-  claim if action.is_amending() and succeeds { amends_line(was, self, member, now) }
+  spec attempt = Attempt { before: old self, now, member, id, action }
+  claim if not attempt.is_amending() {
+    moves_without_amending(was, old @outcome, self, member, now)
+  }
+
+  claim if attempt.is_amending() and succeeds { amends_line(was, self, member, now) }
   claim @outcome == old @outcome or @outcome == :sold
   claim signs_only_for(member, old self, self)
+
+  // A refusal changes nothing. To anyone but its parties, an offer is like one that doesn't exist.
   claim if fails { identical(self, old self) }
+  claim if not attempt.is_by_party() { fails Refusal.no_such_offer }
+  claim if fails Refusal.ended { attempt.found()?.standing is some(:past(_, _)) }
 
-  // To anyone but its parties, an offer is like one that doesn't exist.
-  spec found = (old self).find(id)
-  claim if not (found is some(placed) and is_party(member, placed.offer, self)) {
-    fails Refusal.no_such_offer
-  }
-
-  claim if fails Refusal.ended { found?.standing is some(:past(_, _)) }
-
-  // This is all that a party can do to an offer that's being negotiated.
-  claim if found is some(Placed { offer, standing: :open }) and is_party(member, offer, self) {
-    match action {
-      :sign(revision) =>
-        succeeds == (revision == offer.revision and can_sign(old self, offer, member, now))
-      :counter(revision, terms) => succeeds
-          == (revision == offer.revision and terms.flaw(now) is none)
-        and (fails or any next in @open {
-          next.id == id and next.terms == terms and next.signers == [member]
-        })
-      :reject(revision) => succeeds == (revision == offer.revision and @owners.has(member))
-      :withdraw(stage) => succeeds == (member == offer.agent and stage is none | some(:open))
-      else => fails
-    }
-  }
-
-  // An agent can withdraw a live offer just when it's at the stage that they name, if they name
-  // one.
-  claim if action is :withdraw(stage) and found is some(Placed { offer, standing }) {
-    succeeds
-      == (member == offer.agent and match standing {
-        :open => stage is none | some(:open)
-        :backup(_) => stage is none | some(:backup)
-        :primary(_) => stage is none | some(:primary)
-        :past(_, _) => false
-      })
-  }
-
-  // A party can propose, sign or decline an amendment just when the rules allow it.
-  claim if accepted_in(was, id) is some(offer) and is_party(member, offer, self) {
-    match action {
-      :amend(revision, terms) =>
-        succeeds == (terms.flaw(now) is none and can_propose(was, offer, revision, terms, now))
-      :sign_amendment(revision) => succeeds == can_sign_amendment(was, offer, revision, now)
-      :decline_amendment(revision) => succeeds == (offer.amendment?.revision == revision)
-      else => true
-    }
-  }
-
-  claim if action.is_amending() { @open == old @open and @past == old @past }
-
-  // Each does just what it says, so only a signature can put an amendment into effect.
-  claim if action.is_amending() and succeeds {
-    accepted_in(was, id) is some(offer)
-      and accepted_in(line_of(self), id) is some(next)
-      and match action {
-        :amend(_, terms) => is_proposed_by(member, offer, next, terms)
-        :sign_amendment(_) => is_signed_by(member, offer, next, @owners)
-        else => next == offer.without_amendment()
-      }
-  }
-
-  // Apart from amending, a buyer loses only the condition that they name.
-  claim if was.primary is some(deal)
-      and @primary is some(next)
-      and @past.size == old @past.size
-      and not action.is_amending() {
-    next.conditions == match action {
-      :drop_condition(kind) if id == deal.offer.id and member == deal.offer.agent =>
-        deal.conditions.filter(it => it.kind != kind)
-      else => deal.conditions
-    }
-  }
-
-  // The last owner's request serves a notice that's allowed.
-  claim if was.primary is some(deal) and id == deal.offer.id and action is :give_notice(backup) {
-    if can_force_choice(old self, backup, now)
-        and all_agree(@owners, :give_notice(backup), deal, member) {
-      succeeds and @primary?.notice?.backup == backup
-    }
-  }
-
-  // Only these three actions end a deal, and its record says which one did.
-  claim if was.primary is some(deal)
-      and @primary?.offer != deal.offer
-      and @primary?.offer != deal.offer.without_amendment()
-      and not action.is_amending() {
-    id == deal.offer.id and any past in @past {
-      past.offer == deal.offer.without_amendment() and past.at == now and match past.ending {
-        :withdrawn =>
-          action is :withdraw(_) and member == deal.offer.agent and not deal.conditions.is_empty()
-        :defaulted =>
-          action is :withdraw(_) and member == deal.offer.agent and deal.conditions.is_empty()
-        :canceled => action is :cancel and may_cancel(deal, @owners, member, now)
-        :closed => action is :close and may_close(deal, @owners, member)
-        else => false
-      }
-    }
-  }
-
-  // Each of them takes effect whenever it's allowed.
-  claim if was.primary is some(deal) and id == deal.offer.id {
-    match action {
-      :withdraw(none | some(:primary)) if member == deal.offer.agent =>
-        succeeds and identical(line_of(self), promoted(was, now))
-      :cancel if may_cancel(deal, @owners, member, now) =>
-        succeeds and identical(line_of(self), promoted(was, now))
-      :close if may_close(deal, @owners, member) => succeeds and @outcome == :sold
-      else => true
-    }
-  }
-
-  // A member is never taken to have asked for anything but what they did.
-  claim if @primary is some(deal) and deal.consents.get(member) is some(motion) {
-    was.primary?.consents.get(member) == motion or (id == deal.offer.id and action.asks_for(motion))
-  }
-
-  // An owner who does anything else doesn't count as asking for a notice.
-  claim if was.primary?.notice is none and @primary?.notice is some(served) {
-    action.asks_for(:give_notice(served.backup))
-  }
-
-  // A deal's agent can always take a request back, and so can an owner unless a notice is running.
-  claim if action is :take_back {
-    succeeds
-      == (was.primary is some(deal)
-        and id == deal.offer.id
-        and if @owners.has(member) { deal.notice is none } else { member == deal.offer.agent })
-  }
-
-  claim if action is :take_back and succeeds { takes_back(member, old self, self) }
+  // attempt.stet spells these out, by topic.
+  claim attempt.negotiates_just_when_allowed(self, succeeds)
+  claim attempt.withdraws_just_when_allowed(succeeds)
+  claim attempt.ends_deal_only_as_recorded(self)
+  claim attempt.ends_deal_when_allowed(self, succeeds)
+  claim attempt.amends_just_when_allowed(succeeds)
+  claim attempt.amends_as_asked(self, succeeds)
+  claim attempt.drops_only_the_named_condition(self)
+  claim attempt.serves_notice_when_allowed(self, succeeds)
+  claim attempt.serves_notice_only_if_asked(self)
+  claim attempt.records_only_what_was_asked(self)
+  claim attempt.takes_back_just_when_allowed(self, succeeds)
 
   Placed { offer, standing } = @live_offer(member, id)
   (is_agent, is_owner) = (member == offer.agent, @owners.has(member))
@@ -682,6 +562,10 @@ fn Sale.update_accepted(edit self, take offer: Offer) {
 // ## Conditions and notices
 
 fn Sale.drop_condition(edit self, id: Str, kind: ConditionKind) {
+  claim if old @primary is some(deal) and deal.offer.id == id {
+    @primary?.conditions == deal.conditions.filter(it => it.kind != kind)
+  }
+
   if edit @primary is some(deal) and deal.offer.id == id { return deal.drop_condition(kind) }
   fail Refusal.not_primary
 }
@@ -693,6 +577,7 @@ fn Sale.give_notice(edit self, now: Moment, owner: Str, id: Str, backup: Str) {
   }
 
   claim adds_no_signature(old self, self)
+  claim @primary?.conditions == (old @primary)?.conditions
 
   // A new notice has every owner's consent, and gives the buyer all the time that they were
   // promised.
@@ -702,6 +587,13 @@ fn Sale.give_notice(edit self, now: Moment, owner: Str, id: Str, backup: Str) {
     @owners.all(each_owner => deal.consents.get(each_owner) == :give_notice(served.backup))
       and deal.offer.terms.kick_out is some(clause)
       and served.due == now + 1h * clause.hours
+  }
+
+  claim if old @primary is some(deal)
+      and deal.offer.id == id
+      and can_force_choice(old self, backup, now)
+      and all_agree(@owners, :give_notice(backup), deal, owner) {
+    succeeds and @primary?.notice?.backup == backup
   }
 
   notice = @notice_for(now, id, backup)
@@ -788,6 +680,8 @@ fn Sale.end_primary(edit self, ending: Ending, at: Moment) {
     == (old @backups).first_where(backup => backup.can_be_backup(at))?.without_amendment()
   claim identical(line_of(self), promoted(line_of(old self), at))
   claim adds_no_signature(old self, self)
+  claim @past.size > old @past.size
+  claim if old @primary is some(deal) { @past.has(PastOffer(deal.offer, ending, at)) }
 
   expire(edit @backups, edit @past, :promotion, at)
   deal = @primary else panic("there's a primary offer to end")
