@@ -394,7 +394,6 @@ pub spec fn can_sign_amendment(line: Line, offer: Offer, revision: Int, now: Mom
 
 // A party acts on one offer's amendment. That offer stays in its place, and the others as they are.
 pub spec fn amends_line(was: Line, after: Sale, member: Str, now: Moment) -> Bool {
-  opaque
   deal = was.primary else return false
   next = after.primary else return false
   if after.outcome is not none { return false }
